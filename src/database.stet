@@ -1,0 +1,97 @@
+// The company's whole database, which only the server has.
+import ./records { Change, Edit, Id, Record, Records, assign, assigned }
+
+pub table Refusal | message: Str {
+  name_taken      | "the name is taken"
+  was_deleted     | "it was deleted"
+  other_record    | "the name belongs to another record"
+}
+
+pub type Outcome = accepted | refused(Refusal)
+
+pub type Database {
+  pub readonly records: Records = Map(),
+  pub readonly deleted: Set<Id> = Set(),  // Kept so that an old reference never finds a new record.
+  pub readonly version: Size = 0,  // The number of edits that have been accepted.
+  pub readonly history: ProofOnly<List<Edit>> = proof_only([]),  // Every edit given to `apply`.
+}
+  claim every id, record in @records { record.version <= @version and not @deleted.has(id) }
+
+// Says that `later` can come after `earlier`: whatever has changed in between has a new version.
+pub spec fn follows(earlier: Database, later: Database) -> Bool {
+  later.version >= earlier.version
+    and (if later.version == earlier.version { identical(later.records, earlier.records) })
+    and every id, record in later.records {
+      record.version > earlier.version or identical(earlier.records.get(id), later.records.get(id))
+    }
+}
+
+// Says that any difference between the two databases was asked for by one of `edits`.
+pub spec fn changes_only_as_asked(earlier: Database, later: Database, edits: [Edit]) -> Bool {
+  (every id: Id {
+    identical(later.records.get(id), earlier.records.get(id))
+      or any asked in edits { asked.id == id }
+  })
+    and every id, _ in earlier.records {
+      later.records.has(id) or any asked in edits { asked.id == id and asked.change is :delete }
+    }
+}
+
+fn Database.refusal(self, asked: Edit) -> Refusal? {
+  if @deleted.has(asked.id) {
+    return if asked.change is :create(_) { :name_taken } else { :was_deleted }
+  }
+
+  if asked.change is :create(_) {
+    return if @records.has(asked.id) { :name_taken } else { none }
+  }
+
+  if @records.get(asked.id)?.origin == asked.origin { none } else { :other_record }
+}
+
+pub fn Database.apply(edit self, asked: Edit) -> Outcome {
+  // A create needs a name that's never been used. Other edits need the record they were meant for.
+  claim (result is :accepted)
+    == if asked.change is :create(_) {
+      not (old @records).has(asked.id) and not (old @deleted).has(asked.id)
+    } else {
+      (old @records).get(asked.id) is some(record) and record.origin == asked.origin
+    }
+
+  claim if result is :refused(_) { identical(@records, old @records) }
+  claim if result is :accepted {
+    match asked.change {
+      :create(assignments) | :update(assignments) => @records.get(asked.id) is some(record)
+        and record.origin == asked.origin
+        and every field: Text {
+          record.fields.get(field)
+            == assigned((old @records).get(asked.id)?.fields.get(field), assignments, field)
+        }
+      :delete => not @records.has(asked.id) and @deleted.has(asked.id)
+    }
+  }
+
+  claim changes_only_as_asked(old self, self, [asked])
+  claim every id in old @deleted { @deleted.has(id) }
+  claim follows(old self, self)
+  claim @history == old @history + [asked]
+
+  @history = proof_only(@history + [asked])
+  if @refusal(asked) is some(reason) { return :refused(reason) }
+
+  @version += 1
+  match asked.change {
+    :create(assignments) | :update(assignments) => {
+      edit record =
+        @records.get_or_insert(asked.id, Record { origin: asked.origin, version: 0, fields: Map() })
+      record.version = @version
+      assign(edit record.fields, assignments)
+    }
+    :delete => {
+      @records.swap_remove(asked.id)
+      @deleted.add(asked.id)
+    }
+  }
+
+  :accepted
+}
