@@ -17,6 +17,8 @@ pub type Database {
 }
   claim every id, record in @records { record.version <= @version and not @deleted.has(id) }
 
+pub fn Database.new() -> Database { Database {} }
+
 // Says that `later` can come after `earlier`: whatever has changed in between has a new version.
 pub spec fn follows(earlier: Database, later: Database) -> Bool {
   later.version >= earlier.version

@@ -1,0 +1,27 @@
+// The two messages of the protocol. A device sends a request, and the server replies.
+//
+// A request says all that the server needs to know, so the server keeps no picture of a device that
+// could go stale. Either message may be lost, delayed or repeated.
+import ./database { Outcome }
+import ./filters { Filters }
+import ./records { Edit, Id, Records }
+
+pub data Request {
+  device: Text,
+  round: Size,  // Echoed in the reply, so that the device can tell which state the reply builds on.
+  filters: Filters,
+  versions: Map<Id, Size>,  // The version of each record that the device has from the server.
+  acknowledged: Size,       // How many of the device's edits came before `edits`.
+  edits: List<Edit>,
+}
+
+// An evicted record is still on the server, outside the device's slice. A deleted one is gone.
+pub type Departure = evicted | deleted
+
+pub data Reply {
+  round: Size,
+  version: Size,  // The version of the database that the slice was taken from.
+  outcomes: List<Outcome>,  // Acknowledges the request's edits, in order.
+  arrivals: Records,  // The records of the slice that the device lacks or has an old version of.
+  departures: Map<Id, Departure>,  // The records that the request names and the slice leaves out.
+}

@@ -1,0 +1,121 @@
+// The rules that the server follows. Each method is one transaction, which has to be saved before
+// its result is sent.
+import ./database { Database, Outcome, changes_only_as_asked, follows }
+import ./filters { is_in_slice, slice_of }
+import ./messages { Departure, Reply, Request }
+import ./records { Change, Edit, Id, Origin, Record, Records }
+
+pub type Server {
+  pub readonly database: Database = Database(),
+
+  // The outcome of every edit from each device, in order, so that a repeat gets the same answer.
+  pub readonly outcomes: Map<Text, List<Outcome>> = Map(),
+}
+
+pub fn Server.new() -> Server { Server {} }
+
+// Returns how many of the device's edits have been accepted or refused.
+pub fn Server.handled(self, device: Text) -> Size {
+  if @outcomes.get(device) is some(outcomes) { outcomes.size } else { 0 }
+}
+
+pub spec fn is_named_by(request: Request, id: Id) -> Bool {
+  request.versions.has(id) or any asked in request.edits { asked.id == id }
+}
+
+// Says that the reply has just the arrivals and departures that bring the device up to date.
+pub spec fn answers(reply: Reply, request: Request, records: Records) -> Bool {
+  every id: Id {
+    if is_in_slice(records, request.filters, id) {
+      not reply.departures.has(id)
+        and if request.versions.get(id) == records.get(id)?.version {
+          not reply.arrivals.has(id)
+        } else {
+          identical(reply.arrivals.get(id), records.get(id))
+        }
+    } else {
+      not reply.arrivals.has(id) and reply.departures.has(id) == is_named_by(request, id)
+    }
+  }
+}
+
+// The edits of a request that the server hasn't seen, if it has handled this many of the device's.
+pub spec fn fresh_edits(request: Request, handled: Int) -> [Edit] {
+  request.edits[(handled - request.acknowledged).clamp(0, request.edits.size)..]
+}
+
+pub fn Server.handle(edit self, request: Request) -> Reply {
+  // A device only skips the edits that the server has acknowledged.
+  proved require request.acknowledged <= @handled(request.device)
+
+  // Each edit is applied once and in order, and nothing else changes the database.
+  spec fresh = fresh_edits(request, (old self).handled(request.device))
+  claim @database.history == old @database.history + fresh
+  claim changes_only_as_asked(old @database, @database, fresh)
+  claim follows(old @database, @database)
+  claim @handled(request.device) == (old self).handled(request.device) + fresh.size
+  claim every other: Text {
+    other == request.device or @handled(other) == (old self).handled(other)
+  }
+
+  claim result.round == request.round and result.version == @database.version
+  claim result.outcomes.size == request.edits.size
+  claim answers(result, request, @database.records)
+  claim every id, departure in result.departures {
+    (departure is :evicted) == @database.records.has(id)
+  }
+
+  edit outcomes = @outcomes.get_or_insert(request.device, [])
+  repeats = min(outcomes.size - request.acknowledged, request.edits.size)
+  outcomes.append(apply_all(edit @database, request.edits[repeats..]))
+
+  slice = slice_of(@database.records, request.filters)
+  Reply {
+    round: request.round,
+    version: @database.version,
+    outcomes: outcomes[request.acknowledged..request.acknowledged + request.edits.size],
+    arrivals: arrivals(request, slice, @database.records),
+    departures: departures(request, slice, @database.records),
+  }
+}
+
+fn apply_all(edit database: Database, edits: [Edit]) -> List<Outcome> {
+  claim result.size == edits.size and database.history == old database.history + edits
+  claim changes_only_as_asked(old database, database, edits) and follows(old database, database)
+
+  var outcomes = List<Outcome>()
+  for at, asked in edits {
+    invariant outcomes.size == at and database.history == old database.history + edits[..at]
+    invariant changes_only_as_asked(old database, database, edits[..at])
+    invariant follows(old database, database)
+
+    outcomes.push(database.apply(asked))
+  }
+
+  outcomes
+}
+
+fn arrivals(request: Request, slice: Set<Id>, records: Records) -> Records {
+  records.filter((id, record) => slice.has(id) and request.versions.get(id) != record.version)
+}
+
+fn departures(request: Request, slice: Set<Id>, records: Records) -> Map<Id, Departure> {
+  claim every id: Id {
+    result.has(id) == (is_named_by(request, id) and not slice.has(id))
+  }
+
+  claim every id, departure in result { (departure is :evicted) == records.has(id) }
+
+  // The edits count too, since a device holds a record that it created before it has a version.
+  named = request.versions.keys() + request.edits.map(asked => asked.id)
+  outside = named.filter(id => not slice.has(id))
+  Map.of(outside, id => (id, if records.has(id) { Departure.evicted } else { Departure.deleted }))
+}
+
+// Makes an edit at the server itself, as someone in the office would.
+pub fn Server.edit_record(edit self, id: Id, change: Change) -> Outcome {
+  claim follows(old @database, @database) and identical(@outcomes, old @outcomes)
+
+  origin: Origin = @database.records.get(id)?.origin else :server
+  @database.apply(Edit { id, origin, change })
+}
