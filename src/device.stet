@@ -1,0 +1,135 @@
+// The rules that a device follows.
+import ./filters { Filter, Filters }
+import ./messages { Departure, Reply, Request }
+import ./records { Change, Edit, Id, Origin, Record, Records, assign }
+
+// A record as it looks with its unsent edits. An edit is "unsent" until it's acknowledged.
+pub data Draft { record: Record, is_deleted: Bool = false }
+
+pub type Device {
+  pub readonly name: Text,
+  pub readonly filters: Filters = Map(),
+
+  // The slice as the server last described it. Local edits never touch it.
+  pub readonly confirmed: Records = Map(),
+
+  // The database's version for `confirmed`, or none if the server has yet to answer these filters.
+  pub readonly version: Size? = none,
+
+  // Goes up whenever `confirmed` or `filters` changes, which makes all earlier replies stale.
+  pub readonly round: Size = 0,
+
+  pub readonly acknowledged: Size = 0,
+  pub readonly outbox: List<Edit> = [],
+  pub readonly drafts: Map<Id, Draft> = Map(),
+  pub readonly history: ProofOnly<List<Edit>> = proof_only([]),  // Every edit made here.
+}
+  // An edit is either acknowledged or in the outbox.
+  claim @history.size == @acknowledged + @outbox.size and @history[@acknowledged..] == @outbox
+
+  // A record with unsent edits stays, and no draft outlives its edits.
+  claim every unsent in @outbox { @drafts.has(unsent.id) }
+  claim every id, _ in @drafts {
+    any unsent in @outbox { unsent.id == id }
+  }
+
+pub fn Device.new(name: Str) -> Device { Device { name } }
+
+pub fn Device.holds(self, id: Id) -> Bool { @drafts.has(id) or @confirmed.has(id) }
+
+// Returns the record as the device's user sees it.
+pub fn Device.record(self, id: Id) -> read Record? {
+  if @drafts.get(id) is some(draft) { draft.record } else { @confirmed.get(id) }
+}
+
+pub fn Device.is_deleting(self, id: Id) -> Bool {
+  @drafts.get(id) is some(draft) and draft.is_deleted
+}
+
+// Adds a filter or replaces the one with this name. None removes it. The records follow at the next
+// sync, since only the server knows what has become of them.
+pub fn Device.set_filter(edit self, name: Str, filter: Filter?) {
+  claim @filters.get(name) == filter
+  claim every other: Text {
+    other == name or @filters.get(other) == (old @filters).get(other)
+  }
+
+  claim identical(self, Device {
+    ..old self,
+    filters: @filters,
+    version: none,
+    round: old @round + 1,
+  })
+
+  if filter is some(wanted) { @filters[name] = wanted } else { @filters.swap_remove(name) }
+  @version = none
+  @round += 1
+}
+
+pub table Obstacle | message: Str {
+  not_held         | "it isn't on the device"
+  already_held     | "it's already on the device"
+  being_deleted    | "it's being deleted"
+}
+
+fn Device.obstacle(self, id: Id, change: Change) -> Obstacle? {
+  if @is_deleting(id) { return :being_deleted }
+  if change is :create(_) {
+    return if @holds(id) { :already_held } else { none }
+  }
+
+  if @holds(id) { none } else { :not_held }
+}
+
+// Makes an edit, which shows at once and waits in the outbox. It needs no network.
+pub fn Device.edit_record(edit self, id: Id, change: Change) {
+  claim succeeds
+    == (not (old self).is_deleting(id) and (old self).holds(id) != (change is :create(_)))
+  claim if fails { identical(self, old self) }
+  claim if succeeds {
+    @outbox.last() is some(made)
+      and made.id == id
+      and made.change == change
+      and @outbox == old @outbox + [made]
+      and @history == old @history + [made]
+  }
+
+  claim identical(self, Device { ..old self, outbox: @outbox, drafts: @drafts, history: @history })
+
+  if @obstacle(id, change) is some(obstacle) { fail obstacle }
+
+  record: Record = @record(id)
+    else Record { origin: :device(@name, @acknowledged + @outbox.size), version: 0, fields: Map() }
+  made = Edit { id, origin: record.origin, change }
+  @drafts.get_or_insert(id, Draft { record }).apply(change)
+  @history = proof_only(@history + [made])
+  @outbox.push(made)
+}
+
+fn Draft.apply(edit self, change: Change) {
+  match change {
+    :create(assignments) | :update(assignments) => assign(edit @record.fields, assignments)
+    :delete => @is_deleted = true
+  }
+}
+
+// Says that the request gives the device's filters and what it has from the server.
+pub spec fn describes(request: Request, device: Device) -> Bool {
+  identical(request.filters, device.filters) and every id: Id {
+    request.versions.get(id) == device.confirmed.get(id)?.version
+  }
+}
+
+pub fn Device.request(self) -> Request {
+  claim result.device == @name and result.round == @round and describes(result, self)
+  claim result.acknowledged == @acknowledged and result.edits == @outbox
+
+  Request {
+    device: @name,
+    round: @round,
+    filters: @filters,
+    versions: Map.of(@confirmed.keys(), id => (id, @confirmed[id].version)),
+    acknowledged: @acknowledged,
+    edits: @outbox,
+  }
+}
