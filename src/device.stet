@@ -1,4 +1,5 @@
 // The rules that a device follows.
+import ./database { Outcome, Refusal }
 import ./filters { Filter, Filters }
 import ./messages { Departure, Reply, Request }
 import ./records { Change, Edit, Id, Origin, Record, Records, assign }
@@ -132,4 +133,105 @@ pub fn Device.request(self) -> Request {
     acknowledged: @acknowledged,
     edits: @outbox,
   }
+}
+
+// What a reply did to the device, as its user would be told.
+pub data News {
+  refused: List<(Edit, Refusal)>,
+  arrived: List<Id>,
+  updated: List<Id>,
+  departed: Map<Id, Departure>,
+}
+
+// What a device has of one record from the server, once it has taken in the reply.
+pub spec fn patched(confirmed: Records, reply: Reply, id: Id) -> Record? {
+  if reply.arrivals.has(id) { return reply.arrivals.get(id) }
+  if reply.departures.has(id) { none } else { confirmed.get(id) }
+}
+
+// Takes in a reply, or returns none if it's stale.
+pub fn Device.receive(edit self, reply: Reply) -> News? {
+  proved require if reply.round == @round { reply.outcomes.size <= @outbox.size }
+
+  claim (result is none) == (reply.round != old @round)
+  claim if result is none { identical(self, old self) }
+  claim @name == old @name and identical(@filters, old @filters) and @history == old @history
+  claim if result is some(news) {
+    @round == old @round + 1
+      and @version == reply.version
+      and @acknowledged == old @acknowledged + reply.outcomes.size
+      and (every id: Id {
+        identical(@confirmed.get(id), patched(old @confirmed, reply, id))
+      })
+      and every id: Id {
+        news.departed.get(id)
+          == if (old self).holds(id) and not @holds(id) { reply.departures.get(id) } else { none }
+      }
+  }
+
+  if reply.round != @round { return none }
+
+  // All of this compares the reply with what the user saw before it.
+  refused = refusals(@outbox, reply.outcomes)
+  arrived = reply.arrivals.keys().filter(id => not @holds(id))
+  seen = reply.arrivals.filter_map((id, _) => (id, copy (try @record(id)).fields))
+  leaving = reply.departures.filter((id, _) => @holds(id))
+
+  patch(edit @confirmed, reply)
+  @version = reply.version
+  @round += 1
+  @acknowledged += reply.outcomes.size
+  @outbox.remove_range(0, reply.outcomes.size)
+  rebase(edit @drafts, @outbox, @confirmed)
+
+  News {
+    refused,
+    arrived,
+    updated: seen.filter_map(((id, fields)) => if @record(id)?.fields == fields {
+      none
+    } else {
+      id
+    }),
+    departed: leaving.filter((id, _) => not @holds(id)),
+  }
+}
+
+fn refusals(outbox: [Edit], outcomes: [Outcome]) -> List<(Edit, Refusal)> {
+  var refused = List<(Edit, Refusal)>()
+  for at, outcome in outcomes {
+    if outcome is :refused(reason) { refused.push((outbox[at], reason)) }
+  }
+
+  refused
+}
+
+fn patch(edit confirmed: Records, reply: Reply) {
+  claim every id: Id {
+    identical(confirmed.get(id), patched(old confirmed, reply, id))
+  }
+
+  confirmed.retain((id, _) => not reply.departures.has(id))
+  for id, record in reply.arrivals { confirmed[id] = record }
+}
+
+// Drops the drafts whose edits are all acknowledged, and redoes the others' on the server's record.
+// If the server didn't send that record, the draft is all that's left of it, so it's kept as it is.
+fn rebase(edit drafts: Map<Id, Draft>, outbox: [Edit], confirmed: Records) {
+  proved require every unsent in outbox { drafts.has(unsent.id) }
+  claim every id: Id {
+    drafts.has(id) == any unsent in outbox { unsent.id == id }
+  }
+
+  var rebased = Map<Id, Draft>()
+  for unsent in outbox {
+    edit draft = rebased.get_or_insert_by(unsent.id, () => {
+      kept = drafts[unsent.id].record
+      is_same = confirmed.get(unsent.id)?.origin == kept.origin
+      Draft { record: if is_same { confirmed[unsent.id] } else { kept } }
+    })
+
+    draft.apply(unsent.change)
+  }
+
+  drafts = rebased
 }

@@ -1,4 +1,5 @@
-import ./samples { assignments, fields, filter_of, id }
+import ./samples { assignments, fields, filter_of, id, names }
+import ./server { Server }
 
 test "an edit shows at once, and every request carries it" {
   var ann = Device("ann")
@@ -24,4 +25,68 @@ test "changing a filter makes no edit" {
   expect ann.request().filters.keys() == ["jobs"]
   ann.set_filter("jobs", none)
   expect ann.request().filters.is_empty() and ann.request().edits.is_empty()
+}
+
+fn Device.sync(edit self, edit server: Server) -> News {
+  @receive(server.handle(@request())) else panic("a reply to the latest request is current")
+}
+
+// Ann holds job/1, through a filter for open jobs.
+fn synced() -> (Server, Device) {
+  var server = Server(), ann = Device("ann")
+  _ = server.edit_record(id("job/1"), :create(assignments("status=open")))
+  ann.set_filter("open", filter_of("job", "status=open"))
+  expect names(ann.sync(edit server).arrived) == "job/1"
+  (server, ann)
+}
+
+test "a record that's edited while its eviction is on the way stays until that's acknowledged" {
+  var (server, ann) = synced()
+  _ = server.edit_record(id("job/1"), :update(assignments("status=done")))
+  eviction = server.handle(ann.request())
+  ann.edit_record(id("job/1"), :update(assignments("note=gate")))
+
+  expect ann.receive(eviction)?.departed.size == 0
+  expect ann.record(id("job/1"))?.fields == fields("status=open note=gate")
+  expect ann.sync(edit server).departed[id("job/1")] == :evicted
+  expect not ann.holds(id("job/1"))
+  expect server.database.records[id("job/1")].fields == fields("status=done note=gate")
+}
+
+test "an edit to a deleted record is refused, and then the record goes" {
+  var (server, ann) = synced()
+  _ = server.edit_record(id("job/1"), :delete)
+  ann.edit_record(id("job/1"), :update(assignments("note=gate")))
+  news = ann.sync(edit server)
+  expect news.refused.map(refusal => refusal.1) == [:was_deleted]
+  expect news.departed[id("job/1")] == :deleted and not ann.holds(id("job/1"))
+}
+
+test "unsent edits show on top of other people's" {
+  var (server, ann) = synced()
+  _ = server.edit_record(id("job/1"), :update(assignments("crew=bob note=bob")))
+  reply = server.handle(ann.request())
+  ann.edit_record(id("job/1"), :update(assignments("note=ann")))
+  expect ann.receive(reply)?.updated == [id("job/1")]
+  expect ann.record(id("job/1"))?.fields == fields("status=open crew=bob note=ann")
+}
+
+test "a record created outside the slice keeps its fields until its last edit is acknowledged" {
+  var (server, ann) = synced()
+  ann.edit_record(id("memo/1"), :create(assignments("a=1")))
+  reply = server.handle(ann.request())
+  ann.edit_record(id("memo/1"), :update(assignments("b=2")))
+  _ = ann.receive(reply)
+  expect ann.record(id("memo/1"))?.fields == fields("a=1 b=2")
+  expect ann.sync(edit server).departed[id("memo/1")] == :evicted
+}
+
+test "a late reply can't bring back an evicted record" {
+  var (server, ann) = synced()
+  _ = server.edit_record(id("job/1"), :update(assignments("crew=bob")))
+  late = server.handle(ann.request())
+  ann.set_filter("open", none)
+  expect ann.receive(late) is none
+  _ = ann.sync(edit server)
+  expect ann.receive(late) is none and not ann.holds(id("job/1"))
 }
