@@ -1,0 +1,91 @@
+// What stays true between the server, a device and their messages, however those are delivered.
+part of cluster
+
+// What a device with these filters should have of one record.
+spec fn wanted(records: Records, filters: Filters, id: Id) -> Record? {
+  if is_in_slice(records, filters, id) { records.get(id) } else { none }
+}
+
+// A copy that has the server's version of a record has its contents too.
+spec fn are_true_copies(copies: Records, database: Database) -> Bool {
+  every id, held in copies {
+    held.version <= database.version
+      and if database.records.get(id)?.version == held.version {
+        identical(copies.get(id), database.records.get(id))
+      }
+  }
+}
+
+spec fn is_sound_device(device: Device, server: Server) -> Bool {
+  database = server.database
+  device.acknowledged <= server.handled(device.name) <= device.history.size
+    and are_true_copies(device.confirmed, database)
+    and if device.version is some(version) {
+      version <= database.version
+        and if version == database.version {
+          every id: Id {
+            identical(device.confirmed.get(id), wanted(database.records, device.filters, id))
+          }
+        }
+    }
+}
+
+// Even a stale request carries a run of the device's real edits.
+spec fn is_sound_request(request: Request, device: Device, server: Server) -> Bool {
+  end = request.acknowledged + request.edits.size
+  request.device == device.name
+    and request.round <= device.round
+    and request.acknowledged <= server.handled(device.name)
+    and end <= device.history.size
+    and device.history[request.acknowledged..end] == request.edits
+    and if request.round == device.round {
+      request.acknowledged == device.acknowledged and describes(request, device)
+    }
+}
+
+// A reply that the device would accept leaves it sound, and accounts for each record that goes.
+spec fn is_sound_reply(reply: Reply, device: Device, server: Server) -> Bool {
+  database = server.database
+  reply.round <= device.round
+    and if reply.round == device.round {
+      device.acknowledged + reply.outcomes.size <= server.handled(device.name)
+        and reply.outcomes.size <= device.outbox.size
+        and are_true_copies(reply.arrivals, database)
+        and (every at in 0..reply.outcomes.size {
+          id = device.outbox[at].id
+          reply.departures.has(id) or patched(device.confirmed, reply, id) is not none
+        })
+        and reply.version <= database.version
+        and if reply.version == database.version {
+          every id: Id {
+            identical(
+              patched(device.confirmed, reply, id),
+              wanted(database.records, device.filters, id),
+            )
+          }
+        }
+    }
+}
+
+spec fn is_sound(link: Link, server: Server) -> Bool {
+  is_sound_device(link.device, server)
+    and (every request in link.requests { is_sound_request(request, link.device, server) })
+    and every reply in link.replies { is_sound_reply(reply, link.device, server) }
+}
+
+proof fn server_moves_on(link: Link, before: Server, after: Server) {
+  require is_sound(link, before) and follows(before.database, after.database)
+  require before.handled(link.device.name)
+    <= after.handled(link.device.name)
+    <= link.device.history.size
+  claim is_sound(link, after)
+}
+
+proof fn reply_is_sound(reply: Reply, request: Request, device: Device, server: Server) {
+  require is_sound_device(device, server) and is_sound_request(request, device, server)
+  require answers(reply, request, server.database.records)
+  require reply.round == request.round and reply.version == server.database.version
+  require reply.outcomes.size == request.edits.size
+  require request.acknowledged + request.edits.size <= server.handled(device.name)
+  claim is_sound_reply(reply, device, server)
+}
