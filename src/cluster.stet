@@ -10,7 +10,18 @@ import ./records { Change, Id, Record, Records }
 import ./server { Server, answers }
 
 // One device, and the messages that are on their way from it and to it.
-pub data Link { device: Device, requests: List<Request> = [], replies: List<Reply> = [] }
+pub data Link {
+  device: Device,
+
+  // What the device's disk holds, while that's behind its memory. A device doesn't wait for its
+  // disk after a reply, but it does before it accepts a change from its user or sends a request.
+  on_disk: Device? = none,
+
+  requests: List<Request> = [],
+  replies: List<Reply> = [],
+}
+
+pub type Direction = to_server | to_device
 
 pub type Cluster {
   pub readonly server: Server = Server(),
@@ -61,14 +72,25 @@ pub fn Cluster.edit_on_server(edit self, id: Id, change: Change) -> Outcome {
 pub fn Cluster.edit_on_device(edit self, name: Text, id: Id, change: Change) {
   require @links.has(name)
   claim identical(@server, old @server)
+  claim if succeeds {
+    @links[name].device.outbox.last() is some(made) and made.id == id and made.change == change
+  }
 
+  @save(name)
+  spec before = @links[name]
   @links[name].device.edit_record(id, change)
+
+  // A longer outbox leaves the messages that are on their way as good as they were.
+  proof outbox_grows(before, @links[name].device, @server)
 }
 
 pub fn Cluster.set_filter(edit self, name: Text, filter_name: Str, filter: Filter?) {
   require @links.has(name)
   claim identical(@server, old @server)
+  claim @links[name].device.filters.get(filter_name) == filter
+  claim @links[name].device.history == (old @links)[name].device.history
 
+  @save(name)
   @links[name].device.set_filter(filter_name, filter)
 }
 
@@ -76,6 +98,7 @@ pub fn Cluster.send_request(edit self, name: Text) {
   require @links.has(name)
   claim identical(@server, old @server)
 
+  @save(name)
   edit link = @links[name]
   link.requests.push(link.device.request())
 }
@@ -104,6 +127,7 @@ pub fn Cluster.deliver_request(edit self, name: Text, at: Size) {
   }
 
   proof reply_is_sound(reply, request, @links[name].device, @server)
+  proof reply_is_sound(reply, request, @links[name].on_disk else @links[name].device, @server)
   @links[name].replies.push(reply)
 }
 
@@ -112,8 +136,9 @@ pub fn Cluster.deliver_reply(edit self, name: Text, at: Size) -> News? {
   require @links.has(name) and at < @links[name].replies.size
   claim identical(@server, old @server)
 
-  // Only edits that the server has handled leave the outbox.
+  // Only edits that the server has handled leave the outbox, and an eviction adds none.
   claim @links[name].device.acknowledged <= @server.handled(name)
+  claim @links[name].device.history == (old @links)[name].device.history
 
   // The user is told of each record that goes, and of no other.
   claim every id: Id {
@@ -123,5 +148,72 @@ pub fn Cluster.deliver_reply(edit self, name: Text, at: Size) -> News? {
 
   edit link = @links[name]
   reply = link.replies.remove(at)
+  if link.on_disk is none and link.device.is_current(reply) { link.on_disk = link.device }
   link.device.receive(reply)
+}
+
+// Sends a request and delivers it and its reply, with nothing in between.
+pub fn Cluster.sync(edit self, name: Text) -> News {
+  require @links.has(name)
+
+  // Whatever has happened before, one exchange that gets through settles a device.
+  claim @links.has(name) and @is_settled(name)
+
+  @send_request(name)
+  @deliver_request(name, @links[name].requests.size - 1)
+  news = @deliver_reply(name, @links[name].replies.size - 1)
+  news else panic("a reply to the latest request is current")
+}
+
+// The device's disk catches up with its memory.
+pub fn Cluster.save(edit self, name: Text) {
+  require @links.has(name)
+  claim identical(@server, old @server)
+
+  @links[name].on_disk = none
+}
+
+// The device loses its memory, and is left with what its disk holds.
+pub fn Cluster.crash(edit self, name: Text) {
+  require @links.has(name)
+  claim identical(@server, old @server)
+
+  // No edit and no filter is lost.
+  claim @links[name].device.history == (old @links)[name].device.history
+  claim identical(@links[name].device.filters, (old @links)[name].device.filters)
+
+  edit link = @links[name]
+  if link.on_disk.take() is some(saved) { link.device = saved }
+}
+
+pub fn Cluster.in_flight(self, name: Text, direction: Direction) -> Size {
+  require @links.has(name)
+
+  match direction {
+    :to_server => @links[name].requests.size
+    :to_device => @links[name].replies.size
+  }
+}
+
+pub fn Cluster.lose(edit self, name: Text, direction: Direction, at: Size) {
+  require @links.has(name) and at < @in_flight(name, direction)
+  claim identical(@server, old @server)
+
+  edit link = @links[name]
+  match direction {
+    :to_server => _ = link.requests.remove(at)
+    :to_device => _ = link.replies.remove(at)
+  }
+}
+
+// Puts a second copy of a message on its way.
+pub fn Cluster.repeat(edit self, name: Text, direction: Direction, at: Size) {
+  require @links.has(name) and at < @in_flight(name, direction)
+  claim identical(@server, old @server)
+
+  edit link = @links[name]
+  match direction {
+    :to_server => link.requests.push(link.requests[at])
+    :to_device => link.replies.push(link.replies[at])
+  }
 }

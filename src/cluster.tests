@@ -1,11 +1,5 @@
 import ./samples { assignments, fields, filter_of, id, names }
 
-fn Cluster.exchange(edit self, name: Text) {
-  @send_request(name)
-  @deliver_request(name, @links[name].requests.size - 1)
-  _ = @deliver_reply(name, @links[name].replies.size - 1)
-}
-
 // Ann and Bob both hold job/1, and have settled.
 fn pair() -> Cluster {
   var cluster = Cluster()
@@ -14,7 +8,7 @@ fn pair() -> Cluster {
     cluster.add_device(name)
     cluster.set_filter(name, "open", filter_of("job", "status=open"))
     expect not cluster.is_settled(name)
-    cluster.exchange(name)
+    _ = cluster.sync(name)
     expect cluster.is_settled(name)
   }
 
@@ -25,9 +19,9 @@ test "one device's edit moves a record out of another's slice" {
   var cluster = pair()
   cluster.edit_on_device("ann", id("job/1"), :update(assignments("status=done")))
   expect not cluster.is_settled("ann")
-  cluster.exchange("ann")
+  _ = cluster.sync("ann")
   expect not cluster.is_settled("bob")
-  cluster.exchange("bob")
+  _ = cluster.sync("bob")
   expect not cluster.links["bob"].device.holds(id("job/1"))
   expect cluster.server.database.records.has(id("job/1"))
 }
@@ -43,7 +37,46 @@ test "requests and replies may overtake each other" {
   cluster.deliver_request("ann", 0)
   expect cluster.deliver_reply("ann", each(0, 1)) is not none
   expect cluster.deliver_reply("ann", 0) is none
-  cluster.exchange("ann")
+  _ = cluster.sync("ann")
   expect cluster.is_settled("ann") and cluster.server.handled("ann") == 2
   expect cluster.server.database.records[id("job/1")].fields == fields("status=open note=2")
+}
+
+test "an edit whose acknowledgement is lost, or whose request is repeated, is applied once" {
+  var cluster = pair()
+  cluster.edit_on_device("ann", id("job/1"), :update(assignments("note=ann")))
+  cluster.send_request("ann")
+  cluster.repeat("ann", :to_server, 0)
+  cluster.deliver_request("ann", 0)
+  cluster.lose("ann", :to_device, 0)
+
+  cluster.edit_on_device("bob", id("job/1"), :update(assignments("note=bob")))
+  _ = cluster.sync("bob")
+  cluster.deliver_request("ann", 0)
+  _ = cluster.sync("ann")
+  expect cluster.links["ann"].device.record(id("job/1"))?.fields == fields("status=open note=bob")
+}
+
+test "a crash undoes a reply that wasn't saved, and the next sync redoes it" {
+  var cluster = pair()
+  cluster.edit_on_device("ann", id("job/1"), :update(assignments("status=done")))
+  expect cluster.sync("ann").departed[id("job/1")] == :evicted
+  cluster.crash("ann")
+  expect cluster.links["ann"].device.holds(id("job/1")) and not cluster.is_settled("ann")
+
+  version = cluster.server.database.version
+  expect cluster.sync("ann").departed[id("job/1")] == :evicted
+  expect cluster.server.database.version == version
+
+  cluster.save("ann")
+  cluster.crash("ann")
+  expect cluster.is_settled("ann")
+}
+
+test "a crash loses no edit" {
+  var cluster = pair()
+  cluster.edit_on_device("ann", id("job/1"), :update(assignments("note=kept")))
+  cluster.crash("ann")
+  _ = cluster.sync("ann")
+  expect cluster.server.database.records[id("job/1")].fields == fields("status=open note=kept")
 }

@@ -149,6 +149,9 @@ pub spec fn patched(confirmed: Records, reply: Reply, id: Id) -> Record? {
   if reply.departures.has(id) { none } else { confirmed.get(id) }
 }
 
+// A reply is a difference from the state that asked for it, so it can't be used on any other.
+pub fn Device.is_current(self, reply: Reply) -> Bool { reply.round == @round }
+
 // Takes in a reply, or returns none if it's stale.
 pub fn Device.receive(edit self, reply: Reply) -> News? {
   proved require if reply.round == @round { reply.outcomes.size <= @outbox.size }
@@ -169,7 +172,7 @@ pub fn Device.receive(edit self, reply: Reply) -> News? {
       }
   }
 
-  if reply.round != @round { return none }
+  if not @is_current(reply) { return none }
 
   // All of this compares the reply with what the user saw before it.
   refused = refusals(@outbox, reply.outcomes)

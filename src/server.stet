@@ -115,6 +115,11 @@ fn departures(request: Request, slice: Set<Id>, records: Records) -> Map<Id, Dep
 // Makes an edit at the server itself, as someone in the office would.
 pub fn Server.edit_record(edit self, id: Id, change: Change) -> Outcome {
   claim follows(old @database, @database) and identical(@outcomes, old @outcomes)
+  claim @database.history.last() is some(made)
+    and made.id == id
+    and made.change == change
+    and @database.history == old @database.history + [made]
+    and changes_only_as_asked(old @database, @database, [made])
 
   origin: Origin = @database.records.get(id)?.origin else :server
   @database.apply(Edit { id, origin, change })

@@ -67,10 +67,21 @@ spec fn is_sound_reply(reply: Reply, device: Device, server: Server) -> Bool {
     }
 }
 
+spec fn is_sound_state(device: Device, link: Link, server: Server) -> Bool {
+  is_sound_device(device, server)
+    and (every request in link.requests { is_sound_request(request, device, server) })
+    and every reply in link.replies { is_sound_reply(reply, device, server) }
+}
+
+// A crash may bring back what's on the disk, so the messages have to suit that state too.
 spec fn is_sound(link: Link, server: Server) -> Bool {
-  is_sound_device(link.device, server)
-    and (every request in link.requests { is_sound_request(request, link.device, server) })
-    and every reply in link.replies { is_sound_reply(reply, link.device, server) }
+  is_sound_state(link.device, link, server)
+    and if link.on_disk is some(saved) {
+      is_sound_state(saved, link, server)
+        and saved.name == link.device.name
+        and saved.history == link.device.history
+        and identical(saved.filters, link.device.filters)
+    }
 }
 
 proof fn server_moves_on(link: Link, before: Server, after: Server) {
@@ -79,6 +90,18 @@ proof fn server_moves_on(link: Link, before: Server, after: Server) {
     <= after.handled(link.device.name)
     <= link.device.history.size
   claim is_sound(link, after)
+}
+
+proof fn outbox_grows(link: Link, after: Device, server: Server) {
+  spec before = link.device
+
+  require is_sound_state(before, link, server)
+  require after.name == before.name and after.round == before.round
+  require after.version == before.version and after.acknowledged == before.acknowledged
+  require identical(after.filters, before.filters) and identical(after.confirmed, before.confirmed)
+  require before.outbox.is_prefix_of(after.outbox) and before.history.is_prefix_of(after.history)
+
+  claim is_sound_state(after, link, server)
 }
 
 proof fn reply_is_sound(reply: Reply, request: Request, device: Device, server: Server) {
