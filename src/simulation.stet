@@ -1,0 +1,259 @@
+// Drives a cluster one tick at a time, over a network whose faults are drawn from a seed.
+import random
+import ./cluster { Cluster, Direction }
+import ./database { Outcome }
+import ./device { News }
+import ./filters { Filter }
+import ./records { Change, Id }
+
+// A message takes at least a tick, so this leaves time for a request and its reply.
+const ticks_between_requests = 3
+
+// An outage or a crash that comes by chance lasts up to this many ticks.
+const longest_downtime = 8
+
+pub type Percent = Int where 0 <= it <= 100
+
+pub data Faults {
+  loss: Percent = 0,    // for each message
+  repeat: Percent = 0,  // for each message
+  delay: Percent = 0,   // for each message, at each tick
+  outage: Percent = 0,  // for each device, at each tick
+  crash: Percent = 0,   // for each device and the server, at each tick
+}
+
+pub type Node = server | device(Text)
+pub type Happening = went_offline | came_online | crashed | restarted | heard(News)
+pub data Event { tick: Size, node: Node, happening: Happening }
+
+// Whether a process is running, or a connection works.
+pub type Uptime = up | down_until(tick: Size) | held_down
+
+pub data Status { connection: Uptime = :up, process: Uptime = :up, next_request: Size = 0 }
+
+pub fn Status.is_reachable(self) -> Bool { @connection is :up and @process is :up }
+
+pub data Traffic { sent: Size = 0, repeated: Size = 0, lost: Size = 0, stale: Size = 0 }
+
+// Why something can't be done at the moment.
+pub type Unavailable = down(Node) | offline(Text)
+
+pub type Simulation {
+  pub faults: Faults = Faults {},
+  pub readonly cluster: Cluster = Cluster(),
+  pub readonly now: Size = 0,
+  pub readonly server_process: Uptime = :up,
+  pub readonly statuses: Map<Text, Status> = Map(),
+  pub readonly traffic: Traffic = Traffic {},
+  events: List<Event> = [],
+  rng: random.Rng = random.new(0),
+}
+
+pub fn Simulation.new() -> Simulation { Simulation {} }
+
+pub fn Simulation.set_seed(edit self, seed: Int) { @rng = random.new(seed) }
+
+// Returns what has happened since the last call.
+pub fn Simulation.take_events(edit self) -> List<Event> { replace(edit @events, []) }
+
+pub fn Simulation.add_device(edit self, name: Text) {
+  @cluster.add_device(name)
+  @statuses[name] = Status {}
+}
+
+pub fn Simulation.edit_on_server(edit self, id: Id, change: Change) -> Outcome {
+  @check_running(:server)
+  @cluster.edit_on_server(id, change)
+}
+
+pub fn Simulation.edit_on_device(edit self, name: Text, id: Id, change: Change) {
+  @check_running(:device(name))
+  @cluster.edit_on_device(name, id, change)
+  @statuses[name].next_request = @now
+}
+
+pub fn Simulation.set_filter(edit self, name: Text, filter_name: Str, filter: Filter?) {
+  @check_running(:device(name))
+  @cluster.set_filter(name, filter_name, filter)
+  @statuses[name].next_request = @now
+}
+
+fn Simulation.check_running(self, node: Node) {
+  if @process(node) is not :up { fail Unavailable.down(node) }
+}
+
+fn Simulation.process(self, node: Node) -> edit Uptime {
+  match node {
+    :server => @server_process
+    :device(name) => @statuses[name].process
+  }
+}
+
+pub fn Simulation.set_connection(edit self, name: Text, uptime: Uptime) {
+  was_up = replace(edit @statuses[name].connection, uptime) is :up
+  if was_up == (uptime is :up) { return }
+  @report(:device(name), if was_up { :went_offline } else { :came_online })
+}
+
+// Crashes a node, or restarts it. The server saves each transaction before it replies, so it has
+// nothing to lose between requests.
+pub fn Simulation.set_process(edit self, node: Node, uptime: Uptime) {
+  was_up = replace(edit @process(node), uptime) is :up
+  if was_up == (uptime is :up) { return }
+  @report(node, if was_up { :crashed } else { :restarted })
+
+  if was_up and node is :device(name) {
+    @cluster.crash(name)
+    @statuses[name].next_request = 0
+  }
+}
+
+// Has one device exchange a request and a reply at once, free of faults.
+pub fn Simulation.sync(edit self, name: Text) {
+  @check_running(:server)
+  @check_running(:device(name))
+  if @statuses[name].connection is not :up { fail Unavailable.offline(name) }
+
+  news = @cluster.sync(name)
+  @traffic.sent += 2
+  @report(:device(name), :heard(news))
+}
+
+// Ends the downtime that came by chance, and ticks without faults until every device that can reach
+// the server has settled.
+pub fn Simulation.settle(edit self) {
+  claim if succeeds {
+    every name, status in @statuses {
+      if status.is_reachable() { @cluster.links.has(name) and @cluster.is_settled(name) }
+    }
+  }
+
+  if @server_process is :held_down { fail Unavailable.down(:server) }
+  @recover(by_tick: @now + longest_downtime)
+
+  loop {
+    @step(Faults {})
+    @save_devices()
+    if @statuses.all((name, status) => not status.is_reachable() or @cluster.is_settled(name)) {
+      return
+    }
+  }
+}
+
+pub fn Simulation.tick(edit self) { @step(@faults) }
+
+// The deliveries come before the sends, so that a message never arrives in the tick that sent it.
+fn Simulation.step(edit self, faults: Faults) {
+  @now += 1
+  @recover(by_tick: @now)
+  @save_devices()
+
+  names = @statuses.keys()
+  for name in names { @deliver_replies(name, faults) }
+
+  is_crashing = @server_process is :up and @happens(faults.crash)
+  for name in names { @deliver_requests(name, faults, is_crashing) }
+  if is_crashing { @set_process(:server, @downtime()) }
+
+  for name in names {
+    @poll(name, faults)
+    @strike(name, faults)
+  }
+}
+
+fn Simulation.recover(edit self, by_tick: Int) {
+  if @server_process is :down_until(tick) and tick <= by_tick { @set_process(:server, :up) }
+  for name, status in copy @statuses {
+    if status.process is :down_until(tick) and tick <= by_tick { @set_process(:device(name), :up) }
+    if status.connection is :down_until(tick) and tick <= by_tick { @set_connection(name, :up) }
+  }
+}
+
+fn Simulation.save_devices(edit self) {
+  for name in @statuses.keys() { @cluster.save(name) }
+}
+
+// Each message is delayed on its own, which is how they come to overtake each other.
+fn Simulation.deliver_replies(edit self, name: Text, faults: Faults) {
+  for at in reverse 0..@cluster.in_flight(name, :to_device) {
+    if @happens(faults.delay) { continue }
+    if not @statuses[name].is_reachable() {
+      @lose(name, :to_device, at)
+    } else if @cluster.deliver_reply(name, at) is some(news) {
+      @report(:device(name), :heard(news))
+    } else {
+      @traffic.stale += 1
+    }
+  }
+}
+
+// A server that's crashing gets as far as saving some of the requests, and replies to none.
+fn Simulation.deliver_requests(edit self, name: Text, faults: Faults, is_crashing: Bool) {
+  for at in reverse 0..@cluster.in_flight(name, :to_server) {
+    if @happens(faults.delay) { continue }
+    is_through = @statuses[name].connection is :up and @server_process is :up
+    if not is_through or (is_crashing and @happens(50)) {
+      @lose(name, :to_server, at)
+      continue
+    }
+
+    @cluster.deliver_request(name, at)
+    @transmit(name, :to_device, faults, is_cut_off: is_crashing)
+  }
+}
+
+// A device asks again and again, so a request is its own retry.
+fn Simulation.poll(edit self, name: Text, faults: Faults) {
+  edit status = @statuses[name]
+  if status.process is not :up or @now < status.next_request { return }
+  status.next_request = @now + ticks_between_requests
+  if status.connection is not :up { return }
+
+  @cluster.send_request(name)
+  @transmit(name, :to_server, faults, is_cut_off: false)
+}
+
+// Decides what becomes of the message that was just sent.
+fn Simulation.transmit(
+  edit self,
+  name: Text,
+  direction: Direction,
+  faults: Faults,
+  is_cut_off: Bool,
+) {
+  newest = @cluster.in_flight(name, direction) - 1
+  @traffic.sent += 1
+  if is_cut_off or @happens(faults.loss) {
+    @lose(name, direction, newest)
+  } else if @happens(faults.repeat) {
+    @cluster.repeat(name, direction, newest)
+    @traffic.repeated += 1
+  }
+}
+
+fn Simulation.lose(edit self, name: Text, direction: Direction, at: Size) {
+  @cluster.lose(name, direction, at)
+  @traffic.lost += 1
+}
+
+fn Simulation.strike(edit self, name: Text, faults: Faults) {
+  if @statuses[name].connection is :up and @happens(faults.outage) {
+    @set_connection(name, @downtime())
+  }
+
+  if @statuses[name].process is :up and @happens(faults.crash) {
+    @set_process(:device(name), @downtime())
+  }
+}
+
+fn Simulation.happens(edit self, chance: Percent) -> Bool {
+  chance > 0 and @rng.below(100) < chance
+}
+
+fn Simulation.downtime(edit self) -> Uptime {
+  :down_until(@now + @rng.between(1, longest_downtime))
+}
+
+fn Simulation.report(edit self, node: Node, take happening: Happening) {
+  @events.push(Event { tick: @now, node, happening })
+}
