@@ -47,6 +47,20 @@ pub fn Device.is_deleting(self, id: Id) -> Bool {
   @drafts.get(id) is some(draft) and draft.is_deleted
 }
 
+// Returns the records that the user sees, which leaves out those that are being deleted.
+pub fn Device.visible(self) -> Records {
+  claim every id: Id {
+    identical(result.get(id), if @is_deleting(id) { none } else { @record(id) })
+  }
+
+  var records = copy @confirmed
+  for id, draft in @drafts {
+    if draft.is_deleted { records.swap_remove(id) } else { records[id] = draft.record }
+  }
+
+  records
+}
+
 // Adds a filter or replaces the one with this name. None removes it. The records follow at the next
 // sync, since only the server knows what has become of them.
 pub fn Device.set_filter(edit self, name: Str, filter: Filter?) {

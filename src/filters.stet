@@ -87,3 +87,60 @@ pub fn slice_of(records: Records, filters: Filters) -> Set<Id> {
 
   slice
 }
+
+// A filter justifies a record by matching it, or by matching `via`, which refers to it.
+pub data Reason { id: Id, filter: Text, via: Id? }
+
+spec fn justifies(filter: Filter, reason: Reason, records: Records) -> Bool {
+  matched = reason.via else reason.id
+  records.has(reason.id)
+    and records.get(matched) is some(record)
+    and satisfies(filter, matched, record.fields)
+    and (reason.via is none or refers_to(record.fields, reason.id))
+}
+
+pub spec fn is_true_reason(reason: Reason, records: Records, filters: Filters) -> Bool {
+  filters.get(reason.filter) is some(filter) and justifies(filter, reason, records)
+}
+
+// Returns every reason that the filters give for holding any of the records.
+pub fn reasons(records: Records, filters: Filters) -> Set<Reason> {
+  claim every reason: Reason {
+    result.has(reason) == is_true_reason(reason, records, filters)
+  }
+
+  var found = Set<Reason>()
+  for name, filter in filters {
+    invariant every reason: Reason {
+      found.has(reason)
+        == (not _rest.has(reason.filter) and is_true_reason(reason, records, filters))
+    }
+
+    found.add_all(reasons_from(name, filter, records))
+  }
+
+  found
+}
+
+fn reasons_from(name: Text, filter: Filter, records: Records) -> Set<Reason> {
+  claim every reason: Reason {
+    result.has(reason) == (reason.filter == name and justifies(filter, reason, records))
+  }
+
+  var found = Set<Reason>()
+  for id, record in records {
+    invariant every reason: Reason {
+      found.has(reason)
+        == (reason.filter == name
+          and not _rest.has(reason.via else reason.id)
+          and justifies(filter, reason, records))
+    }
+
+    if not filter.matches(id, record.fields) { continue }
+    found.add(Reason { id, filter: name, via: none })
+    found.extend(references(record.fields, records)
+      .map(target => Reason { id: target, filter: name, via: id }))
+  }
+
+  found
+}

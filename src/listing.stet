@@ -1,0 +1,58 @@
+// Lists what a node holds, and why.
+import unicode
+import ./database { Database }
+import ./device { Device }
+import ./filters { Reason, reasons }
+import ./records { Fields, Id }
+import ./syntax
+
+// Returns a line for each filter, and then one for each record, with what keeps it on the device.
+pub fn of_device(device: Device) -> List<Text> {
+  filter_lines = device.filters.keys()
+    .sorted()
+    .map(name => { "filter {name}: {syntax.filter_text(device.filters[name])}" })
+
+  justified = reasons(device.visible(), device.filters).keys().group_by(reason => reason.id)
+  var unsent = Map<Id, Int>()
+  for made in device.outbox { unsent.increment(made.id) }
+
+  held = Set.of(device.confirmed.keys() + device.drafts.keys()).keys().sorted()
+  filter_lines + aligned(held.map(id => {
+    record = device.record(id) else panic("a device has each record that it holds")
+    var grounds = filter_grounds(justified.get(id) else [])
+    if unsent.get(id) is some(count) {
+      grounds.push(count.with_noun("unsent edit", "unsent edits"))
+    }
+
+    if device.is_deleting(id) { grounds.push("being deleted") }
+
+    // A local edit or a change of filters took its reasons away, and the server has yet to answer.
+    if grounds.is_empty() { grounds.push("awaiting sync") }
+    record_row(id, record.fields) + ["[{grounds.join("; ")}]"]
+  }))
+}
+
+pub fn of_server(database: Database) -> List<Text> {
+  aligned(database.records.keys().sorted().map(id => record_row(id, database.records[id].fields)))
+}
+
+// Returns phrases such as `north` and `north via job/1, job/4`, for one record's reasons.
+fn filter_grounds(found: [Reason]) -> List<Text> {
+  by_filter = found.group_by(reason => reason.filter)
+  var phrases = List<Text>()
+  for name in by_filter.keys().sorted() {
+    if by_filter[name].any(reason => reason.via is none) { phrases.push(name) }
+    sources = by_filter[name].filter_map(reason => reason.via).sorted()
+    if not sources.is_empty() {
+      phrases.push("{name} via {sources.map(id => "{id}").join(", ")}")
+    }
+  }
+
+  phrases
+}
+
+fn record_row(id: Id, fields: Fields) -> List<Text> { ["{id}", syntax.fields_text(fields)] }
+
+fn aligned(rows: [List<Text>]) -> List<Text> {
+  unicode.format_table(rows, []).lines().map(line => copy line)
+}

@@ -1,0 +1,54 @@
+import ./samples { assignments, filter_of, id }
+import ./server { Server }
+
+fn ann() -> Device {
+  var server = Server(), device = Device("ann")
+  for (name, text) in [
+    ("job/2", "status=open for=@shop/a"),
+    ("job/1", "status=open for=@shop/a"),
+    ("job/3", "status=late for=@shop/b"),
+    ("shop/a", "big=yes"),
+    ("shop/b", ""),
+  ] {
+    _ = server.edit_record(id(name), :create(assignments(text)))
+  }
+
+  device.set_filter("open", filter_of("job", "status=open"))
+  device.set_filter("jobs", filter_of("job", "status!=done"))
+  device.set_filter("big", filter_of("shop", "big!="))
+  _ = device.receive(server.handle(device.request()))
+  device
+}
+
+test "each record is listed with every filter that justifies it" {
+  expect of_device(ann()) == [
+    "filter big: shop big!=",
+    "filter jobs: job status!=done",
+    "filter open: job status=open",
+    "job/1   for=@shop/a status=open  [jobs; open]",
+    "job/2   for=@shop/a status=open  [jobs; open]",
+    "job/3   for=@shop/b status=late  [jobs]",
+    "shop/a  big=yes                  [big; jobs via job/1, job/2; open via job/1, job/2]",
+    "shop/b                           [jobs via job/3]",
+  ]
+}
+
+test "local changes show in the reasons before the server hears of them" {
+  var device = ann()
+  device.set_filter("big", none)
+  device.set_filter("open", none)
+  device.edit_record(id("job/1"), :update(assignments("status=late")))
+  device.edit_record(id("job/2"), :delete)
+  device.edit_record(id("job/3"), :update(assignments("status=open")))
+  device.edit_record(id("job/3"), :update(assignments("status=done")))
+  expect of_device(device) == [
+    "filter jobs: job status!=done",
+    "job/1   for=@shop/a status=late  [jobs; 1 unsent edit]",
+    "job/2   for=@shop/a status=open  [1 unsent edit; being deleted]",
+    "job/3   for=@shop/b status=done  [2 unsent edits]",
+    "shop/a  big=yes                  [jobs via job/1]",
+    "shop/b                           [awaiting sync]",
+  ]
+}
+
+expect of_device(Device("bob")).is_empty() and of_server(Database()).is_empty()
