@@ -1,6 +1,83 @@
 // How values, fields and filters are written, in scripts and in listings.
-import ./filters { Filter }
-import ./records { Fields, Value }
+import ./filters { Condition, Filter }
+import ./records { Assignment, Fields, Id, Value }
+
+pub data Mistake { message: Text }
+
+pub fn expected(what: Str, found: Str) -> Mistake {
+  Mistake { message: "expected {what}, but found '{found}'" }
+}
+
+// Splits a line at the spaces that are outside quotes, as far as a word that begins with #.
+pub fn words(line: Str) -> List<Text> {
+  var all = List<Text>(), word = "", is_quoted = false
+  for char in line.chars {
+    if char == '#' and word.is_empty() { break }
+    if char.is_unsafe_to_print() and char != '\t' {
+      fail Mistake { message: "the line has a control character" }
+    }
+
+    if char == '"' { is_quoted = not is_quoted }
+    if is_quoted or char is not ' ' | '\t' {
+      word.push_char(char)
+    } else if not word.is_empty() {
+      all.push(replace(edit word, ""))
+    }
+  }
+
+  if is_quoted { fail Mistake { message: "a quote isn't closed" } }
+  if not word.is_empty() { all.push(word) }
+  all
+}
+
+fn is_name(word: Str) -> Bool {
+  not word.is_empty()
+    and word.bytes.all(
+      byte => byte.is_letter() or byte.is_digit() or byte is '_' | '-' | '.' | 128..=255
+    )
+}
+
+pub fn parse_name(word: Str) -> Text {
+  if not is_name(word) { fail expected("a name of letters, digits, _, - and .", word) }
+  word
+}
+
+pub fn parse_id(word: Str) -> Id {
+  if word.cut('/') is (kind, some(name)) and is_name(kind) and is_name(name) {
+    return Id { kind, name }
+  }
+
+  fail expected("a record's name, such as job/17", word)
+}
+
+pub fn parse_assignment(word: Str) -> Assignment {
+  (field, some(value)) = word.cut('=') else fail expected("FIELD=VALUE", word)
+  Assignment { field: parse_name(field), value: parse_value(value) }
+}
+
+pub fn parse_condition(word: Str) -> Condition {
+  (left, some(value)) = word.cut('=') else fail expected("FIELD=VALUE or FIELD!=VALUE", word)
+  if left.strip_suffix("!") is some(field) {
+    :differs(parse_name(field), parse_value(value))
+  } else {
+    :equals(parse_name(left), parse_value(value))
+  }
+}
+
+fn parse_value(text: Str) -> Value? {
+  if text.is_empty() { return none }
+  if text.strip_prefix("@") is some(name) { return :reference(parse_id(name)) }
+  if is_bare(text) { return :text(text) }
+
+  // Inside quotes, a quote is written twice.
+  inner = text.strip_prefix("\"")?.strip_suffix("\"")
+    else fail expected("quotes around the whole value", text)
+  if inner.replace("\"\"", "").contains("\"") {
+    fail expected("quotes around the whole value", text)
+  }
+
+  :text(inner.replace("\"\"", "\""))
+}
 
 // Text needs quotes if it would otherwise be read as something else, or as nothing.
 fn value_text(value: Value?) -> Text {
