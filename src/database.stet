@@ -4,6 +4,7 @@ import ./records { Change, Edit, Id, Record, Records, assign, assigned }
 pub table Refusal | message: Str {
   name_taken      | "the name is taken"
   was_deleted     | "it was deleted"
+  no_record       | "there's no such record"
   other_record    | "the name belongs to another record"
 }
 
@@ -48,7 +49,8 @@ fn Database.refusal(self, asked: Edit) -> Refusal? {
     return if @records.has(asked.id) { :name_taken } else { none }
   }
 
-  if @records.get(asked.id)?.origin == asked.origin { none } else { :other_record }
+  record = @records.get(asked.id) else return :no_record
+  if record.origin == asked.origin { none } else { :other_record }
 }
 
 pub fn Database.apply(edit self, asked: Edit) -> Outcome {

@@ -1,0 +1,141 @@
+// Carries out a script's commands on a simulation, and puts what happens into words.
+import ./database { Refusal }
+import ./device { News, Obstacle }
+import ./listing
+import ./records { Change, Id }
+import ./script { Command, Line }
+import ./simulation { Event, Node, Simulation, Unavailable }
+
+type NoSuchFilter { name: Text }
+
+// With `is_quiet`, it leaves out the events, and prints only listings and skipped commands.
+pub fn run<E>(lines: [Line], is_quiet: Bool, print: fn(Str) fails E) {
+  var world = Simulation()
+  for line in lines {
+    // Ticks are taken one at a time, so that a long wait is told as it goes.
+    repeats = if line.command is :tick(count) { count } else { 1 }
+    for _ in 0..repeats {
+      answer = perform(edit world, line)
+      events = world.take_events()
+      if not is_quiet {
+        for text in events.flat_map(event_lines) { print(text) }
+      }
+
+      for text in answer { print(text) }
+    }
+  }
+}
+
+// Returns the command's own output. Whether a command can be done may depend on the faults, so one
+// that can't is reported, and the script goes on.
+pub fn perform(edit world: Simulation, line: Line) -> List<Text> {
+  attempt(edit world, line.command) catch e {
+    why = match e {
+      Unavailable(:down(node)) => "{node_name(node)} is down"
+      Unavailable(:offline(name)) => "{name} is offline"
+      Obstacle(obstacle) => copy obstacle.message
+      Refusal(refusal) => copy refusal.message
+      NoSuchFilter(filter) => "there's no filter called {filter.name}"
+    }
+
+    ["[{world.now}] line {line.number} skipped: {why}"]
+  }
+}
+
+fn attempt(edit world: Simulation, command: Command) -> List<Text> {
+  match command {
+    :seed(seed) => world.set_seed(seed)
+    :faults(faults) => world.faults = faults
+    :add_devices(names) => for name in names { world.add_device(name) }
+    :change(:server, id, change) => if world.edit_on_server(id, change) is :refused(reason) {
+      fail reason
+    }
+    :change(:device(name), id, change) => world.edit_on_device(name, id, change)
+    :subscribe(device, name, filter) => world.set_filter(device, name, filter)
+    :unsubscribe(device, name) => {
+      if not world.cluster.links[device].device.filters.has(name) { fail NoSuchFilter { name } }
+      world.set_filter(device, name, none)
+    }
+    :go_offline(device) => world.set_connection(device, :held_down)
+    :go_online(device) => world.set_connection(device, :up)
+    :sync(device) => world.sync(device)
+    :crash(node) => world.set_process(node, :held_down)
+    :restart(node) => world.set_process(node, :up)
+    :tick(_) => world.tick()
+    :settle => world.settle()
+    :show([]) => return world.statuses.keys().flat_map(name => show(world, :device(name)))
+    :show(nodes) => return nodes.flat_map(node => show(world, node))
+    :traffic => {
+      seen = world.traffic
+      return [
+        "[{world.now}] messages: {seen.sent} sent, {seen.repeated} repeated, {seen.lost} lost, {seen.stale} ignored as stale",
+      ]
+    }
+  }
+
+  []
+}
+
+fn show(world: Simulation, node: Node) -> List<Text> {
+  var facts = List<Text>()
+  body = match node {
+    :server => {
+      database = world.cluster.server.database
+      facts.push(database.records.size.with_noun("record", "records"))
+      facts.push("{database.deleted.size.with_commas()} deleted")
+      if world.server_process is not :up { facts.push("down") }
+      listing.of_server(database)
+    }
+    :device(name) => {
+      device = world.cluster.links[name].device
+      held = device.confirmed.size + device.drafts.count((id, _) => not device.confirmed.has(id))
+      facts.push(held.with_noun("record", "records"))
+      facts.push(if world.cluster.is_settled(name) { "settled" } else { "not settled" })
+      if world.statuses[name].connection is not :up { facts.push("offline") }
+      if world.statuses[name].process is not :up { facts.push("down") }
+      listing.of_device(device)
+    }
+  }
+
+  ["[{world.now}] {node_name(node)} holds {facts.join(", ")}"] + body.map(line => "    {line}")
+}
+
+fn event_lines(event: Event) -> List<Text> {
+  phrases: List<Text> = match event.happening {
+    :went_offline => ["went offline"]
+    :came_online => ["came online"]
+    :crashed => ["crashed"]
+    :restarted => ["restarted"]
+    :heard(news) => news_phrases(news)
+  }
+
+  phrases.map(phrase => "[{event.tick}] {node_name(event.node)}: {phrase}")
+}
+
+fn news_phrases(news: News) -> List<Text> {
+  refused = news.refused.map(
+    ((made, reason)) => "{verb(made.change)} {made.id} was refused: {reason.message}"
+  )
+  departed = news.departed.keys().sorted().map(id => match news.departed[id] {
+    :evicted => "{id} left the slice"
+    :deleted => "{id} was deleted"
+  })
+
+  refused
+    + news.arrived.sorted().map(id => "{id} arrived")
+    + news.updated.sorted().map(id => "{id} changed")
+    + departed
+}
+
+table verb(change: Change) -> Str {
+  :create(_) => "create"
+  :update(_) => "set"
+  :delete    => "delete"
+}
+
+fn node_name(node: Node) -> Str {
+  match node {
+    :server => "server"
+    :device(name) => name
+  }
+}
