@@ -1,4 +1,5 @@
 // slices run [SCRIPT]
+// slices random
 //
 // Exits with 1 for a mistake in the script, 2 for a wrong option or a script that can't be read,
 // and 3 if output was lost.
@@ -7,10 +8,12 @@ import io
 import system
 import ./runner
 import ./script
+import ./workload { Plan }
 
 // Simulates devices that each sync only their own slice of a database.
 type Command =
-  | run(Run)  // run a script, from a file or standard input
+  | run(Run)      // run a script, from a file or standard input
+  | random(Plan)  // write the script of a random day of field work
 
 data Run {
   script: cli.File?,
@@ -35,9 +38,21 @@ fn run(options: Run) -> u8 {
   0
 }
 
+fn print_random(plan: Plan) -> u8 {
+  lines = workload.write_script(plan)
+  io.with_stdout(add => {
+    for line in lines { add("{line}\n") }
+  }) catch e {
+    return report(3, "the output is incomplete: {e.text()}")
+  }
+
+  0
+}
+
 fn main() -> u8 {
   command = cli.read<Command>("slices") catch e { return cli.report(e) }
   match command {
     :run(options) => run(options)
+    :random(plan) => print_random(plan)
   }
 }

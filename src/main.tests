@@ -97,6 +97,15 @@ test "a command that can't be done is reported, and the script goes on" with sce
   )
 }
 
+test "a random day can be piped to run" with scenarios {
+  with_tool(() => {
+    day = run_command("random --seed 7 --devices 1 --jobs 1 --ticks 5").stdout
+    expect day.starts_with("seed 7\ndevice van1\n")
+    expect run_command("run", input: day).stdout.contains(", settled\n")
+    expect run_command("random --devices 0").exit_code == 2
+  })
+}
+
 test "each exit code" with scenarios {
   with_tool(() => {
     expect run_command("run", input: "") == CommandResult {}
