@@ -36,7 +36,12 @@ pub type Device {
 
 pub fn Device.new(name: Str) -> Device { Device { name } }
 
-pub fn Device.holds(self, id: Id) -> Bool { @drafts.has(id) or @confirmed.has(id) }
+pub fn Device.holds(self, id: Id) -> Bool {
+  claim result == (@confirmed.has(id) or any unsent in @outbox { unsent.id == id })
+  claim result == (@record(id) is not none)
+
+  @drafts.has(id) or @confirmed.has(id)
+}
 
 // Returns the record as the device's user sees it.
 pub fn Device.record(self, id: Id) -> read Record? {
