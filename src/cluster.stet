@@ -62,6 +62,8 @@ pub fn Cluster.is_settled(self, name: Text) -> Bool {
 pub fn Cluster.edit_on_server(edit self, id: Id, change: Change) -> Outcome {
   spec before = @server
   outcome = @server.edit_record(id, change)
+
+  // A change gets a new version, so no device or reply can mistake its old copy for the new one.
   prove every _, link in @links { is_sound(link, @server) } by {
     server_moves_on(link, before, @server)
   }

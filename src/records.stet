@@ -45,11 +45,7 @@ pub fn assign(edit fields: Fields, assignments: [Assignment]) {
     fields.get(field) == assigned((old fields).get(field), assignments, field)
   }
 
-  for at, assignment in assignments {
-    invariant every field: Text {
-      fields.get(field) == assigned((old fields).get(field), assignments[..at], field)
-    }
-
+  for assignment in assignments {
     if assignment.value is some(value) {
       fields[assignment.field] = value
     } else {

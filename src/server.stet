@@ -84,13 +84,7 @@ fn apply_all(edit database: Database, edits: [Edit]) -> List<Outcome> {
   claim changes_only_as_asked(old database, database, edits) and follows(old database, database)
 
   var outcomes = List<Outcome>()
-  for at, asked in edits {
-    invariant outcomes.size == at and database.history == old database.history + edits[..at]
-    invariant changes_only_as_asked(old database, database, edits[..at])
-    invariant follows(old database, database)
-
-    outcomes.push(database.apply(asked))
-  }
+  for asked in edits { outcomes.push(database.apply(asked)) }
 
   outcomes
 }
