@@ -17,3 +17,20 @@
 5. The server handles each of my edits once and in order, whatever is lost or repeated, and whoever
    crashes.
 6. The listing gives every filter that justifies a record, and no other.
+
+## Other rules
+- A record's name is never used again, even after a delete.
+- If two nodes create the same name, the first to reach the server has it. The other's create is
+  refused, and so are its edits to what it created.
+- A device can set or delete only a record that it holds. It can create one outside its slice, which
+  leaves once its edits are acknowledged.
+- A reference to a record that doesn't exist is allowed, and brings nothing until it does.
+- A record that's only kept for its unsent edits doesn't keep the records that it refers to.
+- A change of filters removes nothing until the server has answered.
+- A crash that undoes a reply brings back what the reply removed, and its news may be reported again.
+- A device that's down takes no edits. `show` lists what it had saved.
+- A script with a mistake doesn't run at all. A command that can't be done when its turn comes is
+  reported as skipped, and the script goes on and exits with 0.
+- Names are made of letters, digits, `_`, `-`, `.` and any characters outside ASCII. Names and values
+  are compared byte by byte, and a command can't have control characters other than tabs.
+- An outage or a crash that comes by chance lasts 1 to 8 ticks.
