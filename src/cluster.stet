@@ -150,8 +150,13 @@ pub fn Cluster.deliver_reply(edit self, name: Text, at: Size) -> News? {
 
   edit link = @links[name]
   reply = link.replies.remove(at)
+  spec before = link
   if link.on_disk is none and link.device.is_current(reply) { link.on_disk = link.device }
-  link.device.receive(reply)
+  news = link.device.receive(reply)
+
+  // A reply that's accepted starts a new round, which makes every other message stale.
+  proof if news is not none { reply_is_taken_in(reply, before, link.device, @server) }
+  news
 }
 
 // Sends a request and delivers it and its reply, with nothing in between.

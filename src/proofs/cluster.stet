@@ -104,6 +104,21 @@ proof fn outbox_grows(link: Link, after: Device, server: Server) {
   claim is_sound_state(after, link, server)
 }
 
+proof fn reply_is_taken_in(reply: Reply, link: Link, after: Device, server: Server) {
+  spec before = link.device
+
+  require is_sound_state(before, link, server) and is_sound_reply(reply, before, server)
+  require reply.round == before.round and after.round == before.round + 1
+  require after.name == before.name and after.history == before.history
+  require after.version == reply.version and identical(after.filters, before.filters)
+  require after.acknowledged == before.acknowledged + reply.outcomes.size
+  require every id: Id {
+    identical(after.confirmed.get(id), patched(before.confirmed, reply, id))
+  }
+
+  claim is_sound_state(after, link, server)
+}
+
 proof fn reply_is_sound(reply: Reply, request: Request, device: Device, server: Server) {
   require is_sound_device(device, server) and is_sound_request(request, device, server)
   require answers(reply, request, server.database.records)
