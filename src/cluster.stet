@@ -3,7 +3,7 @@
 part proofs/cluster
 
 import ./database { Database, Outcome, changes_only_as_asked, follows }
-import ./device { Device, News, describes, patched }
+import ./device { Device, News, adds_one_edit, describes, patched, sets_one_filter }
 import ./filters { Filter, Filters, is_in_slice }
 import ./messages { Reply, Request }
 import ./records { Change, Id, Record, Records }
@@ -30,11 +30,39 @@ pub type Cluster {
   claim every name, link in @links { link.device.name == name and is_sound(link, @server) }
   claim every name: Text { @links.has(name) or @server.handled(name) == 0 }
 
+  // Only a device's user makes edits or changes its filters. This covers steps that are added
+  // later.
+  claim every method except [add_device, edit_on_device, set_filter] {
+    keeps_edits_and_filters(old self, self)
+  }
+
 pub fn Cluster.new() -> Cluster { Cluster {} }
+
+// Says that every other device is as it was, along with its disk and its messages.
+pub spec fn leaves_others_alone(before: Cluster, after: Cluster, name: Text) -> Bool {
+  after.links.has(name) and every other: Text {
+    other == name or identical(after.links.get(other), before.links.get(other))
+  }
+}
+
+// Says that the device and its disk are as they were.
+pub spec fn changes_only_messages(before: Link, after: Link) -> Bool {
+  identical(after.device, before.device) and identical(after.on_disk, before.on_disk)
+}
+
+// Says that the devices are the same ones, and that each has the same edits and filters.
+pub spec fn keeps_edits_and_filters(before: Cluster, after: Cluster) -> Bool {
+  (every name: Text { after.links.has(name) == before.links.has(name) })
+    and every name, link in before.links {
+      after.links[name].device.history == link.device.history
+        and identical(after.links[name].device.filters, link.device.filters)
+    }
+}
 
 pub fn Cluster.add_device(edit self, name: Text) {
   require not @links.has(name)
-  claim identical(@server, old @server)
+  claim identical(@server, old @server) and leaves_others_alone(old self, self, name)
+  claim @links[name].device.history.is_empty() and @links[name].device.filters.is_empty()
 
   @links[name] = Link { device: Device(name) }
 }
@@ -60,6 +88,13 @@ pub fn Cluster.is_settled(self, name: Text) -> Bool {
 }
 
 pub fn Cluster.edit_on_server(edit self, id: Id, change: Change) -> Outcome {
+  claim identical(@links, old @links)
+  claim @server.database.history.last() is some(made)
+    and made.id == id
+    and made.change == change
+    and @server.database.history == old @server.database.history + [made]
+    and changes_only_as_asked(old @server.database, @server.database, [made])
+
   spec before = @server
   outcome = @server.edit_record(id, change)
 
@@ -73,10 +108,12 @@ pub fn Cluster.edit_on_server(edit self, id: Id, change: Change) -> Outcome {
 
 pub fn Cluster.edit_on_device(edit self, name: Text, id: Id, change: Change) {
   require @links.has(name)
-  claim identical(@server, old @server)
-  claim if succeeds {
-    @links[name].device.outbox.last() is some(made) and made.id == id and made.change == change
-  }
+  claim identical(@server, old @server) and leaves_others_alone(old self, self, name)
+
+  spec was = (old @links)[name].device
+  claim succeeds == (not was.is_deleting(id) and was.holds(id) != (change is :create(_)))
+  claim if fails { identical(@links[name].device, was) }
+  claim if succeeds { adds_one_edit(was, @links[name].device, id, change) }
 
   @save(name)
   spec before = @links[name]
@@ -88,9 +125,8 @@ pub fn Cluster.edit_on_device(edit self, name: Text, id: Id, change: Change) {
 
 pub fn Cluster.set_filter(edit self, name: Text, filter_name: Str, filter: Filter?) {
   require @links.has(name)
-  claim identical(@server, old @server)
-  claim @links[name].device.filters.get(filter_name) == filter
-  claim @links[name].device.history == (old @links)[name].device.history
+  claim identical(@server, old @server) and leaves_others_alone(old self, self, name)
+  claim sets_one_filter((old @links)[name].device, @links[name].device, filter_name, filter)
 
   @save(name)
   @links[name].device.set_filter(filter_name, filter)
@@ -98,7 +134,11 @@ pub fn Cluster.set_filter(edit self, name: Text, filter_name: Str, filter: Filte
 
 pub fn Cluster.send_request(edit self, name: Text) {
   require @links.has(name)
-  claim identical(@server, old @server)
+  claim identical(@server, old @server) and leaves_others_alone(old self, self, name)
+  claim identical(@links[name].device, (old @links)[name].device)
+  claim @links[name].requests.last() is some(sent)
+    and sent.round == @links[name].device.round
+    and sent.edits == @links[name].device.outbox
 
   @save(name)
   edit link = @links[name]
@@ -108,6 +148,17 @@ pub fn Cluster.send_request(edit self, name: Text) {
 // The server handles one of the requests that are on their way, and sends its reply.
 pub fn Cluster.deliver_request(edit self, name: Text, at: Size) {
   require @links.has(name) and at < @links[name].requests.size
+  claim leaves_others_alone(old self, self, name)
+  claim changes_only_messages((old @links)[name], @links[name])
+  claim every other: Text {
+    other == name or @server.handled(other) == (old @server).handled(other)
+  }
+
+  spec delivered = (old @links)[name].requests[at]
+  claim @links[name].replies.last() is some(sent)
+    and sent.round == delivered.round
+    and sent.version == @server.database.version
+    and sent.outcomes.size == delivered.edits.size
 
   // The database changes only by the next edits that the device's user made, in their order. So no
   // eviction, repeat or late request ever deletes or changes a record.
@@ -136,7 +187,17 @@ pub fn Cluster.deliver_request(edit self, name: Text, at: Size) {
 // The device takes in one of the replies that are on their way. Returns none if it's stale.
 pub fn Cluster.deliver_reply(edit self, name: Text, at: Size) -> News? {
   require @links.has(name) and at < @links[name].replies.size
-  claim identical(@server, old @server)
+  claim identical(@server, old @server) and leaves_others_alone(old self, self, name)
+
+  spec was = (old @links)[name].device
+  spec delivered = (old @links)[name].replies[at]
+  claim (result is none) == (delivered.round != was.round)
+  claim if result is none {
+    identical(@links[name].device, was)
+  } else {
+    @links[name].device.version == delivered.version
+      and @links[name].device.outbox.size == was.outbox.size - delivered.outcomes.size
+  }
 
   // Only edits that the server has handled leave the outbox, and an eviction adds none.
   claim @links[name].device.acknowledged <= @server.handled(name)
@@ -165,17 +226,22 @@ pub fn Cluster.sync(edit self, name: Text) -> News {
 
   // Whatever has happened before, one exchange that gets through settles a device.
   claim @links.has(name) and @is_settled(name)
+  claim leaves_others_alone(old self, self, name)
 
   @send_request(name)
   @deliver_request(name, @links[name].requests.size - 1)
   news = @deliver_reply(name, @links[name].replies.size - 1)
+
+  // The claims only cover calls that return, so this shows that the panic is no way around them.
+  prove news is not none
   news else panic("a reply to the latest request is current")
 }
 
 // The device's disk catches up with its memory.
 pub fn Cluster.save(edit self, name: Text) {
   require @links.has(name)
-  claim identical(@server, old @server)
+  claim identical(@server, old @server) and leaves_others_alone(old self, self, name)
+  claim identical(@links[name], Link { ..(old @links)[name], on_disk: none })
 
   @links[name].on_disk = none
 }
@@ -183,7 +249,7 @@ pub fn Cluster.save(edit self, name: Text) {
 // The device loses its memory, and is left with what its disk holds.
 pub fn Cluster.crash(edit self, name: Text) {
   require @links.has(name)
-  claim identical(@server, old @server)
+  claim identical(@server, old @server) and leaves_others_alone(old self, self, name)
 
   // No edit and no filter is lost.
   claim @links[name].device.history == (old @links)[name].device.history
@@ -204,7 +270,8 @@ pub fn Cluster.in_flight(self, name: Text, direction: Direction) -> Size {
 
 pub fn Cluster.lose(edit self, name: Text, direction: Direction, at: Size) {
   require @links.has(name) and at < @in_flight(name, direction)
-  claim identical(@server, old @server)
+  claim identical(@server, old @server) and leaves_others_alone(old self, self, name)
+  claim changes_only_messages((old @links)[name], @links[name])
 
   edit link = @links[name]
   match direction {
@@ -216,7 +283,8 @@ pub fn Cluster.lose(edit self, name: Text, direction: Direction, at: Size) {
 // Puts a second copy of a message on its way.
 pub fn Cluster.repeat(edit self, name: Text, direction: Direction, at: Size) {
   require @links.has(name) and at < @in_flight(name, direction)
-  claim identical(@server, old @server)
+  claim identical(@server, old @server) and leaves_others_alone(old self, self, name)
+  claim changes_only_messages((old @links)[name], @links[name])
 
   edit link = @links[name]
   match direction {

@@ -66,20 +66,25 @@ pub fn Device.visible(self) -> Records {
   records
 }
 
+// Says that one filter has changed. No edit is made, and no record goes.
+pub spec fn sets_one_filter(before: Device, after: Device, name: Str, filter: Filter?) -> Bool {
+  after.filters.get(name) == filter
+    and (every other: Text {
+      other == name or after.filters.get(other) == before.filters.get(other)
+    })
+    and after.round == before.round + 1
+    and identical(after, Device {
+      ..before,
+      filters: after.filters,
+      version: none,
+      round: after.round,
+    })
+}
+
 // Adds a filter or replaces the one with this name. None removes it. The records follow at the next
 // sync, since only the server knows what has become of them.
 pub fn Device.set_filter(edit self, name: Str, filter: Filter?) {
-  claim @filters.get(name) == filter
-  claim every other: Text {
-    other == name or @filters.get(other) == (old @filters).get(other)
-  }
-
-  claim identical(self, Device {
-    ..old self,
-    filters: @filters,
-    version: none,
-    round: old @round + 1,
-  })
+  claim sets_one_filter(old self, self, name, filter)
 
   if filter is some(wanted) { @filters[name] = wanted } else { @filters.swap_remove(name) }
   @version = none
@@ -101,20 +106,27 @@ fn Device.obstacle(self, id: Id, change: Change) -> Obstacle? {
   if @holds(id) { none } else { :not_held }
 }
 
+// Says that this edit has gone after the earlier ones. The filters and the server's copies stay.
+pub spec fn adds_one_edit(before: Device, after: Device, id: Id, change: Change) -> Bool {
+  after.outbox.last() is some(made)
+    and made.id == id
+    and made.change == change
+    and after.outbox == before.outbox + [made]
+    and after.history == before.history + [made]
+    and identical(after, Device {
+      ..before,
+      outbox: after.outbox,
+      drafts: after.drafts,
+      history: after.history,
+    })
+}
+
 // Makes an edit, which shows at once and waits in the outbox. It needs no network.
 pub fn Device.edit_record(edit self, id: Id, change: Change) {
   claim succeeds
     == (not (old self).is_deleting(id) and (old self).holds(id) != (change is :create(_)))
   claim if fails { identical(self, old self) }
-  claim if succeeds {
-    @outbox.last() is some(made)
-      and made.id == id
-      and made.change == change
-      and @outbox == old @outbox + [made]
-      and @history == old @history + [made]
-  }
-
-  claim identical(self, Device { ..old self, outbox: @outbox, drafts: @drafts, history: @history })
+  claim if succeeds { adds_one_edit(old self, self, id, change) }
 
   if @obstacle(id, change) is some(obstacle) { fail obstacle }
 
