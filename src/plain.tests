@@ -1,0 +1,141 @@
+// A plain database, listing and source of random edits, for the models to share. It's written from
+// the spec, works on text, and uses none of the program's logic.
+import random
+import ./filters { Filter }
+import ./records { Change, Origin }
+import ./samples { assignments, filter_of }
+
+pub const people: List<Text> = ["ann", "bob", "cy"]
+const kinds: List<Text> = ["job", "shop"]
+
+// There are few of everything, so that edits collide and references form chains and loops.
+const record_names: List<Text> = ["job/1", "job/2", "job/3", "job/4", "shop/1", "shop/2", "shop/3"]
+pub const filter_names: List<Text> = ["f", "g"]
+const field_names: List<Text> = ["a", "b"]
+const values: List<Text> = ["", "x", "y", "@job/1", "@job/2", "@shop/1", "@shop/2", "@shop/3"]
+
+pub type Verb = create | set | delete
+
+// Each create gets a new `identity`, and other edits name the one that their author was looking at.
+pub data PlainEdit { verb: Verb, name: Text, identity: Origin = :server, field: Text, value: Text }
+pub data PlainRecord { identity: Origin, fields: Map<Text, Text> = Map() }
+pub data PlainFilter { kind: Text, field: Text, value: Text, is_equal: Bool }
+pub type PlainRecords = Map<Text, PlainRecord>
+pub type PlainFilters = Map<Text, PlainFilter>
+
+pub fn pick(edit rng: random.Rng, choices: [Text]) -> Text { choices[rng.below(choices.size)] }
+
+pub fn random_edit(edit rng: random.Rng) -> PlainEdit {
+  verb: Verb = match rng.below(20) {
+    0 => :delete
+    1..=5 => :create
+    else => :set
+  }
+
+  PlainEdit {
+    verb,
+    name: pick(edit rng, record_names),
+    field: pick(edit rng, field_names),
+    value: pick(edit rng, values),
+  }
+}
+
+// None stands for removing a filter.
+pub fn random_filter(edit rng: random.Rng) -> PlainFilter? {
+  if rng.below(4) == 0 { return none }
+  PlainFilter {
+    kind: pick(edit rng, kinds),
+    field: pick(edit rng, field_names),
+    value: pick(edit rng, values),
+    is_equal: rng.below(2) == 0,
+  }
+}
+
+pub fn PlainEdit.change(self) -> Change {
+  match @verb {
+    :create => :create(assignments("{@field}={@value}"))
+    :set => :update(assignments("{@field}={@value}"))
+    :delete => :delete
+  }
+}
+
+pub fn PlainFilter.condition(self) -> Text {
+  "{@field}{if @is_equal { "=" } else { "!=" }}{@value}"
+}
+
+pub fn PlainFilter.real(self) -> Filter { filter_of(@kind, @condition()) }
+
+pub fn PlainRecord.write(edit self, made: PlainEdit) {
+  if made.verb is :delete { return }
+  if made.value == "" { @fields.swap_remove(made.field) } else { @fields[made.field] = made.value }
+}
+
+pub data PlainDatabase { records: PlainRecords = Map(), deleted: Set<Text> = Set() }
+
+// Returns why the edit was refused, or none if it was accepted.
+pub fn PlainDatabase.apply(edit self, made: PlainEdit) -> Text? {
+  if made.verb is :create {
+    if @records.has(made.name) or @deleted.has(made.name) { return "the name is taken" }
+    @records[made.name] = PlainRecord { identity: made.identity }
+  }
+
+  if @deleted.has(made.name) { return "it was deleted" }
+  edit record = @records.get(made.name) else return "there's no such record"
+  if record.identity != made.identity { return "the name belongs to another record" }
+
+  record.write(made)
+  if made.verb is :delete {
+    @records.swap_remove(made.name)
+    @deleted.add(made.name)
+  }
+
+  none
+}
+
+// The office always has the server's record in front of it.
+pub fn PlainDatabase.apply_in_office(edit self, made: PlainEdit) -> Text? {
+  @apply(PlainEdit { ..made, identity: @records.get(made.name)?.identity else :server })
+}
+
+pub fn PlainDatabase.listing(self) -> List<Text> {
+  @records.keys().sorted().map(name => describe(name, @records[name]))
+}
+
+pub fn PlainDatabase.slice(self, filters: PlainFilters) -> PlainRecords {
+  @records.filter((name, _) => not grounds(name, @records, filters).is_empty())
+}
+
+fn PlainFilter.matches(self, name: Text, record: PlainRecord) -> Bool {
+  value: Text = record.fields.get(@field) else ""
+  name.starts_with("{@kind}/") and (value == @value) == @is_equal
+}
+
+fn grounds(name: Text, records: PlainRecords, filters: PlainFilters) -> List<Text> {
+  var why = List<Text>()
+  for label in filters.keys().sorted() {
+    matched = records.keys().sorted().filter(other => filters[label].matches(other, records[other]))
+    sources = matched.filter(other => records[other].fields.values().has("@{name}"))
+    if matched.has(name) { why.push(label) }
+    if sources.size > 0 { why.push("{label} via {sources.join(", ")}") }
+  }
+
+  why
+}
+
+fn describe(name: Text, record: PlainRecord) -> Text {
+  (["{name}"] + record.fields.map((field, value) => "{field}={value}").sorted()).join(" ")
+}
+
+// What a device should list if its user sees the records in `shown`.
+pub fn device_listing(shown: PlainRecords, filters: PlainFilters) -> List<Text> {
+  filter_lines = filters.keys().sorted().map(label => {
+    "filter {label}: {filters[label].kind} {filters[label].condition()}"
+  })
+
+  filter_lines + shown.keys().sorted().map(name => {
+    "{describe(name, shown[name])} [{grounds(name, shown, filters).join("; ")}]"
+  })
+}
+
+// Takes out the spaces that line up a listing's columns.
+pub fn squeezed(lines: [Text]) -> List<Text> { lines.map(line => line.words().list().join(" ")) }
