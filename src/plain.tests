@@ -70,7 +70,11 @@ pub fn PlainRecord.write(edit self, made: PlainEdit) {
   if made.value == "" { @fields.swap_remove(made.field) } else { @fields[made.field] = made.value }
 }
 
-pub data PlainDatabase { records: PlainRecords = Map(), deleted: Set<Text> = Set() }
+pub data PlainDatabase {
+  records: PlainRecords = Map(),
+  deleted: Set<Text> = Set(),
+  changes: Int = 0,
+}
 
 // Returns why the edit was refused, or none if it was accepted.
 pub fn PlainDatabase.apply(edit self, made: PlainEdit) -> Text? {
@@ -84,6 +88,7 @@ pub fn PlainDatabase.apply(edit self, made: PlainEdit) -> Text? {
   if record.identity != made.identity { return "the name belongs to another record" }
 
   record.write(made)
+  @changes += 1
   if made.verb is :delete {
     @records.swap_remove(made.name)
     @deleted.add(made.name)
@@ -127,13 +132,27 @@ fn describe(name: Text, record: PlainRecord) -> Text {
 }
 
 // What a device should list if its user sees the records in `shown`.
-pub fn device_listing(shown: PlainRecords, filters: PlainFilters) -> List<Text> {
+pub fn device_listing(
+  shown: PlainRecords,
+  filters: PlainFilters,
+  unsent: [PlainEdit] = [],
+) -> List<Text> {
+  staying =
+    shown.filter((name, _) => not unsent.any(made => made.name == name and made.verb is :delete))
   filter_lines = filters.keys().sorted().map(label => {
     "filter {label}: {filters[label].kind} {filters[label].condition()}"
   })
 
   filter_lines + shown.keys().sorted().map(name => {
-    "{describe(name, shown[name])} [{grounds(name, shown, filters).join("; ")}]"
+    var why: List<Text> = if staying.has(name) { grounds(name, staying, filters) } else { [] }
+    count = unsent.count(made => made.name == name)
+    if count > 0 {
+      why.push(if count == 1 { "1 unsent edit" } else { "{count} unsent edits" })
+    }
+
+    if not staying.has(name) { why.push("being deleted") }
+    if why.is_empty() { why.push("awaiting sync") }
+    "{describe(name, shown[name])} [{why.join("; ")}]"
   })
 }
 

@@ -1,0 +1,119 @@
+// Takes the same random steps in the cluster and in its plain version, choosing the fate of each
+// message, and compares all that a user could see after every one.
+import random
+import ./cluster { Cluster, Direction }
+import ./listing
+import ./plain { squeezed }
+import ./plain_cluster { PlainCluster }
+import ./samples { id }
+
+data Trial { real: Cluster = Cluster(), model: PlainCluster = PlainCluster {}, rng: random.Rng }
+
+fn Trial.edit_on_server(edit self) {
+  made = plain.random_edit(edit @rng)
+  refusal: Text? = match @real.edit_on_server(id(made.name), made.change()) {
+    :accepted => none
+    :refused(reason) => copy reason.message
+  }
+
+  expect refusal == @model.database.apply_in_office(made)
+}
+
+fn Trial.edit_on_device(edit self, name: Text) {
+  made = plain.random_edit(edit @rng)
+  var obstacle: Text? = none
+  @real.edit_on_device(name, id(made.name), made.change()) catch e { obstacle = copy e.message }
+  expect obstacle == @model.people[name].make(name, made)
+}
+
+fn Trial.change_filter(edit self, name: Text) {
+  label = plain.pick(edit @rng, plain.filter_names)
+  filter = plain.random_filter(edit @rng)
+  @real.set_filter(name, label, filter?.real())
+  @model.people[name].set_filter(label, filter)
+}
+
+// Loses, repeats or delivers any one of the messages that are on their way.
+fn Trial.move_message(edit self, name: Text, direction: Direction) {
+  count = @real.in_flight(name, direction)
+  if count == 0 { return }
+
+  at = @rng.below(count)
+  match (@rng.below(8), direction) {
+    (0, _) => {
+      @real.lose(name, direction, at)
+      edit person = @model.people[name]
+      if direction is :to_server {
+        _ = person.requests.remove(at)
+      } else {
+        _ = person.replies.remove(at)
+      }
+    }
+    (1, _) => {
+      @real.repeat(name, direction, at)
+      edit person = @model.people[name]
+      if direction is :to_server {
+        person.requests.push(person.requests[at])
+      } else {
+        person.replies.push(person.replies[at])
+      }
+    }
+    (_, :to_server) => {
+      @real.deliver_request(name, at)
+      @model.deliver_request(name, at)
+    }
+    (_, :to_device) => {
+      news = @real.deliver_reply(name, at)
+      expect (news is not none) == @model.people[name].deliver_reply(at)
+    }
+  }
+}
+
+fn Trial.take_step(edit self) {
+  name = plain.pick(edit @rng, plain.people)
+  match @rng.below(30) {
+    0..=7 => @edit_on_device(name)
+    8 | 9 => @edit_on_server()
+    10 => @change_filter(name)
+    11 => {
+      @real.save(name)
+      @model.people[name].save()
+    }
+    12 => {
+      @real.crash(name)
+      @model.people[name].crash()
+    }
+    13..=16 => {
+      @real.send_request(name)
+      @model.people[name].send_request()
+    }
+    17..=22 => @move_message(name, :to_server)
+    else => @move_message(name, :to_device)
+  }
+}
+
+fn Trial.compare(self) {
+  expect squeezed(listing.of_server(@real.server.database)) == @model.database.listing()
+  for name, person in @model.people {
+    expect squeezed(listing.of_device(@real.links[name].device)) == person.listing()
+    expect @real.is_settled(name) == @model.is_settled(name)
+    expect @real.in_flight(name, :to_server) == person.requests.size
+    expect @real.in_flight(name, :to_device) == person.replies.size
+  }
+}
+
+fn run_trial(seed: Int, steps: Int) {
+  var trial = Trial { rng: random.new(seed) }
+  for name in plain.people { trial.real.add_device(name) }
+  for name in plain.people { trial.change_filter(name) }
+  for _ in 0..steps {
+    trial.take_step()
+    trial.compare()
+  }
+}
+
+test "the cluster agrees with its plain version after every step" (seed: Int, steps: u8) {
+  run_trial(seed, steps)
+}
+
+test "the cluster agrees with its plain version over long runs" { run_trial(each(0..100), 400) }

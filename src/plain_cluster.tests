@@ -1,0 +1,112 @@
+// A plain version of the whole protocol, which takes nothing from the program. It has no record
+// versions, differences or drafts: a reply is a copy of the whole slice.
+import ./plain { PlainDatabase, PlainEdit, PlainFilter, PlainFilters, PlainRecords }
+
+// A request stands for all of a person's first `edit_count` edits.
+pub data PlainRequest { round: Int, edit_count: Int }
+pub data PlainReply { request: PlainRequest, slice: PlainRecords, changes: Int }
+
+// The part of a device that a crash can take back.
+pub data Memory {
+  round: Int = 0,
+  acknowledged: Int = 0,
+  shown: PlainRecords = Map(),
+  changes_heard: Int? = none,
+}
+
+pub data Person {
+  edits: List<PlainEdit> = [],
+  refusals: List<Text?> = [],  // One for each edit that the server has handled.
+  filters: PlainFilters = Map(),
+  memory: Memory = Memory {},
+  disk: Memory = Memory {},
+  requests: List<PlainRequest> = [],
+  replies: List<PlainReply> = [],
+}
+
+pub fn Person.unsent(self) -> List<PlainEdit> { @edits[@memory.acknowledged..] }
+
+pub fn Person.listing(self) -> List<Text> {
+  plain.device_listing(@memory.shown, @filters, @unsent())
+}
+
+pub fn Person.save(edit self) { @disk = @memory }
+pub fn Person.crash(edit self) { @memory = @disk }
+
+// Returns why the edit can't be made, or none if it was.
+pub fn Person.make(edit self, person: Text, wanted: PlainEdit) -> Text? {
+  @save()
+  name = wanted.name
+  if @unsent().any(made => made.name == name and made.verb is :delete) {
+    return "it's being deleted"
+  }
+
+  if wanted.verb is :create {
+    if @memory.shown.has(name) { return "it's already on the device" }
+    @memory.shown[name] = plain.PlainRecord { identity: :device(person, @edits.size) }
+  }
+
+  edit record = @memory.shown.get(name) else return "it isn't on the device"
+  record.write(wanted)
+  @edits.push(PlainEdit { ..wanted, identity: record.identity })
+  @save()
+  none
+}
+
+pub fn Person.set_filter(edit self, label: Text, filter: PlainFilter?) {
+  if filter is some(wanted) { @filters[label] = wanted } else { @filters.swap_remove(label) }
+  @memory.round += 1
+  @memory.changes_heard = none
+  @save()
+}
+
+pub fn Person.send_request(edit self) {
+  @save()
+  @requests.push(PlainRequest { round: @memory.round, edit_count: @edits.size })
+}
+
+// Returns false if the reply is stale.
+pub fn Person.deliver_reply(edit self, at: Int) -> Bool {
+  reply = @replies.remove(at)
+  if reply.request.round != @memory.round { return false }
+
+  // The unsent edits go on top of the slice, or of what the user saw if their record isn't in it.
+  var shown = copy reply.slice
+  for made in @edits[reply.request.edit_count..] {
+    if shown.get(made.name)?.identity != made.identity {
+      shown[made.name] = @memory.shown[made.name]
+    }
+
+    shown[made.name].write(made)
+  }
+
+  @memory = Memory {
+    round: @memory.round + 1,
+    acknowledged: reply.request.edit_count,
+    shown,
+    changes_heard: reply.changes,
+  }
+
+  true
+}
+
+pub data PlainCluster {
+  database: PlainDatabase = PlainDatabase {},
+  people: Map<Text, Person> = Map.of(plain.people, person => (person, Person {})),
+}
+
+pub fn PlainCluster.deliver_request(edit self, name: Text, at: Int) {
+  edit person = @people[name]
+  request = person.requests.remove(at)
+  while person.refusals.size < request.edit_count {
+    person.refusals.push(@database.apply(person.edits[person.refusals.size]))
+  }
+
+  // If the filters have changed since the request, the reply is stale whatever it holds.
+  slice = @database.slice(person.filters)
+  person.replies.push(PlainReply { request, slice, changes: @database.changes })
+}
+
+pub fn PlainCluster.is_settled(self, name: Text) -> Bool {
+  @people[name].unsent().is_empty() and @people[name].memory.changes_heard == @database.changes
+}
