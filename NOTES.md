@@ -26,6 +26,8 @@
   leaves once its edits are acknowledged.
 - A reference to a record that doesn't exist is allowed, and brings nothing until it does.
 - A record that's only kept for its unsent edits doesn't keep the records that it refers to.
+- A record is reported as changed when a reply changes the fields that the user sees, even if that's
+  only because an unsent edit no longer hides the server's copy.
 - A change of filters removes nothing until the server has answered.
 - A crash that undoes a reply brings back what the reply removed, and its news may be reported again.
 - A device that's down takes no edits. `show` lists what it had saved.

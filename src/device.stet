@@ -2,7 +2,7 @@
 import ./database { Outcome, Refusal }
 import ./filters { Filter, Filters }
 import ./messages { Departure, Reply, Request }
-import ./records { Change, Edit, Id, Origin, Record, Records, assign }
+import ./records { Change, Edit, Fields, Id, Origin, Record, Records, assign }
 
 // A record as it looks with its unsent edits. An edit is "unsent" until it's acknowledged.
 pub data Draft { record: Record, is_deleted: Bool = false }
@@ -208,7 +208,7 @@ pub fn Device.receive(edit self, reply: Reply) -> News? {
   // All of this compares the reply with what the user saw before it.
   refused = refusals(@outbox, reply.outcomes)
   arrived = reply.arrivals.keys().filter(id => not @holds(id))
-  seen = reply.arrivals.filter_map((id, _) => (id, copy (try @record(id)).fields))
+  seen = @fields_at_stake(reply)
   leaving = reply.departures.filter((id, _) => @holds(id))
 
   patch(edit @confirmed, reply)
@@ -221,13 +221,16 @@ pub fn Device.receive(edit self, reply: Reply) -> News? {
   News {
     refused,
     arrived,
-    updated: seen.filter_map(((id, fields)) => if @record(id)?.fields == fields {
-      none
-    } else {
-      id
-    }),
+    updated: seen.keys().filter(id => @record(id) is some(record) and record.fields != seen[id]),
     departed: leaving.filter((id, _) => not @holds(id)),
   }
+}
+
+// Returns what the user sees of each record that the reply could change. That includes the drafts,
+// since an acknowledgement can uncover a copy that arrived earlier.
+fn Device.fields_at_stake(self, reply: Reply) -> Map<Id, Fields> {
+  ids = reply.arrivals.keys().filter(id => @confirmed.has(id)) + @drafts.keys()
+  Map.of(ids, id => (id, copy (@record(id) else panic("the device holds it")).fields))
 }
 
 fn refusals(outbox: [Edit], outcomes: [Outcome]) -> List<(Edit, Refusal)> {

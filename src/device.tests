@@ -90,3 +90,29 @@ test "a late reply can't bring back an evicted record" {
   _ = ann.sync(edit server)
   expect ann.receive(late) is none and not ann.holds(id("job/1"))
 }
+
+test "a user is told when a refusal uncovers the record that won the name" {
+  var (server, ann) = synced()
+  _ = server.edit_record(id("job/2"), :create(assignments("status=open by=office")))
+  reply = server.handle(ann.request())
+  ann.edit_record(id("job/2"), :create(assignments("by=ann")))
+  expect ann.receive(reply)?.updated == []
+  expect ann.record(id("job/2"))?.fields == fields("by=ann")
+
+  // The device already has the office's record, so this reply brings none.
+  expect ann.sync(edit server).updated == [id("job/2")]
+  expect ann.record(id("job/2"))?.fields == fields("status=open by=office")
+}
+
+test "a user is told when an acknowledgement uncovers someone's later edit" {
+  var (server, ann) = synced()
+  overtaken = ann.request()
+  ann.edit_record(id("job/1"), :update(assignments("note=ann")))
+  _ = server.handle(ann.request())
+  _ = server.edit_record(id("job/1"), :update(assignments("note=office")))
+  expect ann.receive(server.handle(overtaken))?.updated == []
+  expect ann.record(id("job/1"))?.fields == fields("status=open note=ann")
+
+  expect ann.sync(edit server).updated == [id("job/1")]
+  expect ann.record(id("job/1"))?.fields == fields("status=open note=office")
+}

@@ -5,6 +5,7 @@ import ./cluster { Cluster, Direction }
 import ./listing
 import ./plain { squeezed }
 import ./plain_cluster { PlainCluster }
+import ./runner
 import ./samples { id }
 
 data Trial { real: Cluster = Cluster(), model: PlainCluster = PlainCluster {}, rng: random.Rng }
@@ -64,7 +65,7 @@ fn Trial.move_message(edit self, name: Text, direction: Direction) {
     }
     (_, :to_device) => {
       news = @real.deliver_reply(name, at)
-      expect (news is not none) == @model.people[name].deliver_reply(at)
+      expect news.map(runner.news_phrases) == @model.people[name].deliver_reply(at)
     }
   }
 }

@@ -4,7 +4,7 @@ import ./plain { PlainDatabase, PlainEdit, PlainFilter, PlainFilters, PlainRecor
 
 // A request stands for all of a person's first `edit_count` edits.
 pub data PlainRequest { round: Int, edit_count: Int }
-pub data PlainReply { request: PlainRequest, slice: PlainRecords, changes: Int }
+pub data PlainReply { request: PlainRequest, slice: PlainRecords, deleted: Set<Text>, changes: Int }
 
 // The part of a device that a crash can take back.
 pub data Memory {
@@ -65,10 +65,10 @@ pub fn Person.send_request(edit self) {
   @requests.push(PlainRequest { round: @memory.round, edit_count: @edits.size })
 }
 
-// Returns false if the reply is stale.
-pub fn Person.deliver_reply(edit self, at: Int) -> Bool {
+// Returns what the user is told, or none if the reply is stale.
+pub fn Person.deliver_reply(edit self, at: Int) -> List<Text>? {
   reply = @replies.remove(at)
-  if reply.request.round != @memory.round { return false }
+  if reply.request.round != @memory.round { return none }
 
   // The unsent edits go on top of the slice, or of what the user saw if their record isn't in it.
   var shown = copy reply.slice
@@ -80,6 +80,15 @@ pub fn Person.deliver_reply(edit self, at: Int) -> Bool {
     shown[made.name].write(made)
   }
 
+  var news = List<Text>()
+  for number in @memory.acknowledged..reply.request.edit_count {
+    made = @edits[number]
+    if @refusals[number] is some(why) {
+      news.push("{made.verb.name} {made.name} was refused: {why}")
+    }
+  }
+
+  news.append(differences(@memory.shown, shown, reply.deleted))
   @memory = Memory {
     round: @memory.round + 1,
     acknowledged: reply.request.edit_count,
@@ -87,7 +96,22 @@ pub fn Person.deliver_reply(edit self, at: Int) -> Bool {
     changes_heard: reply.changes,
   }
 
-  true
+  news
+}
+
+fn differences(before: PlainRecords, after: PlainRecords, deleted: Set<Text>) -> List<Text> {
+  arrived = after.keys().sorted().filter(name => not before.has(name))
+  changed = after.keys()
+    .sorted()
+    .filter(name => before.has(name) and after[name].fields != before[name].fields)
+  gone = before.keys().sorted().filter(name => not after.has(name))
+  arrived.map(name => "{name} arrived")
+    + changed.map(name => "{name} changed")
+    + gone.map(name => if deleted.has(name) {
+      "{name} was deleted"
+    } else {
+      "{name} left the slice"
+    })
 }
 
 pub data PlainCluster {
@@ -104,7 +128,12 @@ pub fn PlainCluster.deliver_request(edit self, name: Text, at: Int) {
 
   // If the filters have changed since the request, the reply is stale whatever it holds.
   slice = @database.slice(person.filters)
-  person.replies.push(PlainReply { request, slice, changes: @database.changes })
+  person.replies.push(PlainReply {
+    request,
+    slice,
+    deleted: @database.deleted,
+    changes: @database.changes,
+  })
 }
 
 pub fn PlainCluster.is_settled(self, name: Text) -> Bool {

@@ -112,7 +112,7 @@ fn event_lines(event: Event) -> List<Text> {
   phrases.map(phrase => "[{event.tick}] {node_name(event.node)}: {phrase}")
 }
 
-fn news_phrases(news: News) -> List<Text> {
+pub fn news_phrases(news: News) -> List<Text> {
   refused = news.refused.map(
     ((made, reason)) => "{verb(made.change)} {made.id} was refused: {reason.message}"
   )
