@@ -3,7 +3,9 @@
 part proofs/cluster
 
 import ./database { Database, Outcome, changes_only_as_asked, follows }
-import ./device { Device, News, adds_one_edit, describes, patched, sets_one_filter }
+import ./device {
+  Device, News, adds_one_edit, describes, patched, sets_one_filter, tells_what_is_new,
+}
 import ./filters { Filter, Filters, is_in_slice }
 import ./messages { Reply, Request }
 import ./records { Change, Id, Record, Records }
@@ -208,6 +210,8 @@ pub fn Cluster.deliver_reply(edit self, name: Text, at: Size) -> News? {
     (result is some(news) and news.departed.has(id))
       == ((old @links)[name].device.holds(id) and not @links[name].device.holds(id))
   }
+
+  claim if result is some(news) { tells_what_is_new(news, was, @links[name].device) }
 
   edit link = @links[name]
   reply = link.replies.remove(at)

@@ -174,6 +174,28 @@ pub data News {
   departed: Map<Id, Departure>,
 }
 
+// Says that the news has just the records that are new to the user, and those that look different.
+pub spec fn tells_what_is_new(news: News, before: Device, after: Device) -> Bool {
+  every id: Id {
+    news.arrived.has(id) == (after.holds(id) and not before.holds(id))
+      and news.updated.has(id)
+        == (before.record(id) is some(was)
+          and after.record(id) is some(now)
+          and now.fields != was.fields)
+  }
+}
+
+// The edits that were refused, in order and each with its reason, if these are their outcomes.
+pub spec fn refused_among(edits: [Edit], outcomes: [Outcome]) -> [(Edit, Refusal)] {
+  outcome = outcomes.last() else return []
+  earlier = refused_among(edits, outcomes[..outcomes.size - 1])
+  if outcome is :refused(reason) and edits.get(outcomes.size - 1) is some(made) {
+    earlier + [(made, reason)]
+  } else {
+    earlier
+  }
+}
+
 // What a device has of one record from the server, once it has taken in the reply.
 pub spec fn patched(confirmed: Records, reply: Reply, id: Id) -> Record? {
   if reply.arrivals.has(id) { return reply.arrivals.get(id) }
@@ -203,6 +225,11 @@ pub fn Device.receive(edit self, reply: Reply) -> News? {
       }
   }
 
+  claim if result is some(news) {
+    tells_what_is_new(news, old self, self)
+      and news.refused == refused_among(old @outbox, reply.outcomes)
+  }
+
   if not @is_current(reply) { return none }
 
   // All of this compares the reply with what the user saw before it.
@@ -218,22 +245,37 @@ pub fn Device.receive(edit self, reply: Reply) -> News? {
   @outbox.remove_range(0, reply.outcomes.size)
   rebase(edit @drafts, @outbox, @confirmed)
 
-  News {
-    refused,
-    arrived,
-    updated: seen.keys().filter(id => @record(id) is some(record) and record.fields != seen[id]),
-    departed: leaving.filter((id, _) => not @holds(id)),
+  prove every id: Id {
+    if (old self).holds(id) and @holds(id) and not seen.has(id) {
+      identical(@record(id), (old self).record(id))
+    }
   }
+
+  updated = seen.keys().filter(id => @record(id) is some(record) and record.fields != seen[id])
+  prove every id: Id {
+    updated.has(id) == (seen.has(id) and @record(id) is some(record) and record.fields != seen[id])
+  }
+
+  News { refused, arrived, updated, departed: leaving.filter((id, _) => not @holds(id)) }
 }
 
 // Returns what the user sees of each record that the reply could change. That includes the drafts,
 // since an acknowledgement can uncover a copy that arrived earlier.
 fn Device.fields_at_stake(self, reply: Reply) -> Map<Id, Fields> {
+  claim every id: Id {
+    identical(
+      result.get(id),
+      if @drafts.has(id) or reply.arrivals.has(id) { @record(id)?.fields } else { none },
+    )
+  }
+
   ids = reply.arrivals.keys().filter(id => @confirmed.has(id)) + @drafts.keys()
   Map.of(ids, id => (id, copy (@record(id) else panic("the device holds it")).fields))
 }
 
 fn refusals(outbox: [Edit], outcomes: [Outcome]) -> List<(Edit, Refusal)> {
+  claim result == refused_among(outbox, outcomes)
+
   var refused = List<(Edit, Refusal)>()
   for at, outcome in outcomes {
     if outcome is :refused(reason) { refused.push((outbox[at], reason)) }
