@@ -2,14 +2,16 @@
 // happen. Nothing here chooses what happens next, so the claims hold for every order of events.
 part proofs/cluster
 
-import ./database { Database, Outcome, changes_only_as_asked, follows }
+import ./database {
+  Database, Outcome, changes_only_as_asked, edits_by, follows, is_given, outcomes_for,
+}
 import ./device {
   Device, News, adds_one_edit, describes, patched, sets_one_filter, tells_what_is_new,
 }
 import ./filters { Filter, Filters, is_in_slice }
 import ./messages { Reply, Request }
 import ./records { Change, Id, Record, Records }
-import ./server { Server, answers }
+import ./server { Server, answers, is_office_edit }
 
 // One device, and the messages that are on their way from it and to it.
 pub data Link {
@@ -31,6 +33,16 @@ pub type Cluster {
 }
   claim every name, link in @links { link.device.name == name and is_sound(link, @server) }
   claim every name: Text { @links.has(name) or @server.handled(name) == 0 }
+
+  // What the database has had from a device is its user's first edits, once each and in order.
+  claim every name, link in @links {
+    edits_by(@server.database.history, :device(name)).is_prefix_of(link.device.history)
+  }
+
+  // Only the office makes edits in its own name.
+  claim every method except [edit_on_server] {
+    edits_by(@server.database.history, :server) == edits_by(old @server.database.history, :server)
+  }
 
   // Only a device's user makes edits or changes its filters. This covers steps that are added
   // later.
@@ -91,11 +103,7 @@ pub fn Cluster.is_settled(self, name: Text) -> Bool {
 
 pub fn Cluster.edit_on_server(edit self, id: Id, change: Change) -> Outcome {
   claim identical(@links, old @links)
-  claim @server.database.history.last() is some(made)
-    and made.id == id
-    and made.change == change
-    and @server.database.history == old @server.database.history + [made]
-    and changes_only_as_asked(old @server.database, @server.database, [made])
+  claim is_office_edit(old @server.database, @server.database, id, change, result)
 
   spec before = @server
   outcome = @server.edit_record(id, change)
@@ -167,7 +175,12 @@ pub fn Cluster.deliver_request(edit self, name: Text, at: Size) {
   spec made = (old @links)[name].device.history
   spec from = (old @server).handled(name)
   claim from <= @server.handled(name) <= made.size
-  claim @server.database.history == old @server.database.history + made[from..@server.handled(name)]
+  claim is_given(
+    old @server.database,
+    @server.database,
+    :device(name),
+    made[from..@server.handled(name)],
+  )
   claim changes_only_as_asked(
     old @server.database,
     @server.database,

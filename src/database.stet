@@ -1,5 +1,5 @@
 // The company's whole database, which only the server has.
-import ./records { Change, Edit, Id, Record, Records, assign, assigned }
+import ./records { Change, Edit, Id, Node, Record, Records, assign, assigned }
 
 pub table Refusal | message: Str {
   name_taken      | "the name is taken"
@@ -10,15 +10,45 @@ pub table Refusal | message: Str {
 
 pub type Outcome = accepted | refused(Refusal)
 
+// An edit that the database was given, who it came from, and what became of it.
+pub data Ruling { author: Node, made: Edit, outcome: Outcome }
+
 pub type Database {
   pub readonly records: Records = Map(),
   pub readonly deleted: Set<Id> = Set(),  // Kept so that an old reference never finds a new record.
   pub readonly version: Size = 0,  // The number of edits that have been accepted.
-  pub readonly history: ProofOnly<List<Edit>> = proof_only([]),  // Every edit given to `apply`.
+  pub readonly history: ProofOnly<List<Ruling>> = proof_only([]),  // Every call of `apply`.
 }
   claim every id, record in @records { record.version <= @version and not @deleted.has(id) }
 
 pub fn Database.new() -> Database { Database {} }
+
+// Says whether any record has ever had this name.
+pub spec fn has_known(database: Database, id: Id) -> Bool {
+  database.records.has(id) or database.deleted.has(id)
+}
+
+// The edits that the database has had from one author, in order.
+pub spec fn edits_by(history: [Ruling], author: Node) -> [Edit] {
+  history.filter(ruling => ruling.author == author).map(ruling => ruling.made)
+}
+
+// What became of each of those edits.
+pub spec fn outcomes_for(history: [Ruling], author: Node) -> [Outcome] {
+  history.filter(ruling => ruling.author == author).map(ruling => ruling.outcome)
+}
+
+// Says that the database has been given just these edits in between, and all by this author.
+pub spec fn is_given(earlier: Database, later: Database, author: Node, edits: [Edit]) -> Bool {
+  earlier.history.is_prefix_of(later.history)
+    and later.history.size == earlier.history.size + edits.size
+    and edits_by(later.history, author) == edits_by(earlier.history, author) + edits
+    and every other: Node {
+      other == author
+        or (edits_by(later.history, other) == edits_by(earlier.history, other)
+          and outcomes_for(later.history, other) == outcomes_for(earlier.history, other))
+    }
+}
 
 // Says that `later` can come after `earlier`: whatever has changed in between has a new version.
 pub spec fn follows(earlier: Database, later: Database) -> Bool {
@@ -53,7 +83,7 @@ fn Database.refusal(self, asked: Edit) -> Refusal? {
   if record.origin == asked.origin { none } else { :other_record }
 }
 
-pub fn Database.apply(edit self, asked: Edit) -> Outcome {
+pub fn Database.apply(edit self, author: Node, asked: Edit) -> Outcome {
   // A create needs a name that's never been used. Other edits need the record they were meant for.
   claim (result is :accepted)
     == if asked.change is :create(_) {
@@ -62,7 +92,19 @@ pub fn Database.apply(edit self, asked: Edit) -> Outcome {
       (old @records).get(asked.id) is some(record) and record.origin == asked.origin
     }
 
-  claim if result is :refused(_) { identical(@records, old @records) }
+  // A refusal changes nothing, and its reason is true.
+  claim if result is :refused(reason) {
+    identical(@records, old @records)
+      and identical(@deleted, old @deleted)
+      and (asked.change is :create(_)) == (reason is :name_taken)
+      and match reason {
+        :name_taken => has_known(self, asked.id)
+        :was_deleted => @deleted.has(asked.id)
+        :no_record => not has_known(self, asked.id)
+        :other_record => @records.get(asked.id) is some(record) and record.origin != asked.origin
+      }
+  }
+
   claim if result is :accepted {
     match asked.change {
       :create(assignments) | :update(assignments) => @records.get(asked.id) is some(record)
@@ -78,10 +120,13 @@ pub fn Database.apply(edit self, asked: Edit) -> Outcome {
   claim changes_only_as_asked(old self, self, [asked])
   claim every id in old @deleted { @deleted.has(id) }
   claim follows(old self, self)
-  claim @history == old @history + [asked]
+  claim @history == old @history + [Ruling { author, made: asked, outcome: result }]
+  claim is_given(old self, self, author, [asked])
+  claim outcomes_for(@history, author) == outcomes_for(old @history, author) + [result]
 
-  @history = proof_only(@history + [asked])
-  if @refusal(asked) is some(reason) { return :refused(reason) }
+  outcome: Outcome = if @refusal(asked) is some(reason) { :refused(reason) } else { :accepted }
+  @history = proof_only(@history + [Ruling { author, made: asked, outcome }])
+  if outcome is :refused(_) { return outcome }
 
   @version += 1
   match asked.change {

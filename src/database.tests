@@ -2,7 +2,7 @@ import ./records { Origin }
 import ./samples { assignments, fields, id }
 
 fn Database.try_edit(edit self, origin: Origin, change: Change) -> Outcome {
-  @apply(Edit { id: id("job/1"), origin, change })
+  @apply(:server, Edit { id: id("job/1"), origin, change })
 }
 
 test "edits to different fields merge, and the last edit to a field wins" {

@@ -4,9 +4,9 @@ import random
 import ./device { Obstacle }
 import ./listing
 import ./plain { PlainDatabase, PlainEdit, PlainFilters, people, squeezed }
-import ./records { Origin }
+import ./records { Node, Origin }
 import ./samples { assignments, id }
-import ./simulation { Faults, Node, Simulation, Unavailable }
+import ./simulation { Faults, Simulation, Unavailable }
 
 data Person { edits: List<PlainEdit> = [], applied: Size = 0, filters: PlainFilters = Map() }
 data Model { database: PlainDatabase = PlainDatabase {}, people: Map<Text, Person> = Map() }

@@ -12,6 +12,8 @@ pub Id is Shown {
 pub type Value = text(Text) | reference(Id)
 pub type Fields = Map<Text, Value>
 
+pub type Node = server | device(Text)
+
 // Who created a record. Two devices that are offline may choose the same name, and this keeps the
 // edits that were meant for the loser's record away from the winner's.
 pub type Origin = server | device(name: Text, edit_number: Size)

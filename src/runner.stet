@@ -2,9 +2,9 @@
 import ./database { Refusal }
 import ./device { News, Obstacle }
 import ./listing
-import ./records { Change, Id }
+import ./records { Change, Id, Node }
 import ./script { Command, Line }
-import ./simulation { Event, Node, Simulation, Unavailable }
+import ./simulation { Event, Simulation, Unavailable }
 
 type NoSuchFilter { name: Text }
 

@@ -1,7 +1,7 @@
 // Reads a script, which has one command on each line. README.md lists them.
 import ./filters { Filter }
-import ./records { Change, Id }
-import ./simulation { Faults, Node, Percent }
+import ./records { Change, Id, Node }
+import ./simulation { Faults, Percent }
 import ./syntax { Mistake, expected, parse_assignment, parse_condition, parse_id, parse_name }
 
 pub type Command =

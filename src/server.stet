@@ -1,9 +1,9 @@
 // The rules that the server follows. Each method is one transaction, which has to be saved before
 // its result is sent.
-import ./database { Database, Outcome, changes_only_as_asked, follows }
+import ./database { Database, Outcome, changes_only_as_asked, follows, is_given, outcomes_for }
 import ./filters { is_in_slice, slice_of }
 import ./messages { Departure, Reply, Request }
-import ./records { Change, Edit, Id, Origin, Record, Records }
+import ./records { Change, Edit, Id, Node, Origin, Record, Records }
 
 pub type Server {
   pub readonly database: Database = Database(),
@@ -11,6 +11,10 @@ pub type Server {
   // The outcome of every edit from each device, in order, so that a repeat gets the same answer.
   pub readonly outcomes: Map<Text, List<Outcome>> = Map(),
 }
+  // What's kept for a repeat is what the database made of each edit when it was applied.
+  claim every device: Text {
+    (@outcomes.get(device) else []) == outcomes_for(@database.history, :device(device))
+  }
 
 pub fn Server.new() -> Server { Server {} }
 
@@ -50,7 +54,7 @@ pub fn Server.handle(edit self, request: Request) -> Reply {
 
   // Each edit is applied once and in order, and nothing else changes the database.
   spec fresh = fresh_edits(request, (old self).handled(request.device))
-  claim @database.history == old @database.history + fresh
+  claim is_given(old @database, @database, :device(request.device), fresh)
   claim changes_only_as_asked(old @database, @database, fresh)
   claim follows(old @database, @database)
   claim @handled(request.device) == (old self).handled(request.device) + fresh.size
@@ -60,6 +64,13 @@ pub fn Server.handle(edit self, request: Request) -> Reply {
 
   claim result.round == request.round and result.version == @database.version
   claim result.outcomes.size == request.edits.size
+
+  // Each edit gets its own outcome, whether it's fresh or a repeat.
+  claim result.outcomes
+    == outcomes_for(@database.history, :device(request.device))[
+      request.acknowledged..request.acknowledged + request.edits.size
+    ]
+
   claim answers(result, request, @database.records)
   claim every id, departure in result.departures {
     (departure is :evicted) == @database.records.has(id)
@@ -67,7 +78,7 @@ pub fn Server.handle(edit self, request: Request) -> Reply {
 
   edit outcomes = @outcomes.get_or_insert(request.device, [])
   repeats = min(outcomes.size - request.acknowledged, request.edits.size)
-  outcomes.append(apply_all(edit @database, request.edits[repeats..]))
+  outcomes.append(apply_all(edit @database, :device(request.device), request.edits[repeats..]))
 
   slice = slice_of(@database.records, request.filters)
   Reply {
@@ -79,12 +90,14 @@ pub fn Server.handle(edit self, request: Request) -> Reply {
   }
 }
 
-fn apply_all(edit database: Database, edits: [Edit]) -> List<Outcome> {
-  claim result.size == edits.size and database.history == old database.history + edits
+fn apply_all(edit database: Database, author: Node, edits: [Edit]) -> List<Outcome> {
+  claim result.size == edits.size and is_given(old database, database, author, edits)
+  claim outcomes_for(database.history, author)
+    == outcomes_for(old database.history, author) + result
   claim changes_only_as_asked(old database, database, edits) and follows(old database, database)
 
   var outcomes = List<Outcome>()
-  for asked in edits { outcomes.push(database.apply(asked)) }
+  for asked in edits { outcomes.push(database.apply(author, asked)) }
 
   outcomes
 }
@@ -106,15 +119,27 @@ fn departures(request: Request, slice: Set<Id>, records: Records) -> Map<Id, Dep
   Map.of(outside, id => (id, if records.has(id) { Departure.evicted } else { Departure.deleted }))
 }
 
+// Says that the database has been given just this edit, by the office, and with this outcome.
+pub spec fn is_office_edit(
+  earlier: Database,
+  later: Database,
+  id: Id,
+  change: Change,
+  outcome: Outcome,
+) -> Bool {
+  later.history.last() is some(ruling)
+    and ruling.made.id == id
+    and ruling.made.change == change
+    and ruling.outcome == outcome
+    and is_given(earlier, later, :server, [ruling.made])
+    and changes_only_as_asked(earlier, later, [ruling.made])
+}
+
 // Makes an edit at the server itself, as someone in the office would.
 pub fn Server.edit_record(edit self, id: Id, change: Change) -> Outcome {
   claim follows(old @database, @database) and identical(@outcomes, old @outcomes)
-  claim @database.history.last() is some(made)
-    and made.id == id
-    and made.change == change
-    and @database.history == old @database.history + [made]
-    and changes_only_as_asked(old @database, @database, [made])
+  claim is_office_edit(old @database, @database, id, change, result)
 
   origin: Origin = @database.records.get(id)?.origin else :server
-  @database.apply(Edit { id, origin, change })
+  @database.apply(:server, Edit { id, origin, change })
 }

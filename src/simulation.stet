@@ -4,7 +4,7 @@ import ./cluster { Cluster, Direction }
 import ./database { Outcome }
 import ./device { News }
 import ./filters { Filter }
-import ./records { Change, Id }
+import ./records { Change, Id, Node }
 
 // A message takes at least a tick, so this leaves time for a request and its reply.
 const ticks_between_requests = 3
@@ -22,7 +22,6 @@ pub data Faults {
   crash: Percent = 0,   // for each device and the server, at each tick
 }
 
-pub type Node = server | device(Text)
 pub type Happening = went_offline | came_online | crashed | restarted | heard(News)
 pub data Event { tick: Size, node: Node, happening: Happening }
 
