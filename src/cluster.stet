@@ -6,7 +6,8 @@ import ./database {
   Database, Outcome, changes_only_as_asked, edits_by, follows, is_given, outcomes_for,
 }
 import ./device {
-  Device, News, adds_one_edit, describes, patched, sets_one_filter, tells_what_is_new,
+  Device, News, adds_one_edit, describes, patched, refused_among, sets_one_filter,
+  tells_what_is_new,
 }
 import ./filters { Filter, Filters, is_in_slice }
 import ./messages { Reply, Request }
@@ -199,6 +200,24 @@ pub fn Cluster.deliver_request(edit self, name: Text, at: Size) {
   @links[name].replies.push(reply)
 }
 
+// Says that the news tells a device's user all that has happened to it since it `was` so, and
+// nothing else.
+pub spec fn is_true_news(news: News, was: Device, cluster: Cluster) -> Bool {
+  cluster.links.get(was.name)?.device is some(now)
+    and tells_what_is_new(news, was, now)
+    and (every id: Id {
+      news.departed.has(id) == (was.holds(id) and not now.holds(id))
+    })
+    and tells_refusals(news, was, now, cluster.server.database)
+}
+
+// The user hears of just those newly acknowledged edits that the database refused, and why.
+pub spec fn tells_refusals(news: News, was: Device, now: Device, database: Database) -> Bool {
+  outcomes = outcomes_for(database.history, :device(was.name))
+  was.acknowledged <= now.acknowledged <= outcomes.size
+    and news.refused == refused_among(was.outbox, outcomes[was.acknowledged..now.acknowledged])
+}
+
 // The device takes in one of the replies that are on their way. Returns none if it's stale.
 pub fn Cluster.deliver_reply(edit self, name: Text, at: Size) -> News? {
   require @links.has(name) and at < @links[name].replies.size
@@ -218,13 +237,7 @@ pub fn Cluster.deliver_reply(edit self, name: Text, at: Size) -> News? {
   claim @links[name].device.acknowledged <= @server.handled(name)
   claim @links[name].device.history == (old @links)[name].device.history
 
-  // The user is told of each record that goes, and of no other.
-  claim every id: Id {
-    (result is some(news) and news.departed.has(id))
-      == ((old @links)[name].device.holds(id) and not @links[name].device.holds(id))
-  }
-
-  claim if result is some(news) { tells_what_is_new(news, was, @links[name].device) }
+  claim if result is some(news) { is_true_news(news, was, self) }
 
   edit link = @links[name]
   reply = link.replies.remove(at)
@@ -243,6 +256,7 @@ pub fn Cluster.sync(edit self, name: Text) -> News {
 
   // Whatever has happened before, one exchange that gets through settles a device.
   claim @links.has(name) and @is_settled(name)
+  claim is_true_news(result, (old @links)[name].device, self)
   claim leaves_others_alone(old self, self, name)
 
   @send_request(name)

@@ -58,6 +58,8 @@ pub fn Server.handle(edit self, request: Request) -> Reply {
   claim changes_only_as_asked(old @database, @database, fresh)
   claim follows(old @database, @database)
   claim @handled(request.device) == (old self).handled(request.device) + fresh.size
+  claim outcomes_for(old @database.history, :device(request.device))
+    .is_prefix_of(outcomes_for(@database.history, :device(request.device)))
   claim every other: Text {
     other == request.device or @handled(other) == (old self).handled(other)
   }

@@ -43,6 +43,10 @@ spec fn is_sound_request(request: Request, device: Device, server: Server) -> Bo
     }
 }
 
+spec fn outcomes_of(device: Device, server: Server) -> [Outcome] {
+  outcomes_for(server.database.history, :device(device.name))
+}
+
 // A reply that the device would accept leaves it sound, and accounts for each record that goes.
 spec fn is_sound_reply(reply: Reply, device: Device, server: Server) -> Bool {
   database = server.database
@@ -50,6 +54,10 @@ spec fn is_sound_reply(reply: Reply, device: Device, server: Server) -> Bool {
     and if reply.round == device.round {
       device.acknowledged + reply.outcomes.size <= server.handled(device.name)
         and reply.outcomes.size <= device.outbox.size
+        and reply.outcomes
+          == outcomes_of(device, server)[
+            device.acknowledged..device.acknowledged + reply.outcomes.size
+          ]
         and are_true_copies(reply.arrivals, database)
         and (every at in 0..reply.outcomes.size {
           id = device.outbox[at].id
@@ -89,6 +97,7 @@ proof fn server_moves_on(link: Link, before: Server, after: Server) {
   require before.handled(link.device.name)
     <= after.handled(link.device.name)
     <= link.device.history.size
+  require outcomes_of(link.device, before).is_prefix_of(outcomes_of(link.device, after))
   claim is_sound(link, after)
 }
 
@@ -125,5 +134,7 @@ proof fn reply_is_sound(reply: Reply, request: Request, device: Device, server: 
   require reply.round == request.round and reply.version == server.database.version
   require reply.outcomes.size == request.edits.size
   require request.acknowledged + request.edits.size <= server.handled(device.name)
+  require reply.outcomes
+    == outcomes_of(device, server)[request.acknowledged..request.acknowledged + request.edits.size]
   claim is_sound_reply(reply, device, server)
 }
