@@ -3,15 +3,16 @@
 part proofs/cluster
 
 import ./database {
-  Database, Outcome, changes_only_as_asked, edits_by, follows, is_given, outcomes_for,
+  Database, Outcome, changes_only_as_asked, deletes, edits_by, follows, has_known, is_given,
+  outcomes_for,
 }
 import ./device {
   Device, News, adds_one_edit, describes, patched, refused_among, sets_one_filter,
   tells_what_is_new,
 }
 import ./filters { Filter, Filters, is_in_slice }
-import ./messages { Reply, Request }
-import ./records { Change, Id, Record, Records }
+import ./messages { Departure, Reply, Request }
+import ./records { Change, Edit, Id, Record, Records }
 import ./server { Server, answers, is_office_edit }
 
 // One device, and the messages that are on their way from it and to it.
@@ -130,6 +131,8 @@ pub fn Cluster.edit_on_device(edit self, name: Text, id: Id, change: Change) {
   spec before = @links[name]
   @links[name].device.edit_record(id, change)
 
+  proof edit_names_a_real_record(before.device, @links[name].device, id, change, @server)
+
   // A longer outbox leaves the messages that are on their way as good as they were.
   proof outbox_grows(before, @links[name].device, @server)
 }
@@ -208,7 +211,39 @@ pub spec fn is_true_news(news: News, was: Device, cluster: Cluster) -> Bool {
     and (every id: Id {
       news.departed.has(id) == (was.holds(id) and not now.holds(id))
     })
+    and now.version is some(version)
+    and are_true_departures(news.departed, version, cluster.server.database)
+    and (every id, departure in news.departed {
+      if departure is :deleted { was_deleted_by_someone(id, cluster) }
+    })
     and tells_refusals(news, was, now, cluster.server.database)
+}
+
+// Says that a record that's called deleted is, and that one that's called evicted was still there
+// at this version of the database. It may have been deleted since.
+pub spec fn are_true_departures(
+  departures: Map<Id, Departure>,
+  version: Int,
+  database: Database,
+) -> Bool {
+  every id, departure in departures {
+    match departure {
+      :deleted => database.deleted.has(id)
+      :evicted =>
+        database.records.has(id) or (version < database.version and database.deleted.has(id))
+    }
+  }
+}
+
+// Says that the database accepted a delete of this record from the office or from a device's user.
+pub spec fn was_deleted_by_someone(id: Id, cluster: Cluster) -> Bool {
+  any ruling in cluster.server.database.history {
+    deletes(ruling, id) and match ruling.author {
+      :server => true
+      :device(name) =>
+        cluster.links.get(name) is some(link) and link.device.history.has(ruling.made)
+    }
+  }
 }
 
 // The user hears of just those newly acknowledged edits that the database refused, and why.
@@ -247,6 +282,10 @@ pub fn Cluster.deliver_reply(edit self, name: Text, at: Size) -> News? {
 
   // A reply that's accepted starts a new round, which makes every other message stale.
   proof if news is not none { reply_is_taken_in(reply, before, link.device, @server) }
+  prove every id in @server.database.deleted { was_deleted_by_someone(id, self) } by {
+    only_people_delete(self, id)
+  }
+
   news
 }
 

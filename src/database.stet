@@ -21,6 +21,15 @@ pub type Database {
 }
   claim every id, record in @records { record.version <= @version and not @deleted.has(id) }
 
+  // A record counts as deleted just if a delete of it was accepted.
+  claim every id: Id {
+    @deleted.has(id) == any ruling in @history { deletes(ruling, id) }
+  }
+
+pub spec fn deletes(ruling: Ruling, id: Id) -> Bool {
+  ruling.made.id == id and ruling.made.change is :delete and ruling.outcome is :accepted
+}
+
 pub fn Database.new() -> Database { Database {} }
 
 // Says whether any record has ever had this name.
@@ -50,9 +59,12 @@ pub spec fn is_given(earlier: Database, later: Database, author: Node, edits: [E
     }
 }
 
-// Says that `later` can come after `earlier`: whatever has changed in between has a new version.
+// Says that `later` can come after `earlier`: whatever has changed in between has a new version,
+// no name is forgotten, and no deleted record comes back.
 pub spec fn follows(earlier: Database, later: Database) -> Bool {
   later.version >= earlier.version
+    and (every id in earlier.deleted { later.deleted.has(id) })
+    and (every id, _ in earlier.records { has_known(later, id) })
     and (if later.version == earlier.version { identical(later.records, earlier.records) })
     and every id, record in later.records {
       record.version > earlier.version or identical(earlier.records.get(id), later.records.get(id))
@@ -118,7 +130,7 @@ pub fn Database.apply(edit self, author: Node, asked: Edit) -> Outcome {
   }
 
   claim changes_only_as_asked(old self, self, [asked])
-  claim every id in old @deleted { @deleted.has(id) }
+  claim if asked.change is :create(_) { has_known(self, asked.id) }
   claim follows(old self, self)
   claim @history == old @history + [Ruling { author, made: asked, outcome: result }]
   claim is_given(old self, self, author, [asked])

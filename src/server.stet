@@ -1,6 +1,8 @@
 // The rules that the server follows. Each method is one transaction, which has to be saved before
 // its result is sent.
-import ./database { Database, Outcome, changes_only_as_asked, follows, is_given, outcomes_for }
+import ./database {
+  Database, Outcome, changes_only_as_asked, follows, has_known, is_given, outcomes_for,
+}
 import ./filters { is_in_slice, slice_of }
 import ./messages { Departure, Reply, Request }
 import ./records { Change, Edit, Id, Node, Origin, Record, Records }
@@ -57,6 +59,10 @@ pub fn Server.handle(edit self, request: Request) -> Reply {
   claim is_given(old @database, @database, :device(request.device), fresh)
   claim changes_only_as_asked(old @database, @database, fresh)
   claim follows(old @database, @database)
+  claim every asked in fresh {
+    if asked.change is :create(_) { has_known(@database, asked.id) }
+  }
+
   claim @handled(request.device) == (old self).handled(request.device) + fresh.size
   claim outcomes_for(old @database.history, :device(request.device))
     .is_prefix_of(outcomes_for(@database.history, :device(request.device)))
@@ -97,6 +103,9 @@ fn apply_all(edit database: Database, author: Node, edits: [Edit]) -> List<Outco
   claim outcomes_for(database.history, author)
     == outcomes_for(old database.history, author) + result
   claim changes_only_as_asked(old database, database, edits) and follows(old database, database)
+  claim every asked in edits {
+    if asked.change is :create(_) { has_known(database, asked.id) }
+  }
 
   var outcomes = List<Outcome>()
   for asked in edits { outcomes.push(database.apply(author, asked)) }

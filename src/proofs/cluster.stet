@@ -9,16 +9,30 @@ spec fn wanted(records: Records, filters: Filters, id: Id) -> Record? {
 // A copy that has the server's version of a record has its contents too.
 spec fn are_true_copies(copies: Records, database: Database) -> Bool {
   every id, held in copies {
-    held.version <= database.version
+    has_known(database, id)
+      and held.version <= database.version
       and if database.records.get(id)?.version == held.version {
         identical(copies.get(id), database.records.get(id))
       }
   }
 }
 
+// The server has known the record that an edit names, or will have by the time it's handled that
+// edit. So a record that a request names can only be missing because it was deleted.
+spec fn names_real_records(edits: [Edit], handled: Int, database: Database) -> Bool {
+  every at in 0..edits.size {
+    has_known(database, edits[at].id) or any earlier in 0..=at {
+      earlier >= handled
+        and edits[earlier].id == edits[at].id
+        and edits[earlier].change is :create(_)
+    }
+  }
+}
+
 spec fn is_sound_device(device: Device, server: Server) -> Bool {
   database = server.database
   device.acknowledged <= server.handled(device.name) <= device.history.size
+    and names_real_records(device.history, server.handled(device.name), database)
     and are_true_copies(device.confirmed, database)
     and if device.version is some(version) {
       version <= database.version
@@ -59,6 +73,7 @@ spec fn is_sound_reply(reply: Reply, device: Device, server: Server) -> Bool {
             device.acknowledged..device.acknowledged + reply.outcomes.size
           ]
         and are_true_copies(reply.arrivals, database)
+        and are_true_departures(reply.departures, reply.version, database)
         and (every at in 0..reply.outcomes.size {
           id = device.outbox[at].id
           reply.departures.has(id) or patched(device.confirmed, reply, id) is not none
@@ -98,6 +113,11 @@ proof fn server_moves_on(link: Link, before: Server, after: Server) {
     <= after.handled(link.device.name)
     <= link.device.history.size
   require outcomes_of(link.device, before).is_prefix_of(outcomes_of(link.device, after))
+  require every at in before.handled(link.device.name)..after.handled(link.device.name) {
+    made = link.device.history[at]
+    if made.change is :create(_) { has_known(after.database, made.id) }
+  }
+
   claim is_sound(link, after)
 }
 
@@ -109,6 +129,7 @@ proof fn outbox_grows(link: Link, after: Device, server: Server) {
   require after.version == before.version and after.acknowledged == before.acknowledged
   require identical(after.filters, before.filters) and identical(after.confirmed, before.confirmed)
   require before.outbox.is_prefix_of(after.outbox) and before.history.is_prefix_of(after.history)
+  require names_real_records(after.history, server.handled(after.name), server.database)
 
   claim is_sound_state(after, link, server)
 }
@@ -136,5 +157,47 @@ proof fn reply_is_sound(reply: Reply, request: Request, device: Device, server: 
   require request.acknowledged + request.edits.size <= server.handled(device.name)
   require reply.outcomes
     == outcomes_of(device, server)[request.acknowledged..request.acknowledged + request.edits.size]
+  require every id, departure in reply.departures {
+    (departure is :evicted) == server.database.records.has(id)
+  }
+
   claim is_sound_reply(reply, device, server)
+}
+
+// A device only sets or deletes what it has from the server, or what an earlier edit named.
+proof fn edit_names_a_real_record(
+  before: Device,
+  after: Device,
+  id: Id,
+  change: Change,
+  server: Server,
+) {
+  spec handled = server.handled(before.name)
+
+  require is_sound_device(before, server) and adds_one_edit(before, after, id, change)
+  require change is :create(_)
+    or before.confirmed.has(id)
+    or any unsent in before.outbox { unsent.id == id }
+
+  claim names_real_records(after.history, handled, server.database)
+
+  if before.outbox.find_where(unsent => unsent.id == id) is some(at) {
+    prove before.history[before.acknowledged + at].id == id
+    prove after.history[before.acknowledged + at].id == id
+  }
+
+  prove after.history[before.history.size].id == id
+  prove every at in 0..before.history.size { after.history[at] == before.history[at] }
+}
+
+proof fn only_people_delete(cluster: Cluster, id: Id) {
+  spec history = cluster.server.database.history
+
+  require cluster.server.database.deleted.has(id)
+
+  claim was_deleted_by_someone(id, cluster)
+
+  if history.first_where(ruling => deletes(ruling, id)) is some(ruling) {
+    prove edits_by(history, ruling.author).has(ruling.made)
+  }
 }
