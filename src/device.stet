@@ -2,7 +2,7 @@
 import ./database { Outcome, Refusal }
 import ./filters { Filter, Filters }
 import ./messages { Departure, Reply, Request }
-import ./records { Change, Edit, Fields, Id, Origin, Record, Records, assign }
+import ./records { Assignment, Change, Edit, Fields, Id, Origin, Record, Records, assign }
 
 // A record as it looks with its unsent edits. An edit is "unsent" until it's acknowledged.
 pub data Draft { record: Record, is_deleted: Bool = false }
@@ -34,6 +34,49 @@ pub type Device {
     any unsent in @outbox { unsent.id == id }
   }
 
+  // A draft shows its unsent edits, and they're all meant for the record that it shows.
+  claim every id, draft in @drafts {
+    is_draft_of(draft, base_of(draft.record, id, @confirmed), @outbox, id)
+  }
+  claim every unsent in @outbox { @drafts.get(unsent.id)?.record.origin == unsent.origin }
+
+// The last thing that these edits write in one field of one record.
+pub spec fn last_write(edits: [Edit], id: Id, field: Text) -> Assignment? {
+  claim result is none or any made in edits { made.id == id }
+
+  last = try edits.last()
+  if last.id == id
+      and last.change is :create(assignments) | :update(assignments)
+      and assignments.last_where(one => one.field == field) is some(written) {
+    return written
+  }
+
+  last_write(edits[..edits.size - 1], id, field)
+}
+
+// Says that `shown` is `base` with what these edits write in it.
+pub spec fn is_overlaid(shown: Record, base: Record, edits: [Edit], id: Id) -> Bool {
+  shown.origin == base.origin and every field: Text {
+    shown.fields.get(field)
+      == if last_write(edits, id, field) is some(written) {
+        written.value
+      } else {
+        base.fields.get(field)
+      }
+  }
+}
+
+// Unsent edits go on top of the server's copy of their record. If the device has none, or the name
+// belongs to another record, they go on top of what the user has `seen`.
+pub spec fn base_of(seen: Record, id: Id, confirmed: Records) -> Record {
+  if confirmed.get(id) is some(held) and held.origin == seen.origin { held } else { seen }
+}
+
+spec fn is_draft_of(draft: Draft, base: Record, edits: [Edit], id: Id) -> Bool {
+  is_overlaid(draft.record, base, edits, id)
+    and draft.is_deleted == any made in edits { made.id == id and made.change is :delete }
+}
+
 pub fn Device.new(name: Str) -> Device { Device { name } }
 
 pub fn Device.holds(self, id: Id) -> Bool {
@@ -45,10 +88,18 @@ pub fn Device.holds(self, id: Id) -> Bool {
 
 // Returns the record as the device's user sees it.
 pub fn Device.record(self, id: Id) -> read Record? {
+  claim if any unsent in @outbox { unsent.id == id } {
+    result is some(shown) and is_overlaid(shown, base_of(shown, id, @confirmed), @outbox, id)
+  } else {
+    identical(result, @confirmed.get(id))
+  }
+
   if @drafts.get(id) is some(draft) { draft.record } else { @confirmed.get(id) }
 }
 
 pub fn Device.is_deleting(self, id: Id) -> Bool {
+  claim result == any unsent in @outbox { unsent.id == id and unsent.change is :delete }
+
   @drafts.get(id) is some(draft) and draft.is_deleted
 }
 
@@ -127,6 +178,20 @@ pub fn Device.edit_record(edit self, id: Id, change: Change) {
     == (not (old self).is_deleting(id) and (old self).holds(id) != (change is :create(_)))
   claim if fails { identical(self, old self) }
   claim if succeeds { adds_one_edit(old self, self, id, change) }
+
+  // The edit shows on top of what the user saw, and no other record looks any different.
+  claim if succeeds {
+    @record(id) is some(shown)
+      and if (old self).record(id) is some(seen) {
+        is_overlaid(shown, seen, @outbox[(old @outbox).size..], id)
+      } else {
+        is_overlaid(shown, Record { ..shown, fields: Map() }, @outbox[(old @outbox).size..], id)
+      }
+  }
+
+  claim every other: Id {
+    other == id or identical(@record(other), (old self).record(other))
+  }
 
   if @obstacle(id, change) is some(obstacle) { fail obstacle }
 
@@ -230,6 +295,13 @@ pub fn Device.receive(edit self, reply: Reply) -> News? {
       and news.refused == refused_among(old @outbox, reply.outcomes)
   }
 
+  // A record that's kept for its unsent edits loses no field that the server hasn't replaced.
+  claim every unsent in @outbox {
+    (old self).record(unsent.id) is some(seen)
+      and @record(unsent.id) is some(shown)
+      and is_overlaid(shown, base_of(seen, unsent.id, @confirmed), @outbox, unsent.id)
+  }
+
   if not @is_current(reply) { return none }
 
   // All of this compares the reply with what the user saw before it.
@@ -301,8 +373,22 @@ fn rebase(edit drafts: Map<Id, Draft>, outbox: [Edit], confirmed: Records) {
     drafts.has(id) == any unsent in outbox { unsent.id == id }
   }
 
+  claim every id, draft in drafts {
+    (old drafts).get(id) is some(kept)
+      and is_draft_of(draft, base_of(kept.record, id, confirmed), outbox, id)
+  }
+
   var rebased = Map<Id, Draft>()
-  for unsent in outbox {
+  for at, unsent in outbox {
+    invariant every id: Id {
+      rebased.has(id) == any made in outbox[..at] { made.id == id }
+    }
+
+    invariant every id, draft in rebased {
+      drafts.get(id) is some(kept)
+        and is_draft_of(draft, base_of(kept.record, id, confirmed), outbox[..at], id)
+    }
+
     edit draft = rebased.get_or_insert_by(unsent.id, () => {
       kept = drafts[unsent.id].record
       is_same = confirmed.get(unsent.id)?.origin == kept.origin

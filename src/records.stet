@@ -37,6 +37,13 @@ pub data Edit { id: Id, origin: Origin, change: Change }
 
 // What a field holds after the assignments, if it held `before`.
 pub spec fn assigned(before: Value?, assignments: [Assignment], field: Text) -> Value? {
+  claim result
+    == if assignments.last_where(one => one.field == field) is some(one) {
+      one.value
+    } else {
+      before
+    }
+
   last = assignments.last() else return before
   if last.field == field { return last.value }
   assigned(before, assignments[..assignments.size - 1], field)
