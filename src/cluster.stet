@@ -41,6 +41,11 @@ pub type Cluster {
     edits_by(@server.database.history, :device(name)).is_prefix_of(link.device.history)
   }
 
+  // A delete is final.
+  claim every method {
+    every id in old @server.database.deleted { @server.database.deleted.has(id) }
+  }
+
   // Only the office makes edits in its own name.
   claim every method except [edit_on_server] {
     edits_by(@server.database.history, :server) == edits_by(old @server.database.history, :server)

@@ -1,7 +1,7 @@
 // Drives a cluster one tick at a time, over a network whose faults are drawn from a seed.
 import random
-import ./cluster { Cluster, Direction }
-import ./database { Outcome }
+import ./cluster { Cluster, Direction, keeps_edits_and_filters }
+import ./database { Database, Outcome, edits_by }
 import ./device { News }
 import ./filters { Filter }
 import ./records { Change, Id, Node }
@@ -47,13 +47,39 @@ pub type Simulation {
   events: List<Event> = [],
   rng: random.Rng = random.new(0),
 }
+  claim reports_only_real_deletes(@events, @cluster.server.database)
+
+  // Neither time nor any fault makes an edit, loses one or changes a filter. `process` is left
+  // out because it lends an Uptime, which is no part of the cluster.
+  claim every method except [add_device, edit_on_device, set_filter, process] {
+    keeps_edits_and_filters(old @cluster, @cluster)
+  }
+
+  claim every method except [edit_on_server, process] {
+    edits_by(@cluster.server.database.history, :server)
+      == edits_by(old @cluster.server.database.history, :server)
+  }
+
+pub spec fn reports_only_real_deletes(events: [Event], database: Database) -> Bool {
+  every event in events {
+    if event.happening is :heard(news) {
+      every id, departure in news.departed {
+        if departure is :deleted { database.deleted.has(id) }
+      }
+    }
+  }
+}
 
 pub fn Simulation.new() -> Simulation { Simulation {} }
 
 pub fn Simulation.set_seed(edit self, seed: Int) { @rng = random.new(seed) }
 
 // Returns what has happened since the last call.
-pub fn Simulation.take_events(edit self) -> List<Event> { replace(edit @events, []) }
+pub fn Simulation.take_events(edit self) -> List<Event> {
+  claim reports_only_real_deletes(result, @cluster.server.database)
+
+  replace(edit @events, [])
+}
 
 pub fn Simulation.add_device(edit self, name: Text) {
   @cluster.add_device(name)
@@ -254,5 +280,10 @@ fn Simulation.downtime(edit self) -> Uptime {
 }
 
 fn Simulation.report(edit self, node: Node, take happening: Happening) {
+  proved require reports_only_real_deletes(
+    [Event { tick: @now, node, happening }],
+    @cluster.server.database,
+  )
+
   @events.push(Event { tick: @now, node, happening })
 }
