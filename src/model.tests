@@ -1,14 +1,19 @@
 // Checks the rules in NOTES.md against a plain model, while three devices and the server all edit a
 // few records through every kind of fault.
 import random
-import ./device { Obstacle }
+import ./device { Device, Obstacle }
 import ./listing
 import ./plain { PlainDatabase, PlainEdit, PlainFilters, people, squeezed }
 import ./records { Node, Origin }
-import ./samples { assignments, id }
-import ./simulation { Faults, Simulation, Unavailable }
+import ./samples { assignments, id, names }
+import ./simulation { Event, Faults, Simulation, Unavailable }
 
-data Person { edits: List<PlainEdit> = [], applied: Size = 0, filters: PlainFilters = Map() }
+data Person {
+  edits: List<PlainEdit> = [],
+  refusals: List<Text?> = [],
+  filters: PlainFilters = Map(),
+}
+
 data Model { database: PlainDatabase = PlainDatabase {}, people: Map<Text, Person> = Map() }
 data Trial { world: Simulation, model: Model, rng: random.Rng }
 
@@ -51,12 +56,10 @@ fn Trial.take_step(edit self) {
 // Within a tick, the server hears from the devices in the order that they were added.
 fn Trial.catch_up(edit self) {
   for person in people {
-    handled = @world.cluster.server.handled(person)
-    for made in copy @model.people[person].edits[@model.people[person].applied..handled] {
-      _ = @model.database.apply(made)
+    edit state = @model.people[person]
+    for made in state.edits[state.refusals.size..@world.cluster.server.handled(person)] {
+      state.refusals.push(@model.database.apply(made))
     }
-
-    @model.people[person].applied = handled
   }
 }
 
@@ -66,7 +69,7 @@ fn Trial.check_rules(edit self) {
 
   for person, state in @model.people {
     device = @world.cluster.links[person].device
-    expect device.acknowledged <= state.applied
+    expect device.acknowledged <= state.refusals.size
     unsent = state.edits[device.acknowledged..]
     for made in unsent {
       expect device.record(id(made.name))?.origin == made.identity
@@ -90,8 +93,8 @@ fn Trial.check_rules(edit self) {
 }
 
 // `was_current` says that the replies were made in this very step, as they are by `sync`.
-fn Trial.check_departures(edit self, was_current: Bool) {
-  for event in @world.take_events() {
+fn Trial.check_departures(self, events: [Event], was_current: Bool) {
+  for event in events {
     :heard(news) = event.happening else continue
     for name, departure in news.departed {
       // A record may be deleted while its eviction is on the way, but the reverse can't happen.
@@ -99,6 +102,49 @@ fn Trial.check_departures(edit self, was_current: Bool) {
         expect @model.database.deleted.has("{name}") == (departure is :deleted)
       }
     }
+  }
+}
+
+// The events have to account for all that the network did to a device, and for nothing else.
+fn Trial.check_news(self, events: [Event], person: Text, was: Device) {
+  now = @world.cluster.links[person].device
+  own = events.filter(event => event.node == :device(person))
+
+  // The user's own edits aren't news.
+  state = @model.people[person]
+  if was.acknowledged + was.outbox.size < state.edits.size { return }
+
+  // A crash undoes the reply of its tick, unless the device has saved that to send a request.
+  if own.any(event => event.happening is :crashed) and now.round == was.round {
+    expect listing.of_device(now) == listing.of_device(was)
+    return
+  }
+
+  heard = own.filter_map(event => if event.happening is :heard(news) { news } else { none })
+  var refused = List<Text>()
+  for number in was.acknowledged..now.acknowledged {
+    if state.refusals[number] is some(why) { refused.push("{state.edits[number].name}: {why}") }
+  }
+
+  expect heard.flat_map(news => news.refused.map(((made, why)) => "{made.id}: {why.message}"))
+    == refused
+
+  all = plain.record_names.map(name => id(name))
+  expect names(heard.flat_map(news => copy news.arrived))
+    == names(all.filter(one => now.holds(one) and not was.holds(one)))
+  expect names(heard.flat_map(news => news.departed.keys()))
+    == names(all.filter(one => was.holds(one) and not now.holds(one)))
+  expect names(heard.flat_map(news => copy news.updated)) == names(all.filter(one => {
+    was.holds(one) and now.holds(one) and was.record(one)?.fields != now.record(one)?.fields
+  }))
+}
+
+fn Trial.check_step(edit self, before: Simulation) {
+  @check_rules()
+  events = @world.take_events()
+  @check_departures(events, was_current: @world.now == before.now)
+  for person in people {
+    @check_news(events, person, before.cluster.links[person].device)
   }
 }
 
@@ -113,23 +159,22 @@ fn run_trial(seed: Int, faults: Faults, steps: Int) {
   }
 
   for _ in 0..steps {
-    before = trial.world.now
+    before = copy trial.world
     trial.take_step() catch Unavailable(_) {}
-    trial.check_rules()
-    trial.check_departures(was_current: trial.world.now == before)
+    trial.check_step(before)
   }
 
   // The devices' last edits can reach the server in different ticks, so the model follows each one.
   trial.world.faults = Faults {}
   for _ in 0..20 {
+    before = copy trial.world
     trial.world.tick()
-    trial.check_rules()
-    trial.check_departures(was_current: false)
+    trial.check_step(before)
   }
 
   for person in people {
     expect trial.world.cluster.is_settled(person)
-    expect trial.model.people[person].applied == trial.model.people[person].edits.size
+    expect trial.model.people[person].refusals.size == trial.model.people[person].edits.size
   }
 }
 

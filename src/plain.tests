@@ -9,7 +9,10 @@ pub const people: List<Text> = ["ann", "bob", "cy"]
 const kinds: List<Text> = ["job", "shop"]
 
 // There are few of everything, so that edits collide and references form chains and loops.
-const record_names: List<Text> = ["job/1", "job/2", "job/3", "job/4", "shop/1", "shop/2", "shop/3"]
+pub const record_names: List<Text> = [
+  "job/1", "job/2", "job/3", "job/4", "shop/1", "shop/2", "shop/3",
+]
+
 pub const filter_names: List<Text> = ["f", "g"]
 const field_names: List<Text> = ["a", "b"]
 const values: List<Text> = ["", "x", "y", "@job/1", "@job/2", "@shop/1", "@shop/2", "@shop/3"]
