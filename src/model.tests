@@ -164,6 +164,13 @@ fn run_trial(seed: Int, faults: Faults, steps: Int) {
     trial.check_step(before)
   }
 
+  // `settle` ends from here too. It takes three exchanges at most: one that's under way, one that
+  // brings in the last edits, and one that passes those on.
+  var settling = copy trial.world
+  settling.settle()
+  expect settling.now <= trial.world.now + 9
+  expect people.all(person => settling.cluster.is_settled(person))
+
   // The devices' last edits can reach the server in different ticks, so the model follows each one.
   trial.world.faults = Faults {}
   for _ in 0..20 {

@@ -47,3 +47,54 @@ test "settling leaves alone what was taken down on purpose" {
   world.settle()
   expect not world.ann_holds_job()
 }
+
+test "an outage or a crash that comes by chance lasts 1 to 8 ticks" {
+  var world = closing()
+  (faults, node) = each(
+    (Faults { outage: 20 }, Node.device("ann")),
+    (Faults { crash: 20 }, Node.device("ann")),
+    (Faults { crash: 20 }, Node.server),
+  )
+
+  world.faults = faults
+  for _ in 0..2000 { world.tick() }
+
+  var since = 0, lengths = Set<Int>()
+  for event in world.take_events().filter(one => one.node == node) {
+    if event.happening is :went_offline | :crashed { since = event.tick }
+    if event.happening is :came_online | :restarted { lengths.add(event.tick - since) }
+  }
+
+  expect lengths.keys().sorted() == [1, 2, 3, 4, 5, 6, 7, 8]
+}
+
+test "a repeated message really arrives twice, and counts once" {
+  var world = closing()
+  before = copy world.traffic
+  world.faults = Faults { repeat: 100 }
+  world.tick()
+  expect world.cluster.in_flight("ann", :to_server) == 2
+  world.tick()
+  expect world.cluster.in_flight("ann", :to_device) == 4
+  world.tick()
+  expect world.traffic.repeated == 3 and world.traffic.stale == before.stale + 3
+  expect world.cluster.server.database.version == 2 and world.cluster.is_settled("ann")
+}
+
+test "a server that crashes may have saved an edit that it never acknowledged" {
+  var handled = Set<Int>()
+  for seed in 0..20 {
+    var world = closing()
+    world.set_seed(seed)
+    world.tick()
+    world.faults = Faults { crash: 100 }
+    world.tick()
+    expect world.cluster.in_flight("ann", :to_device) == 0
+    handled.add(world.cluster.server.handled("ann"))
+
+    world.settle()
+    expect world.cluster.server.database.version == 2 and not world.ann_holds_job()
+  }
+
+  expect handled.keys().sorted() == [0, 1]
+}

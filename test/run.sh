@@ -40,3 +40,12 @@ expect_text err 'no such file or folder'
 
 expect_exit 0 "$PROGRAM" --help
 expect_text out usage
+
+# Output that can't be written is an error, on systems that have a device for trying that.
+if [ -w /dev/full ]; then
+  echo traffic > script
+  for command in 'run script' random; do
+    expect_exit 3 sh -c "\"\$PROGRAM\" $command > /dev/full"
+    expect_text err 'the output is incomplete'
+  done
+fi
