@@ -180,14 +180,6 @@ proof fn edit_names_a_real_record(
     or any unsent in before.outbox { unsent.id == id }
 
   claim names_real_records(after.history, handled, server.database)
-
-  if before.outbox.find_where(unsent => unsent.id == id) is some(at) {
-    prove before.history[before.acknowledged + at].id == id
-    prove after.history[before.acknowledged + at].id == id
-  }
-
-  prove after.history[before.history.size].id == id
-  prove every at in 0..before.history.size { after.history[at] == before.history[at] }
 }
 
 proof fn only_people_delete(cluster: Cluster, id: Id) {
