@@ -1,10 +1,11 @@
 // Drives a cluster one tick at a time, over a network whose faults are drawn from a seed.
 import random
-import ./cluster { Cluster, Direction, keeps_edits_and_filters }
+import ./cluster { Cluster, Direction, keeps_edits_and_filters, leaves_others_alone }
 import ./database { Database, Outcome, edits_by }
-import ./device { News }
+import ./device { News, adds_one_edit, sets_one_filter }
 import ./filters { Filter }
 import ./records { Change, Id, Node }
+import ./server { is_office_edit }
 
 // A message takes at least a tick, so this leaves time for a request and its reply.
 const ticks_between_requests = 3
@@ -82,22 +83,52 @@ pub fn Simulation.take_events(edit self) -> List<Event> {
 }
 
 pub fn Simulation.add_device(edit self, name: Text) {
+  claim leaves_others_alone(old @cluster, @cluster, name)
+
   @cluster.add_device(name)
   @statuses[name] = Status {}
 }
 
 pub fn Simulation.edit_on_server(edit self, id: Id, change: Change) -> Outcome {
+  claim succeeds == (old @server_process is :up)
+  claim if succeeds {
+    is_office_edit(old @cluster.server.database, @cluster.server.database, id, change, result)
+  } else {
+    identical(@cluster, old @cluster)
+  }
+
   @check_running(:server)
   @cluster.edit_on_server(id, change)
 }
 
 pub fn Simulation.edit_on_device(edit self, name: Text, id: Id, change: Change) {
+  claim if succeeds {
+    (old @statuses)[name].process is :up
+      and leaves_others_alone(old @cluster, @cluster, name)
+      and adds_one_edit((old @cluster.links)[name].device, @cluster.links[name].device, id, change)
+  } else {
+    keeps_edits_and_filters(old @cluster, @cluster)
+  }
+
   @check_running(:device(name))
   @cluster.edit_on_device(name, id, change)
   @statuses[name].next_request = @now
 }
 
 pub fn Simulation.set_filter(edit self, name: Text, filter_name: Str, filter: Filter?) {
+  claim succeeds == ((old @statuses)[name].process is :up)
+  claim if succeeds {
+    leaves_others_alone(old @cluster, @cluster, name)
+      and sets_one_filter(
+        (old @cluster.links)[name].device,
+        @cluster.links[name].device,
+        filter_name,
+        filter,
+      )
+  } else {
+    identical(@cluster, old @cluster)
+  }
+
   @check_running(:device(name))
   @cluster.set_filter(name, filter_name, filter)
   @statuses[name].next_request = @now
