@@ -7,6 +7,9 @@
   server wins. A delete is final, so an edit that reaches the server after it is refused.
 - **Is a refusal an acknowledgement?** It's taken to be one: the device reports the refused edit and
   stops keeping the record for it. Otherwise a deleted record would stay on the device forever.
+- **What's the loser of a name told?** News goes by name. If my create is refused because the name is
+  taken, I then hear what's true of the record that has the name: it "changed", "left the slice" or
+  "was deleted". Only the refusal tells me that my own record never reached the database.
 
 ## Rules that must always hold
 1. A record that's dropped from my device is still there for everyone else. Only a delete deletes.
@@ -17,6 +20,10 @@
 5. The server handles each of my edits once and in order, whatever is lost or repeated, and whoever
    crashes.
 6. The listing gives every filter that justifies a record, and no other.
+7. I'm told of each of my edits that's refused, and of each record that arrives or changes, and of
+   nothing that didn't happen.
+8. I go on seeing my unsent edits, whatever arrives in the meantime.
+9. Nobody but me changes my device's edits or filters.
 
 ## Other rules
 - A record's name is never used again, even after a delete.

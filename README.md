@@ -66,19 +66,46 @@ deliveries and crashes.
 - A settled device holds exactly the records that its filters match and those they refer to, each as
   the server has it. One exchange with nothing in between always leaves a device settled.
 - The database changes only by edits that someone made, and loses a record only to a delete of that
-  record. Evicting a record or changing a filter makes no edit.
+  record. A delete is final. Evicting a record or changing a filter makes no edit.
 - A device holds each record that has an unsent edit, and an edit counts as unsent at least until the
-  server has handled it. A crash loses no edit and no filter.
+  server has handled it.
+- Each field of such a record has the last value that an unsent edit gave it. Any other field is as
+  in the device's copy from the server or, if it has no copy of that record, as the user last saw it.
 - The server handles a device's edits in order, and none twice. Once the device is settled, it has
   handled them all.
-- Each record that a reply removes from a device is reported: as evicted if the server still had it
-  when it replied, and otherwise as deleted.
+- A reply gives each edit the outcome that it had when it was applied, even on a repeat. The user is
+  told of just the acknowledged edits that were refused, each with a reason that was true then.
+- When a device takes in a reply, it reports just the records that arrived, those whose fields now
+  look different, and those that went.
+- "Was deleted" means that the server accepted a delete of the record with that name, which the
+  office or a device's user made. "Left the slice" means that the server still had it when it
+  replied, though it may have been deleted since.
+- No step of one device changes another device, its disk or its messages. Losing or repeating a
+  message changes only the messages. A device's edits and filters are changed by its user alone, and
+  never by a crash, an outage or the passing of time.
 - The reasons that are worked out for a listing are all the true ones, and no others.
 
-## What's only tested
-- That a record with unsent edits shows the right fields, and that arrivals, changes and refusals
-  are reported.
-- That `settle` ends, and that the simulated network gets messages through once faults stop.
-- Reading scripts, carrying out their commands, and putting events and listings into words.
+The proofs stop at the values that the simulation hands to src/runner.stet and src/listing.stet. Of
+the simulation's events, they only say that a record that's reported as deleted really is. They take
+the simulated disks as they are, and say nothing about a call that panics or runs out of memory.
 
-src/model.tests also checks the rules against a plain model, after every step of random, faulty runs.
+## What's only tested
+- That the simulation passes on all of a device's news as events, and that nothing is listed twice in
+  one piece of news.
+- That each kind of fault really happens, that messages get through once faults stop, and that
+  `settle` ends.
+- Reading scripts, carrying out their commands, and putting events and listings into words. That
+  includes a listing's count of unsent edits, and when it says `awaiting sync`.
+
+Three random tests compare the program with plain versions that share none of its logic
+(src/plain.tests and src/plain_cluster.tests).
+
+| Test | What it drives | What it compares |
+|-|-|-|
+| src/interleavings.tests | The cluster, choosing each message's fate | Every listing and all the news, word for word, after each step |
+| src/model.tests | The simulation, with its own faults | The database, unsent edits, events and settled listings, after each step |
+| src/sessions.tests | Scripts that let no time pass | All that they print |
+
+## What's checked at run time
+That a step of the cluster names a device that exists and a message that's on its way, and that no
+device is added twice. Only a bug could break these, and the program would then panic.
