@@ -130,3 +130,10 @@ test "a reader that goes away ends the tool with 141" with scenarios {
     expect process.wait_for_exit(1m) == 141
   })
 }
+
+test "a tab in a value is listed as a tab" with scenarios {
+  expect_output(
+    ["server create job/1 note=\"a\tb\"", "show server"],
+    ["[0] server holds 1 record, 0 deleted", "    job/1  note=\"a\tb\""],
+  )
+}
