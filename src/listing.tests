@@ -1,3 +1,4 @@
+import ./records { Assignment }
 import ./samples { assignments, filter_of, id }
 import ./server { Server }
 
@@ -52,3 +53,41 @@ test "local changes show in the reasons before the server hears of them" {
 }
 
 expect of_device(Device("bob")).is_empty() and of_server(Database()).is_empty()
+
+// Ann's rows and the server's, once she has synced a job with each of these names and notes.
+fn rows_for(jobs: [(Text, Text)]) -> (List<Text>, List<Text>) {
+  var server = Server(), device = Device("ann")
+  for (name, note) in jobs {
+    written = Assignment { field: "note", value: :text(note) }
+    expect server.edit_record(Id { kind: "job", name }, :create([written])) == :accepted
+  }
+
+  device.set_filter("all", filter_of("job", ""))
+  _ = device.receive(server.handle(device.request()))
+  (of_device(device)[1..], of_server(server.database))
+}
+
+// A part of a value, with a case for each character that scripts or columns treat specially.
+type Piece = tab | space | quote | at_sign | other(Char)
+
+fn Piece.written(self) -> Text {
+  match self {
+    :tab => "\t"
+    :space => " "
+    :quote => `""`
+    :at_sign => "@"
+    :other(char) => "{char}".replace(`"`, `""`)
+  }
+}
+
+test "any value that a script can write reads back the same from a listing" (pieces: List<Piece>) {
+  word = "note=\"{pieces.map(piece => piece.written()).join("")}\""
+  _ = syntax.words(word) catch _ { return }  // Scripts can't have control characters.
+  written = syntax.parse_assignment(word)
+  some(:text(note)) = written.value else panic("a quoted value is text")
+
+  (on_device, on_server) = rows_for([("1", note)])
+  for row in [on_device[0], on_server[0]] {
+    expect syntax.parse_assignment(syntax.words(row)[1]) == written
+  }
+}
