@@ -53,6 +53,17 @@ fn filter_grounds(found: [Reason]) -> List<Text> {
 
 fn record_row(id: Id, fields: Fields) -> List<Text> { ["{id}", syntax.fields_text(fields)] }
 
+// Lines up rows that have the same number of cells. `unicode.format_table` won't do, since it
+// replaces a value's tabs.
 fn aligned(rows: [List<Text>]) -> List<Text> {
-  unicode.format_table(rows, []).lines().map(line => copy line)
+  first = rows.first() else return []
+  widths = List.filled_by(first.size - 1, column => column_width(rows, column))
+  rows.map(row => {
+    padded = List.filled_by(widths.size, column => unicode.pad_end(row[column], widths[column]))
+    copy (padded + row[widths.size..]).join("  ").trim_end()
+  })
+}
+
+fn column_width(rows: [List<Text>], column: Int) -> Int {
+  rows.map(row => unicode.display_width(row[column])).max() else 0
 }
