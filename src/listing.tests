@@ -91,3 +91,9 @@ test "any value that a script can write reads back the same from a listing" (pie
     expect syntax.parse_assignment(syntax.words(row)[1]) == written
   }
 }
+
+test "one long note doesn't push the other records' reasons off the screen" {
+  (rows, _) = rows_for([("1", "x".repeat(500)), ("2", "gate"), ("3", "dog")])
+  expect rows[1..] == ["job/2  note=gate  [all]", "job/3  note=dog   [all]"]
+  expect rows[0] == "job/1  note={"x".repeat(500)}  [all]"
+}
