@@ -1,3 +1,4 @@
+import ./plain { squeezed }
 import ./records { Assignment }
 import ./samples { assignments, filter_of, id }
 import ./server { Server }
@@ -96,4 +97,21 @@ test "one long note doesn't push the other records' reasons off the screen" {
   (rows, _) = rows_for([("1", "x".repeat(500)), ("2", "gate"), ("3", "dog")])
   expect rows[1..] == ["job/2  note=gate  [all]", "job/3  note=dog   [all]"]
   expect rows[0] == "job/1  note={"x".repeat(500)}  [all]"
+}
+
+type Length = Int where 0 <= it <= 2000
+
+test "a row has all of its own record, and little padding however long the others are" (
+  lengths: List<(Length, Length)>,
+) {
+  jobs = List.filled_by(lengths.size, at => {
+    ("{at.zero_pad(6)}{"n".repeat(lengths[at].0)}", "x".repeat(lengths[at].1 + 1))
+  })
+
+  (on_device, on_server) = rows_for(jobs)
+  expect squeezed(on_device) == jobs.map(((name, note)) => "job/{name} note={note} [all]")
+  expect squeezed(on_server) == jobs.map(((name, note)) => "job/{name} note={note}")
+
+  // No gap is wider than a terminal.
+  expect not (on_device + on_server).any(row => row.contains(" ".repeat(100)))
 }
