@@ -43,3 +43,4 @@
 - Names are made of letters, digits, `_`, `-`, `.` and any characters outside ASCII. Names and values
   are compared byte by byte, and a command can't have control characters other than tabs.
 - An outage or a crash that comes by chance lasts 1 to 8 ticks.
+- A listing cuts nothing short. A name or fields wider than 80 columns stick out of their column.

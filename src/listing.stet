@@ -6,6 +6,9 @@ import ./filters { Reason, reasons }
 import ./records { Fields, Id }
 import ./syntax
 
+// A cell that's wider than this sticks out of its column, so that the other rows needn't grow.
+const widest_column = 80
+
 // Returns a line for each filter, and then one for each record, with what keeps it on the device.
 pub fn of_device(device: Device) -> List<Text> {
   filter_lines = device.filters.keys()
@@ -65,5 +68,6 @@ fn aligned(rows: [List<Text>]) -> List<Text> {
 }
 
 fn column_width(rows: [List<Text>], column: Int) -> Int {
-  rows.map(row => unicode.display_width(row[column])).max() else 0
+  widths = rows.map(row => unicode.display_width(row[column]))
+  widths.filter(width => width <= widest_column).max() else 0
 }
