@@ -15,5 +15,26 @@ expect_quick() {
   grep -qF -- "$2" out || { echo "$1: expected '$2' in the listings"; exit 1; }
 }
 
-{ echo 'ann create log/1'; many 'ann set log/1 reading%d=ok\n'; } |
-  expect_quick 'ann adds fields one at a time' 'reading200000=ok'
+for who in ann server; do
+  { echo "$who create log/1"; many "$who set log/1 reading%d=ok\n"; } |
+    expect_quick "$who adds fields one at a time" 'reading200000=ok'
+
+  { printf '%s create job/1 photo=' "$who"; many '%050d'; many "\n$who set job/1 visits=%d"; } |
+    expect_quick "$who edits beside a large value" 'visits=200000'
+
+  { many "$who create job/%d\n"; many "$who delete job/%d\n"; } |
+    expect_quick "$who deletes many records" '200,000 deleted'
+done
+
+{ echo 'ann subscribe f job'; echo 'server create shop/1'; many 'ann create job/%d at=@shop/1\n'; } |
+  expect_quick 'many records refer to one' 'ann holds 200,001 records, settled'
+
+{
+  echo 'ann subscribe f route'
+  many 'server create shop/%d\n'
+  printf 'server create route/1'
+  many '%d\n' | sed 's|.*| stop&=@shop/&|' | tr -d '\n'
+} | expect_quick 'one record refers to many' 'ann holds 200,001 records, settled'
+
+{ echo 'server create job/1'; many 'ann subscribe f%d job\n'; } |
+  expect_quick 'many filters' 'ann holds 1 record, settled'
