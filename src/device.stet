@@ -195,10 +195,15 @@ pub fn Device.edit_record(edit self, id: Id, change: Change) {
 
   if @obstacle(id, change) is some(obstacle) { fail obstacle }
 
-  record: Record = @record(id)
-    else Record { origin: :device(@name, @acknowledged + @outbox.size), version: 0, fields: Map() }
-  made = Edit { id, origin: record.origin, change }
-  @drafts.get_or_insert(id, Draft { record }).apply(change)
+  if not @drafts.has(id) {
+    origin: Origin = :device(@name, @acknowledged + @outbox.size)
+    record: Record = @confirmed.get(id) else Record { origin, version: 0, fields: Map() }
+    @drafts[id] = Draft { record }
+  }
+
+  edit draft = @drafts[id]
+  made = Edit { id, origin: draft.record.origin, change }
+  draft.apply(change)
   @history = proof_only(@history + [made])
   @outbox.push(made)
 }
