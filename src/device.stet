@@ -157,11 +157,22 @@ fn Device.obstacle(self, id: Id, change: Change) -> Obstacle? {
   if @holds(id) { none } else { :not_held }
 }
 
+// Says that the device's next edit is meant for the record that its user sees. A new record gets
+// the device's name and the edit's number, so that it can't be taken for another with its name.
+spec fn has_right_origin(made: Edit, device: Device) -> Bool {
+  if device.record(made.id) is some(seen) {
+    made.origin == seen.origin
+  } else {
+    made.origin is :device(name, number) and name == device.name and number == device.history.size
+  }
+}
+
 // Says that this edit has gone after the earlier ones. The filters and the server's copies stay.
 pub spec fn adds_one_edit(before: Device, after: Device, id: Id, change: Change) -> Bool {
   after.outbox.last() is some(made)
     and made.id == id
     and made.change == change
+    and has_right_origin(made, before)
     and after.outbox == before.outbox + [made]
     and after.history == before.history + [made]
     and identical(after, Device {

@@ -130,7 +130,8 @@ fn departures(request: Request, slice: Set<Id>, records: Records) -> Map<Id, Dep
   Map.of(outside, id => (id, if records.has(id) { Departure.evicted } else { Departure.deleted }))
 }
 
-// Says that the database has been given just this edit, by the office, and with this outcome.
+// Says that the database has been given just this edit, by the office, and with this outcome. The
+// office can create any name that's free, and edit any record that exists, whoever created it.
 pub spec fn is_office_edit(
   earlier: Database,
   later: Database,
@@ -144,6 +145,12 @@ pub spec fn is_office_edit(
     and ruling.outcome == outcome
     and is_given(earlier, later, :server, [ruling.made])
     and changes_only_as_asked(earlier, later, [ruling.made])
+    and if change is :create(_) {
+      (outcome is :accepted) == not has_known(earlier, id)
+        and if outcome is :accepted { ruling.made.origin is :server }
+    } else {
+      (outcome is :accepted) == earlier.records.has(id)
+    }
 }
 
 // Makes an edit at the server itself, as someone in the office would.
