@@ -84,6 +84,8 @@ pub fn Simulation.take_events(edit self) -> List<Event> {
 
 pub fn Simulation.add_device(edit self, name: Text) {
   claim leaves_others_alone(old @cluster, @cluster, name)
+  claim @cluster.links[name].device.history.is_empty()
+  claim @cluster.links[name].device.filters.is_empty()
 
   @cluster.add_device(name)
   @statuses[name] = Status {}
@@ -102,9 +104,13 @@ pub fn Simulation.edit_on_server(edit self, id: Id, change: Change) -> Outcome {
 }
 
 pub fn Simulation.edit_on_device(edit self, name: Text, id: Id, change: Change) {
+  // A device that's running keeps editing, whatever has become of its connection or the server.
+  claim succeeds
+    == ((old @statuses)[name].process is :up
+      and not (old @cluster.links)[name].device.is_deleting(id)
+      and (old @cluster.links)[name].device.holds(id) != (change is :create(_)))
   claim if succeeds {
-    (old @statuses)[name].process is :up
-      and leaves_others_alone(old @cluster, @cluster, name)
+    leaves_others_alone(old @cluster, @cluster, name)
       and adds_one_edit((old @cluster.links)[name].device, @cluster.links[name].device, id, change)
   } else {
     keeps_edits_and_filters(old @cluster, @cluster)
