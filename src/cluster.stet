@@ -326,6 +326,9 @@ pub fn Cluster.crash(edit self, name: Text) {
   require @links.has(name)
   claim identical(@server, old @server) and leaves_others_alone(old self, self, name)
 
+  spec was = (old @links)[name]
+  claim identical(@links[name], Link { ..was, device: was.on_disk else was.device, on_disk: none })
+
   // No edit and no filter is lost.
   claim @links[name].device.history == (old @links)[name].device.history
   claim identical(@links[name].device.filters, (old @links)[name].device.filters)
@@ -347,6 +350,7 @@ pub fn Cluster.lose(edit self, name: Text, direction: Direction, at: Size) {
   require @links.has(name) and at < @in_flight(name, direction)
   claim identical(@server, old @server) and leaves_others_alone(old self, self, name)
   claim changes_only_messages((old @links)[name], @links[name])
+  claim @in_flight(name, direction) == (old self).in_flight(name, direction) - 1
 
   edit link = @links[name]
   match direction {
@@ -360,6 +364,7 @@ pub fn Cluster.repeat(edit self, name: Text, direction: Direction, at: Size) {
   require @links.has(name) and at < @in_flight(name, direction)
   claim identical(@server, old @server) and leaves_others_alone(old self, self, name)
   claim changes_only_messages((old @links)[name], @links[name])
+  claim @in_flight(name, direction) == (old self).in_flight(name, direction) + 1
 
   edit link = @links[name]
   match direction {
