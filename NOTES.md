@@ -10,8 +10,18 @@
 - **What's the loser of a name told?** News goes by name. If my create is refused because the name is
   taken, I then hear what's true of the record that has the name: it "changed", "left the slice" or
   "was deleted". Only the refusal tells me that my own record never reached the database.
+- **May a crash take back news?** A device reports a reply before it saves it, and a crash doesn't
+  say what it undid. So a record can "arrive", go in a crash, be deleted, and never be mentioned
+  again. Reporting only what's saved would prevent that, but all news would come a tick later.
+- **Should I hear at once that a record I'm editing has gone?** I only hear when my edits are
+  acknowledged. Until then it's listed under the filters that my copy matches, even if a reply has
+  said that it was deleted or left the slice. The listing could say so instead.
+- **How large may a simulation be?** Nothing is capped, so a huge `random --jobs` or `--devices`
+  runs out of memory. So can a long wait at `delay=100`, where every request stays on its way.
 
 ## Rules that must always hold
+Rules 4 and 7 are about what replies do. What a crash undoes isn't reported (see above).
+
 1. A record that's dropped from my device is still there for everyone else. Only a delete deletes.
 2. A record that I've edited stays on my device until the server has acknowledged those edits.
 3. Once syncing settles, my device holds exactly the records that my filters match and those they
@@ -36,11 +46,13 @@
 - A record is reported as changed when a reply changes the fields that the user sees, even if that's
   only because an unsent edit no longer hides the server's copy.
 - A change of filters removes nothing until the server has answered.
-- A crash that undoes a reply brings back what the reply removed, and its news may be reported again.
+- A crash that undoes a reply brings back what the reply removed and removes what it brought. Its
+  news may be reported again.
 - A device that's down takes no edits. `show` lists what it had saved.
 - A script with a mistake doesn't run at all. A command that can't be done when its turn comes is
   reported as skipped, and the script goes on and exits with 0.
 - Names are made of letters, digits, `_`, `-`, `.` and any characters outside ASCII. Names and values
   are compared byte by byte, and a command can't have control characters other than tabs.
+- A line ends at LF or CR LF. A lone CR doesn't end a line or its comment.
 - An outage or a crash that comes by chance lasts 1 to 8 ticks.
 - A listing cuts nothing short. A name or fields wider than 80 columns stick out of their column.

@@ -137,3 +137,52 @@ test "a tab in a value is listed as a tab" with scenarios {
     ["[0] server holds 1 record, 0 deleted", "    job/1  note=\"a\tb\""],
   )
 }
+
+// This test and the next show what's built for two of the open questions in NOTES.md.
+test "a crash can take back an arrival, with no later news of that record" with scenarios {
+  expect_output(
+    [
+      "device ann",
+      "server create job/1",
+      "ann subscribe f job",
+      "ann sync",
+      "ann crash",
+      "server delete job/1",
+      "ann restart",
+      "ann sync",
+      "show",
+    ],
+    [
+      "[0] ann: job/1 arrived",
+      "[0] ann: crashed",
+      "[0] ann: restarted",
+      "[0] ann holds 0 records, settled",
+      "    filter f: job",
+    ],
+  )
+}
+
+test "news of a delete waits until the record's edits are acknowledged" with scenarios {
+  expect_output(
+    [
+      "device ann",
+      "server create job/1",
+      "ann subscribe f job",
+      "ann sync",
+      "server delete job/1",
+      "tick 2",
+      "ann set job/1 note=gate",
+      "tick",
+      "show",
+      "settle",
+    ],
+    [
+      "[0] ann: job/1 arrived",
+      "[3] ann holds 1 record, not settled",
+      "    filter f: job",
+      "    job/1  note=gate  [f; 1 unsent edit]",
+      "[5] ann: set job/1 was refused: it was deleted",
+      "[5] ann: job/1 was deleted",
+    ],
+  )
+}
