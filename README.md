@@ -25,7 +25,8 @@ no reason to be there, and the server has yet to answer. A device is *settled* w
 edits, and has heard the database's latest version for its present filters.
 
 ## Scripts
-A script has one command on each line, and `#` starts a comment. WHO is a device or `server`.
+A script has one command on each line, and a word that begins with `#` starts a comment. WHO is a
+device or `server`.
 
 | Command | What it does |
 |-|-|
@@ -46,7 +47,7 @@ A script has one command on each line, and `#` starts a comment. WHO is a device
 | `traffic` | Counts the messages so far |
 
 The exit code is 1 for a mistake in the script, 2 for a wrong option or a file that can't be read,
-and 3 if output was lost.
+3 if output was lost, 102 if memory ran out, and 141 if the output's reader went away.
 
 ## How it works
 A device (src/device.stet) sends its filters, its unsent edits and the version of each record that
@@ -56,9 +57,10 @@ that asked for it, and keeps its edited records as drafts beside the server's co
 src/cluster.stet joins the nodes, and src/simulation.stet chooses the faults.
 
 Disks are simulated too, and a save is taken to be atomic. The server saves before it replies. A
-device saves each of its user's changes at once, but a reply only a tick later, so a crash can undo
-one. Each request makes the server scan the whole database: a random day with 50,000 jobs and 8
-devices runs in about 4 seconds, and one with 500,000 in about 70 seconds and 2 GB.
+device saves each of its user's changes at once, but a reply only at its next tick, request or
+attempt at a change, so a crash can undo one. Each request makes the server scan the whole database:
+a random day with 50,000 jobs and 8 devices runs in about 4 seconds, and one with 500,000 in about
+70 seconds and 2 GB.
 
 ## What's proved
 These hold for any number of devices, and any order of edits, filter changes, losses, repeats,
@@ -67,6 +69,11 @@ deliveries and crashes.
   the server has it. One exchange with nothing in between always leaves a device settled.
 - The database changes only by edits that someone made, and loses a record only to a delete of that
   record. A delete is final. Evicting a record or changing a filter makes no edit.
+- A device that's running can set or delete any record that it holds and isn't deleting, and create
+  any that it doesn't hold, even if it's offline or the server is down. While the server is running,
+  the office can create any name that's never been used, and set or delete any record.
+- A device's set or delete is accepted only for the record that its user saw, and never for another
+  that has the same name.
 - A device holds each record that has an unsent edit, and an edit counts as unsent at least until the
   server has handled it.
 - Each field of such a record has the last value that an unsent edit gave it. Any other field is as
@@ -82,7 +89,8 @@ deliveries and crashes.
   replied, though it may have been deleted since.
 - No step of one device changes another device, its disk or its messages. Losing or repeating a
   message changes only the messages. A device's edits and filters are changed by its user alone, and
-  never by a crash, an outage or the passing of time.
+  never by a crash, an outage or the passing of time. A crash leaves a device with just what its
+  disk held.
 - The reasons that are worked out for a listing are all the true ones, and no others.
 
 The proofs stop at the values that the simulation hands to src/runner.stet and src/listing.stet. Of
@@ -92,10 +100,12 @@ the simulated disks as they are, and say nothing about a call that panics or run
 ## What's only tested
 - That the simulation passes on all of a device's news as events, and that nothing is listed twice in
   one piece of news.
-- That each kind of fault really happens, that messages get through once faults stop, and that
-  `settle` ends.
+- That the simulation really causes each kind of fault, that messages get through once faults stop,
+  and that `settle` ends, and brings back the devices that were down by chance.
 - Reading scripts, carrying out their commands, and putting events and listings into words. That
-  includes a listing's count of unsent edits, and when it says `awaiting sync`.
+  includes a listing's count of unsent edits, when it says `awaiting sync`, and that it gives each
+  value exactly.
+- That large records, many references and many filters stay quick (test/growth.sh).
 
 Three random tests compare the program with plain versions that share none of its logic
 (src/plain.tests and src/plain_cluster.tests).
