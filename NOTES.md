@@ -1,23 +1,9 @@
 # Notes
 
 ## Open questions about the spec
-- **How far are references followed?** The spec says "the records its filters match and those they
-  refer to". That's read as one step: a job brings its customer, but not what the customer refers to.
-- **Who wins when edits collide?** The spec doesn't say. For each field, the last edit to reach the
-  server wins. A delete is final, so an edit that reaches the server after it is refused.
-- **Is a refusal an acknowledgement?** It's taken to be one: the device reports the refused edit and
-  stops keeping the record for it. Otherwise a deleted record would stay on the device forever.
-- **What's the loser of a name told?** News goes by name. If my create is refused because the name is
-  taken, I then hear what's true of the record that has the name: it "changed", "left the slice" or
-  "was deleted". Only the refusal tells me that my own record never reached the database.
 - **May a crash take back news?** A device reports a reply before it saves it, and a crash doesn't
   say what it undid. So a record can "arrive", go in a crash, be deleted, and never be mentioned
   again. Reporting only what's saved would prevent that, but all news would come a tick later.
-- **Should I hear at once that a record I'm editing has gone?** I only hear when my edits are
-  acknowledged. Until then it's listed under the filters that my copy matches, even if a reply has
-  said that it was deleted or left the slice. The listing could say so instead.
-- **How large may a simulation be?** Nothing is capped, so a huge `random --jobs` or `--devices`
-  runs out of memory. So can a long wait at `delay=100`, where every request stays on its way.
 
 ## Rules that must always hold
 Rules 4 and 7 are about what replies do. What a crash undoes isn't reported (see above).
@@ -36,9 +22,18 @@ Rules 4 and 7 are about what replies do. What a crash undoes isn't reported (see
 9. Nobody but me changes my device's edits or filters.
 
 ## Other rules
+- References are followed one step: a job brings its customer, but not what the customer refers to.
+- For each field, the last edit to reach the server wins. A delete is final, so an edit that reaches
+  the server after it is refused.
+- A refusal is an acknowledgement: the device reports the refused edit, and stops keeping the record
+  for it.
 - A record's name is never used again, even after a delete.
 - If two nodes create the same name, the first to reach the server has it. The other's create is
   refused, and so are its edits to what it created.
+- News goes by name, also for the loser of a name. After the refusal, it hears what's true of the
+  record that has the name: it "changed", "left the slice" or "was deleted".
+- A user hears that a record with unsent edits has gone only once those edits are acknowledged. Until
+  then it's listed under the filters that the device's copy matches.
 - A device can set or delete only a record that it holds. It can create one outside its slice, which
   leaves once its edits are acknowledged.
 - A reference to a record that doesn't exist is allowed, and brings nothing until it does.
@@ -56,3 +51,4 @@ Rules 4 and 7 are about what replies do. What a crash undoes isn't reported (see
 - A line ends at LF or CR LF. A lone CR doesn't end a line or its comment.
 - An outage or a crash that comes by chance lasts 1 to 8 ticks.
 - A listing cuts nothing short. A name or fields wider than 80 columns stick out of their column.
+- A simulation's size has no cap. Memory is the limit.

@@ -62,6 +62,9 @@ attempt at a change, so a crash can undo one. Each request makes the server scan
 a random day with 50,000 jobs and 8 devices runs in about 4 seconds, and one with 500,000 in about
 70 seconds and 2 GB.
 
+A simulation's size has no cap, and memory is the limit. A huge `random --jobs` or `--devices` runs
+out of it, and so can a long wait at `delay=100`, where every request stays on its way.
+
 ## What's proved
 These hold for any number of devices, and any order of edits, filter changes, losses, repeats,
 deliveries and crashes.

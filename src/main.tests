@@ -138,7 +138,6 @@ test "a tab in a value is listed as a tab" with scenarios {
   )
 }
 
-// This test and the next show what's built for two of the open questions in NOTES.md.
 test "a crash can take back an arrival, with no later news of that record" with scenarios {
   expect_output(
     [
