@@ -57,6 +57,19 @@ pub type Cluster {
     keeps_edits_and_filters(old self, self)
   }
 
+  // A device's disk has all that its user has been told.
+  claim every _, link in @links {
+    if link.on_disk is some(saved) { differs_by_no_news(saved, link.device, @server.database) }
+  }
+
+  // Apart from a user's own edits, only the steps that return news do anything that's news. So no
+  // crash takes any back, or leaves it to be told again.
+  claim every method except [edit_on_device, deliver_reply, sync] {
+    every name, link in old @links {
+      @links.has(name) and differs_by_no_news(@links[name].device, link.device, @server.database)
+    }
+  }
+
 pub fn Cluster.new() -> Cluster { Cluster {} }
 
 // Says that every other device is as it was, along with its disk and its messages.
@@ -77,6 +90,18 @@ pub spec fn keeps_edits_and_filters(before: Cluster, after: Cluster) -> Bool {
     and every name, link in before.links {
       after.links[name].device.history == link.device.history
         and identical(after.links[name].device.filters, link.device.filters)
+    }
+}
+
+// Says that two states of a device have the same records with the same fields, and that the
+// database accepted each edit that only one of them counts as acknowledged.
+pub spec fn differs_by_no_news(one: Device, other: Device, database: Database) -> Bool {
+  outcomes = outcomes_for(database.history, :device(one.name))
+  (every id: Id { one.record(id)?.fields == other.record(id)?.fields })
+    and every at in min(one.acknowledged, other.acknowledged)..max(
+      one.acknowledged, other.acknowledged,
+    ) {
+      outcomes.get(at) is some(:accepted)
     }
 }
 

@@ -5,13 +5,17 @@ import ./device { Device, Obstacle }
 import ./listing
 import ./plain { PlainDatabase, PlainEdit, PlainFilters, people, squeezed }
 import ./records { Node, Origin }
+import ./runner
 import ./samples { assignments, id, names }
+import ./script { Line }
 import ./simulation { Event, Faults, Simulation, Unavailable }
 
 data Person {
   edits: List<PlainEdit> = [],
   refusals: List<Text?> = [],
   filters: PlainFilters = Map(),
+  refusals_heard: List<Text> = [],
+  round_seen: Int = 0,  // The device's round at its last news or listing.
 }
 
 data Model { database: PlainDatabase = PlainDatabase {}, people: Map<Text, Person> = Map() }
@@ -41,13 +45,23 @@ fn Trial.change_filter(edit self, person: Text) {
   if filter is some(wanted) { filters[label] = wanted } else { filters.swap_remove(label) }
 }
 
+fn Trial.show(edit self, person: Text) {
+  _ = runner.perform(edit @world, Line { number: 1, command: :show([:device(person)]) })
+  @model.people[person].round_seen = @world.cluster.links[person].device.round
+}
+
 fn Trial.take_step(edit self) {
   person = plain.pick(edit @rng, people)
-  match @rng.below(20) {
+  match @rng.below(22) {
     0..=7 => @make_edit(:device(person))
     8 => @make_edit(:server)
     9 => @change_filter(person)
     10 => @world.sync(person)
+    11 => @show(person)
+    12 => {
+      @world.set_process(:device(person), :held_down)
+      @world.set_process(:device(person), :up)
+    }
     else => @world.tick()
   }
 }
@@ -105,29 +119,33 @@ fn Trial.check_departures(self, events: [Event], was_current: Bool) {
   }
 }
 
-// The events have to account for all that the network did to a device, and for nothing else.
-fn Trial.check_news(self, events: [Event], person: Text, was: Device) {
+// The events have to account for all that replies and crashes did to a device, and nothing else.
+fn Trial.check_news(edit self, events: [Event], person: Text, was: Device) {
   now = @world.cluster.links[person].device
   own = events.filter(event => event.node == :device(person))
 
   // The user's own edits aren't news.
-  state = @model.people[person]
+  edit state = @model.people[person]
   if was.acknowledged + was.outbox.size < state.edits.size { return }
 
-  // A crash undoes the reply of its tick, unless the device has saved that to send a request.
-  if own.any(event => event.happening is :crashed) and now.round == was.round {
-    expect listing.of_device(now) == listing.of_device(was)
-    return
-  }
-
   heard = own.filter_map(event => if event.happening is :heard(news) { news } else { none })
+
+  // Each reply starts a new round, and no crash undoes one that the user has seen.
+  if heard.any(news => runner.news_phrases(news).size > 0) { state.round_seen = was.round + 1 }
+  expect now.round >= state.round_seen
+  if now.round == was.round { expect listing.of_device(now) == listing.of_device(was) }
+
+  // Over the whole run, each refusal is heard once.
   var refused = List<Text>()
-  for number in was.acknowledged..now.acknowledged {
+  for number in 0..now.acknowledged {
     if state.refusals[number] is some(why) { refused.push("{state.edits[number].name}: {why}") }
   }
 
-  expect heard.flat_map(news => news.refused.map(((made, why)) => "{made.id}: {why.message}"))
-    == refused
+  for news in heard {
+    state.refusals_heard += news.refused.map(((made, why)) => "{made.id}: {why.message}")
+  }
+
+  expect state.refusals_heard == refused
 
   all = plain.record_names.map(name => id(name))
   expect names(heard.flat_map(news => copy news.arrived))

@@ -96,6 +96,7 @@ pub fn Person.deliver_reply(edit self, at: Int) -> List<Text>? {
     changes_heard: reply.changes,
   }
 
+  if news.size > 0 { @save() }
   news
 }
 

@@ -77,6 +77,9 @@ fn attempt(edit world: Simulation, command: Command) -> List<Text> {
 }
 
 fn show(world: Simulation, node: Node) -> List<Text> {
+  // A listing has only what the device has saved, so no crash can undo it.
+  claim if node is :device(name) { world.cluster.links[name].on_disk is none }
+
   var facts = List<Text>()
   body = match node {
     :server => {

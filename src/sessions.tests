@@ -88,6 +88,7 @@ fn Session.show(edit self, node: Text) {
     database = @model.database
     (database.records.size, "{database.deleted.size} deleted", database.listing())
   } else {
+    @model.people[node].save()
     settled: Text = if @model.is_settled(node) { "settled" } else { "not settled" }
     (@model.people[node].memory.shown.size, settled, @model.people[node].listing())
   }

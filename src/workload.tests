@@ -1,6 +1,8 @@
-fn output(plan: Plan) -> List<Text> {
+import ./syntax
+
+fn output(plan: Plan, is_quiet: Bool = false) -> List<Text> {
   var printed = List<Text>()
-  runner.run(script.parse(write_script(plan).join("\n")), false, line => printed.push(line))
+  runner.run(script.parse(write_script(plan).join("\n")), is_quiet, line => printed.push(line))
   printed
 }
 
@@ -13,6 +15,44 @@ test "a random day replays with nothing skipped, and ends with every record just
   last_listing =
     printed[printed.find_last_where(line => line.contains("van1 holds")) else panic("it's shown")..]
   expect not last_listing.any(line => line.contains("awaiting") or line.contains("unsent"))
+}
+
+test "a user who follows a day's news knows just which records their device holds" {
+  plan = Plan { seed: each(1..=500) }
+  commands = write_script(plan)
+  printed = output(plan)
+  for van in ["van1", "van2", "van3"] {
+    // A day never creates a name twice, so a user's own records can count from the start.
+    created = commands.filter(line => line.starts_with("{van} create "))
+    var known = Set.of(created.map(line => syntax.words(line)[2]))
+    for line in printed.filter(one => one.contains("] {van}: ")) {
+      match syntax.words(line)[2..] {
+        [name, "arrived"] => expect known.add(name)
+        [name, "changed"] => expect known.has(name)
+        [name, "left", "the", "slice"] | [name, "was", "deleted"] => expect known.swap_remove(name)
+        else => {}
+      }
+    }
+
+    expect known == last_listed(printed, van)
+  }
+}
+
+// Returns the names of the records in the device's last listing.
+fn last_listed(printed: [Text], van: Str) -> Set<Text> {
+  heading = printed.find_last_where(line => line.contains("] {van} holds")) else panic("it's shown")
+  var names = Set<Text>()
+  for line in printed[heading + 1..] {
+    if line.starts_with("[") { break }
+    if not line.starts_with("    filter ") { names.add(syntax.words(line)[0]) }
+  }
+
+  names
+}
+
+test "a day's crashes leave the same listings whether or not its events are printed" (seed: Int) {
+  expect output(Plan { seed }, is_quiet: true) == output(Plan { seed })
+    .filter(line => not ["server", "van1", "van2", "van3"].any(node => line.contains("] {node}: ")))
 }
 
 test "a random day has some of everything" {
