@@ -1,23 +1,20 @@
 # Notes
 
 ## Open questions about the spec
-- **May a crash take back news?** A device reports a reply before it saves it, and a crash doesn't
-  say what it undid. So a record can "arrive", go in a crash, be deleted, and never be mentioned
-  again. Reporting only what's saved would prevent that, but all news would come a tick later.
+None.
 
 ## Rules that must always hold
-Rules 4 and 7 are about what replies do. What a crash undoes isn't reported (see above).
-
 1. A record that's dropped from my device is still there for everyone else. Only a delete deletes.
 2. A record that I've edited stays on my device until the server has acknowledged those edits.
 3. Once syncing settles, my device holds exactly the records that my filters match and those they
    refer to, each as the server has it.
-4. When a record goes, I'm told truthfully whether it left my slice or was deleted.
+4. Whoever crashes and whenever, a record never goes from my device unless I'm told truthfully
+   whether it left my slice or was deleted.
 5. The server handles each of my edits once and in order, whatever is lost or repeated, and whoever
    crashes.
 6. The listing gives every filter that justifies a record, and no other.
-7. I'm told of each of my edits that's refused, and of each record that arrives or changes, and of
-   nothing that didn't happen.
+7. I hear of each arrival, change, departure and refusal exactly once, and of nothing that didn't
+   happen. No crash undoes any of a reply once it's been reported or a listing has shown its effect.
 8. I go on seeing my unsent edits, whatever arrives in the meantime.
 9. Nobody but me changes my device's edits or filters.
 
@@ -41,8 +38,8 @@ Rules 4 and 7 are about what replies do. What a crash undoes isn't reported (see
 - A record is reported as changed when a reply changes the fields that the user sees, even if that's
   only because an unsent edit no longer hides the server's copy.
 - A change of filters removes nothing until the server has answered.
-- A crash that undoes a reply brings back what the reply removed and removes what it brought. Its
-  news may be reported again.
+- A crash may cost a device a reply that nobody has seen. Its news then comes with a later reply.
+- News that `-q` leaves out counts as reported.
 - A device that's down takes no edits. `show` lists what it had saved.
 - A script with a mistake doesn't run at all. A command that can't be done when its turn comes is
   reported as skipped, and the script goes on and exits with 0.

@@ -57,10 +57,12 @@ that asked for it, and keeps its edited records as drafts beside the server's co
 src/cluster.stet joins the nodes, and src/simulation.stet chooses the faults.
 
 Disks are simulated too, and a save is taken to be atomic. The server saves before it replies. A
-device saves each of its user's changes at once, but a reply only at its next tick, request or
-attempt at a change, so a crash can undo one. Each request makes the server scan the whole database:
-a random day with 50,000 jobs and 8 devices runs in about 4 seconds, and one with 500,000 in about
-70 seconds and 2 GB.
+device saves each of its user's changes at once, and a reply before it reports any of it. A reply with
+no news is saved at the device's next tick, request, listing or attempt at a change, so a crash can
+undo only a reply that nobody has seen.
+
+Each request makes the server scan the whole database: a random day with 50,000 jobs and 8 devices
+runs in about 4 seconds, and one with 500,000 in about 70 seconds and 2 GB.
 
 A simulation's size has no cap, and memory is the limit. A huge `random --jobs` or `--devices` runs
 out of it, and so can a long wait at `delay=100`, where every request stays on its way.
@@ -87,6 +89,10 @@ deliveries and crashes.
   told of just the acknowledged edits that were refused, each with a reason that was true then.
 - When a device takes in a reply, it reports just the records that arrived, those whose fields now
   look different, and those that went.
+- A reply that has news is saved whole before the news is handed on, and `show` leaves a device that
+  it lists with nothing unsaved.
+- Only a reply or the user's own edit adds a record to a device, removes one or changes its fields. A
+  crash does none of those, and never makes an edit unsent again once its refusal has been reported.
 - "Was deleted" means that the server accepted a delete of the record with that name, which the
   office or a device's user made. "Left the slice" means that the server still had it when it
   replied, though it may have been deleted since.
@@ -101,8 +107,10 @@ the simulation's events, they only say that a record that's reported as deleted 
 the simulated disks as they are, and say nothing about a call that panics or runs out of memory.
 
 ## What's only tested
-- That the simulation passes on all of a device's news as events, and that nothing is listed twice in
-  one piece of news.
+- That the simulation passes on all of a device's news as events, once each, and that nothing is
+  listed twice in one piece of news. src/workload.tests follows the printed news of 500 random days,
+  and checks that it adds up to what each device holds.
+- That `-q` changes no listing.
 - That the simulation really causes each kind of fault, that messages get through once faults stop,
   and that `settle` ends, and brings back the devices that were down by chance.
 - Reading scripts, carrying out their commands, and putting events and listings into words. That

@@ -19,8 +19,9 @@ import ./server { Server, answers, is_office_edit }
 pub data Link {
   device: Device,
 
-  // What the device's disk holds, while that's behind its memory. A device doesn't wait for its
-  // disk after a reply, but it does before it accepts a change from its user or sends a request.
+  // What the device's disk holds, while that's behind its memory. A device waits for its disk
+  // before it reports news, is listed, accepts a change from its user or sends a request. So only a
+  // reply that nobody has seen can be unsaved.
   on_disk: Device? = none,
 
   requests: List<Request> = [],
@@ -283,7 +284,8 @@ pub spec fn tells_refusals(news: News, was: Device, now: Device, database: Datab
     and news.refused == refused_among(was.outbox, outcomes[was.acknowledged..now.acknowledged])
 }
 
-// The device takes in one of the replies that are on their way. Returns none if it's stale.
+// The device takes in one of the replies that are on their way, and saves it if there's anything to
+// report. Returns none if it's stale.
 pub fn Cluster.deliver_reply(edit self, name: Text, at: Size) -> News? {
   require @links.has(name) and at < @links[name].replies.size
   claim identical(@server, old @server) and leaves_others_alone(old self, self, name)
@@ -304,14 +306,23 @@ pub fn Cluster.deliver_reply(edit self, name: Text, at: Size) -> News? {
 
   claim if result is some(news) { is_true_news(news, was, self) }
 
+  // Any news saves the whole reply, even the parts that aren't news.
+  claim if result is some(news) and not news.is_empty() { @links[name].on_disk is none }
+
   edit link = @links[name]
   reply = link.replies.remove(at)
   spec before = link
   if link.on_disk is none and link.device.is_current(reply) { link.on_disk = link.device }
   news = link.device.receive(reply)
+  if news is some(told) and not told.is_empty() { link.on_disk = none }
 
   // A reply that's accepted starts a new round, which makes every other message stale.
   proof if news is not none { reply_is_taken_in(reply, before, link.device, @server) }
+  proof if news is some(told) and told.is_empty() {
+    empty_news_hides_nothing(told, reply, before.device, link.device, @server)
+    no_news_adds_up(before.on_disk else before.device, before.device, link.device, @server.database)
+  }
+
   prove every id in @server.database.deleted { was_deleted_by_someone(id, self) } by {
     only_people_delete(self, id)
   }

@@ -59,18 +59,32 @@ test "an edit whose acknowledgement is lost, or whose request is repeated, is ap
 
 test "a crash undoes a reply that wasn't saved, and the next sync redoes it" {
   var cluster = pair()
-  cluster.edit_on_device("ann", id("job/1"), :update(assignments("status=done")))
-  expect cluster.sync("ann").departed[id("job/1")] == :evicted
+  cluster.edit_on_device("ann", id("job/1"), :update(assignments("note=gate")))
+  expect cluster.sync("ann").is_empty() and cluster.is_settled("ann")
   cluster.crash("ann")
-  expect cluster.links["ann"].device.holds(id("job/1")) and not cluster.is_settled("ann")
+  expect cluster.links["ann"].device.outbox.size == 1 and not cluster.is_settled("ann")
 
   version = cluster.server.database.version
-  expect cluster.sync("ann").departed[id("job/1")] == :evicted
+  expect cluster.sync("ann").is_empty()
   expect cluster.server.database.version == version
 
   cluster.save("ann")
   cluster.crash("ann")
   expect cluster.is_settled("ann")
+}
+
+test "a crash keeps all of a reply that had news, and its repeat stays stale" {
+  var cluster = pair()
+  cluster.edit_on_device("ann", id("job/1"), :update(assignments("status=done")))
+  cluster.send_request("ann")
+  cluster.deliver_request("ann", 0)
+  cluster.repeat("ann", :to_device, 0)
+  expect cluster.deliver_reply("ann", 0)?.departed.get(id("job/1")) == :evicted
+
+  cluster.crash("ann")
+  expect not cluster.links["ann"].device.holds(id("job/1")) and cluster.is_settled("ann")
+  expect cluster.deliver_reply("ann", 0) is none
+  expect cluster.sync("ann").is_empty()
 }
 
 test "a crash loses no edit" {

@@ -255,6 +255,10 @@ pub data News {
   departed: Map<Id, Departure>,
 }
 
+pub fn News.is_empty(self) -> Bool {
+  @refused.is_empty() and @arrived.is_empty() and @updated.is_empty() and @departed.is_empty()
+}
+
 // Says that the news has just the records that are new to the user, and those that look different.
 pub spec fn tells_what_is_new(news: News, before: Device, after: Device) -> Bool {
   every id: Id {
@@ -268,6 +272,10 @@ pub spec fn tells_what_is_new(news: News, before: Device, after: Device) -> Bool
 
 // The edits that were refused, in order and each with its reason, if these are their outcomes.
 pub spec fn refused_among(edits: [Edit], outcomes: [Outcome]) -> [(Edit, Refusal)] {
+  claim if result.is_empty() and outcomes.size <= edits.size {
+    every each_one in outcomes { each_one is :accepted }
+  }
+
   outcome = outcomes.last() else return []
   earlier = refused_among(edits, outcomes[..outcomes.size - 1])
   if outcome is :refused(reason) and edits.get(outcomes.size - 1) is some(made) {

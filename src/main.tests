@@ -301,6 +301,23 @@ test "a crash keeps a reply with no news once a listing has shown it" with scena
   )
 }
 
+test "a crash that undoes an unseen reply lets the one that's on its way bring news"
+    with scenarios {
+  expect_output(
+    [
+      "device ann",
+      "ann subscribe all job",
+      "tick",
+      "ann sync",
+      "ann crash",
+      "ann restart",
+      "server create job/1",
+      "settle",
+    ],
+    ["[1] ann: crashed", "[1] ann: restarted", "[3] ann: job/1 arrived"],
+  )
+}
+
 test "news of a delete waits until the record's edits are acknowledged" with scenarios {
   expect_output(
     [

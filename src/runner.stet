@@ -63,8 +63,8 @@ fn attempt(edit world: Simulation, command: Command) -> List<Text> {
     :restart(node) => world.set_process(node, :up)
     :tick(_) => world.tick()
     :settle => world.settle()
-    :show([]) => return world.statuses.keys().flat_map(name => show(world, :device(name)))
-    :show(nodes) => return nodes.flat_map(node => show(world, node))
+    :show([]) => return world.statuses.keys().flat_map(name => show(edit world, :device(name)))
+    :show(nodes) => return nodes.flat_map(node => show(edit world, node))
     :traffic => {
       seen = world.traffic
       return [
@@ -76,7 +76,7 @@ fn attempt(edit world: Simulation, command: Command) -> List<Text> {
   []
 }
 
-fn show(world: Simulation, node: Node) -> List<Text> {
+fn show(edit world: Simulation, node: Node) -> List<Text> {
   // A listing has only what the device has saved, so no crash can undo it.
   claim if node is :device(name) { world.cluster.links[name].on_disk is none }
 
@@ -90,6 +90,7 @@ fn show(world: Simulation, node: Node) -> List<Text> {
       listing.of_server(database)
     }
     :device(name) => {
+      world.save_device(name)
       device = world.cluster.links[name].device
       held = device.confirmed.size + device.drafts.count((id, _) => not device.confirmed.has(id))
       facts.push(held.with_noun("record", "records"))

@@ -231,6 +231,8 @@ fn Simulation.recover(edit self, by_tick: Int) {
   }
 }
 
+pub fn Simulation.save_device(edit self, name: Text) { @cluster.save(name) }
+
 fn Simulation.save_devices(edit self) {
   for name in @statuses.keys() { @cluster.save(name) }
 }

@@ -149,6 +149,33 @@ proof fn reply_is_taken_in(reply: Reply, link: Link, after: Device, server: Serv
   claim is_sound_state(after, link, server)
 }
 
+proof fn empty_news_hides_nothing(
+  news: News,
+  reply: Reply,
+  before: Device,
+  after: Device,
+  server: Server,
+) {
+  require news.is_empty() and reply.round == before.round and is_sound_reply(reply, before, server)
+  require tells_what_is_new(news, before, after)
+  require every id: Id {
+    if before.holds(id) { after.holds(id) }
+  }
+
+  require news.refused == refused_among(before.outbox, reply.outcomes)
+  require after.acknowledged == before.acknowledged + reply.outcomes.size
+
+  claim differs_by_no_news(before, after, server.database)
+}
+
+proof fn no_news_adds_up(first: Device, second: Device, third: Device, database: Database) {
+  require first.name == second.name
+  require differs_by_no_news(first, second, database)
+    and differs_by_no_news(second, third, database)
+
+  claim differs_by_no_news(first, third, database)
+}
+
 proof fn reply_is_sound(reply: Reply, request: Request, device: Device, server: Server) {
   require is_sound_device(device, server) and is_sound_request(request, device, server)
   require answers(reply, request, server.database.records)
