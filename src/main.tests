@@ -342,3 +342,25 @@ test "news of a delete waits until the record's edits are acknowledged" with sce
     ],
   )
 }
+
+test "a lone CR in a comment is a mistake, and nothing runs" with scenarios {
+  with_tool(() => {
+    expect run_command("run", input: "# day one\rdevice ann\rshow\r") == CommandResult {
+      exit_code: 1,
+      stderr: "slices: line 1: the line has a control character\n",
+    }
+
+    write_file("day.txt", "device ann\nshow # morning\rann offline\n")
+    expect run_command("run day.txt") == CommandResult {
+      exit_code: 1,
+      stderr: "slices: line 2: the line has a control character\n",
+    }
+  })
+}
+
+test "CR LF ends a line and its comment" with scenarios {
+  with_tool(() => {
+    expect run_command("run", input: "# day one\r\ndevice ann # the\tnorth van\r\nshow\r\n")
+      == CommandResult { stdout: "[0] ann holds 0 records, not settled\n" }
+  })
+}
