@@ -29,6 +29,42 @@ test "blank lines, comments and a byte-order mark are passed over, but counted" 
   expect parse("\u{feff}# hello\r\n\r\n  settle\r\n") == [Line { number: 3, command: :settle }]
 }
 
+table Ending | text: Str {
+  lf         | "\n"
+  cr_lf      | "\r\n"
+  cr         | "\r"
+}
+
+// What an editor might show as one line.
+data Row { has_command: Bool, comment: Text?, ending: Ending }
+
+test "every command is read whatever the comments hold, unless a lone CR is refused" (
+  rows: List<Row>,
+) {
+  var text = "", wanted = List<Line>()
+  for row in rows {
+    if row.has_command {
+      wanted.push(Line { number: text.count("\n") + 1, command: :settle })
+      text += "settle "
+    }
+
+    if row.comment is some(comment) { text += "#" + comment.replace("\n", "") }
+    text += row.ending.text
+  }
+
+  if text.replace("\r\n", "\n").cut('\r') is (before, some(_)) {
+    number = before.count("\n") + 2  // `complaint` adds a first line.
+    expect complaint(text) == "{number}: the line has a control character"
+  } else {
+    expect parse(text) == wanted
+  }
+}
+
+test "a comment may hold any other control character" {
+  control = each("\u{0}", "\t", "\u{b}", "\u{c}", "\u{1b}", "\u{7f}", "\u{85}", "\u{2028}")
+  expect command("settle # a{control}b") == :settle
+}
+
 test "mistakes" {
   expect complaint("bob sync") == "2: expected a command or a declared device, but found 'bob'"
   expect complaint("show bob") == "2: expected server or a declared device, but found 'bob'"
