@@ -45,7 +45,8 @@ None.
   reported as skipped, and the script goes on and exits with 0.
 - Names are made of letters, digits, `_`, `-`, `.` and any characters outside ASCII. Names and values
   are compared byte by byte, and a command can't have control characters other than tabs.
-- A line ends at LF or CR LF. A lone CR doesn't end a line or its comment.
+- A line ends at LF or CR LF. Any other CR is a mistake, even in a comment or at the script's end. A
+  comment may hold any other character.
 - An outage or a crash that comes by chance lasts 1 to 8 ticks.
 - A listing cuts nothing short. A name or fields wider than 80 columns stick out of their column.
 - A simulation's size has no cap. Memory is the limit.

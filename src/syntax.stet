@@ -8,15 +8,17 @@ pub fn expected(what: Str, found: Str) -> Mistake {
   Mistake { message: "expected {what}, but found '{found}'" }
 }
 
+fn control_character() -> Mistake { Mistake { message: "the line has a control character" } }
+
 // Splits a line at the spaces that are outside quotes, as far as a word that begins with #.
 pub fn words(line: Str) -> List<Text> {
+  // An editor may show a lone CR as a line's end, so in a comment it could hide a command.
+  if line.has('\r') { fail control_character() }
+
   var all = List<Text>(), word = "", is_quoted = false
   for char in line.chars {
     if char == '#' and word.is_empty() { break }
-    if char.is_unsafe_to_print() and char != '\t' {
-      fail Mistake { message: "the line has a control character" }
-    }
-
+    if char.is_unsafe_to_print() and char != '\t' { fail control_character() }
     if char == '"' { is_quoted = not is_quoted }
     if is_quoted or char is not ' ' | '\t' {
       word.push_char(char)
