@@ -39,6 +39,8 @@ None.
   only because an unsent edit no longer hides the server's copy.
 - A change of filters removes nothing until the server has answered.
 - A crash may cost a device a reply that nobody has seen. Its news then comes with a later reply.
+- Once a device has reported a reply or been listed with it, it ignores the replies to its earlier
+  requests, even after a crash. Their news comes with a later reply.
 - News that `-q` leaves out counts as reported.
 - A device that's down takes no edits. `show` lists what it had saved.
 - A script with a mistake doesn't run at all. A command that can't be done when its turn comes is

@@ -318,6 +318,25 @@ test "a crash that undoes an unseen reply lets the one that's on its way bring n
   )
 }
 
+test "a reply that a reported one made stale is as stale after a crash as without one"
+    with scenarios {
+  before: List<Str> = [
+    "device ann",
+    "ann subscribe all job",
+    "server create job/1",
+    "tick",
+    "ann sync",
+  ]
+  after: List<Str> = ["server create job/2", "settle"]
+  expect_output(before + ["ann crash", "ann restart"] + after, [
+    "[1] ann: job/1 arrived",
+    "[1] ann: crashed",
+    "[1] ann: restarted",
+    "[4] ann: job/2 arrived",
+  ])
+  expect_output(before + after, ["[1] ann: job/1 arrived", "[6] ann: job/2 arrived"])
+}
+
 test "news of a delete waits until the record's edits are acknowledged" with scenarios {
   expect_output(
     [
