@@ -58,8 +58,8 @@ src/cluster.stet joins the nodes, and src/simulation.stet chooses the faults.
 
 Disks are simulated too, and a save is taken to be atomic. The server saves before it replies. A
 device saves each of its user's changes at once, and a reply before it reports any of it. A reply with
-no news is saved at the device's next tick, request, listing or attempt at a change, so a crash can
-undo only a reply that nobody has seen.
+no news is saved at the device's next tick, request, listing, change of filters or attempt at an edit,
+so a crash can undo only a reply that nobody has seen.
 
 Each request makes the server scan the whole database: a random day with 50,000 jobs and 8 devices
 runs in about 4 seconds, and one with 500,000 in about 70 seconds and 2 GB.

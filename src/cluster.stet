@@ -337,6 +337,7 @@ pub fn Cluster.sync(edit self, name: Text) -> News {
   // Whatever has happened before, one exchange that gets through settles a device.
   claim @links.has(name) and @is_settled(name)
   claim is_true_news(result, (old @links)[name].device, self)
+  claim if not result.is_empty() { @links[name].on_disk is none }
   claim leaves_others_alone(old self, self, name)
 
   @send_request(name)
