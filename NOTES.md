@@ -1,7 +1,10 @@
 # Notes
 
 ## Open questions about the spec
-None.
+- What should a record show when an edit of it clashes, if it has left the slice and stays only for a
+  later unsent edit? The server sends no copy of it then. For now, it shows the last copy that the
+  device had, with the user's other edits on top, and not the values that the clash reported. So a
+  retry at that point can clash again.
 
 ## Rules that must always hold
 1. A record that's dropped from my device is still there for everyone else. Only a delete deletes.
@@ -17,11 +20,32 @@ None.
    happen. No crash undoes any of a reply once it's been reported or a listing has shown its effect.
 8. I go on seeing my unsent edits, whatever arrives in the meantime.
 9. Nobody but me changes my device's edits or filters.
+10. No device changes a protected field, or deletes its record, unless the value being lost is the one
+    its user saw. An edit that clashes changes nothing.
+11. An edit of mine that clashed stays on my device, whole and listed once, until I retry or discard
+    it, whatever is lost or repeated and whoever crashes.
 
 ## Other rules
 - References are followed one step: a job brings its customer, but not what the customer refers to.
-- For each field, the last edit to reach the server wins. A delete is final, so an edit that reaches
-  the server after it is refused.
+- For each unprotected field, the last edit that the server accepts wins. A delete is final, so an
+  edit that reaches the server after it is refused.
+- Protections add up and survive crashes. They apply to each edit that the server first handles from
+  then on, even one made earlier, and unsettle nobody.
+- A field is stale if its value on the server differs from what the device showed just before the
+  edit, unsent edits included. Only values count, and absence is a value.
+- A set clashes on each stale protected field that it would change, by the last value that it gives
+  the field. A delete clashes on each stale protected field. Creates and the office's edits never
+  clash, and any other refusal comes first.
+- An edit that clashes is refused whole, and later edits are each judged by themselves. The news has
+  the server's values from when it refused.
+- A conflict isn't an unsent edit: it keeps no record on the device, shows in no record's fields and
+  doesn't prevent settling. It outlasts its record's departure or deletion.
+- A retry makes a record's conflicts into new edits, oldest first, and stops at the first that can't
+  be made. That one and the later ones stay. An edit that clashes again is the newest conflict.
+- A discard makes no edit, so it doesn't bring the device's next request forward. A retry or a discard
+  that finds no conflict does nothing, and saves nothing.
+- In a day from `random --protect`, the office sometimes changes a job that a van is editing, so that
+  edits clash in a company of any size. A van retries only if none of it would be skipped.
 - A refusal is an acknowledgement: the device reports the refused edit, and stops keeping the record
   for it.
 - A record's name is never used again, even after a delete.
