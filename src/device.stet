@@ -2,7 +2,9 @@
 import ./database { Outcome, Refusal }
 import ./filters { Filter, Filters }
 import ./messages { Departure, Reply, Request }
-import ./records { Assignment, Change, Edit, Fields, Id, Origin, Record, Records, assign }
+import ./records {
+  Assignment, Change, Edit, Fields, Id, Origin, Record, Records, assign, touched_fields, touches,
+}
 
 // A record as it looks with its unsent edits. An edit is "unsent" until it's acknowledged.
 pub data Draft { record: Record, is_deleted: Bool = false }
@@ -167,12 +169,22 @@ spec fn has_right_origin(made: Edit, device: Device) -> Bool {
   }
 }
 
+// Says that the edit has what its user sees in each field that it touches, unsent edits included.
+spec fn has_what_was_seen(made: Edit, device: Device) -> Bool {
+  every field: Text {
+    if touches(made.change, field) {
+      made.seen.get(field) == device.record(made.id)?.fields.get(field)
+    }
+  }
+}
+
 // Says that this edit has gone after the earlier ones. The filters and the server's copies stay.
 pub spec fn adds_one_edit(before: Device, after: Device, id: Id, change: Change) -> Bool {
   after.outbox.last() is some(made)
     and made.id == id
     and made.change == change
     and has_right_origin(made, before)
+    and has_what_was_seen(made, before)
     and after.outbox == before.outbox + [made]
     and after.history == before.history + [made]
     and identical(after, Device {
@@ -213,7 +225,8 @@ pub fn Device.edit_record(edit self, id: Id, change: Change) {
   }
 
   edit draft = @drafts[id]
-  made = Edit { id, origin: draft.record.origin, change }
+  seen = Frozen.of(touched_fields(draft.record.fields, change))
+  made = Edit { id, origin: draft.record.origin, change, seen }
   draft.apply(change)
   @history = proof_only(@history + [made])
   @outbox.push(made)

@@ -9,6 +9,15 @@ test "an edit shows at once, and every request carries it" {
   expect ann.request().edits.map(made => made.origin) == [:device("ann", 0), :device("ann", 0)]
 }
 
+test "an edit carries what its user saw in the fields that it touches, unsent edits included" {
+  var ann = Device("ann")
+  ann.edit_record(id("job/1"), :create(assignments("status=open crew=a")))
+  ann.edit_record(id("job/1"), :update(assignments("status=started note=gate status=done")))
+  ann.edit_record(id("job/1"), :delete)
+  expect ann.request().edits.map(made => copy made.seen.value)
+    == [fields(""), fields("status=open"), fields("status=done crew=a note=gate")]
+}
+
 test "a device edits only what it holds, and holds what it's deleting" {
   var ann = Device("ann")
   expect ann.edit_record(id("job/1"), each(Change.delete, Change.update([]))) fails :not_held

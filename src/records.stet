@@ -32,8 +32,39 @@ pub data Assignment { field: Text, value: Value? }
 
 pub type Change = create(List<Assignment>) | update(List<Assignment>) | delete
 
-// `origin` is that of the record which the person had in front of them.
-pub data Edit { id: Id, origin: Origin, change: Change }
+pub data Edit {
+  id: Id,
+  origin: Origin,  // That of the record which the person had in front of them.
+  change: Change,
+
+  // What a device showed, just before the edit, in the fields that the edit touches. It's shared,
+  // since each request has its own copy of the edit.
+  seen: Frozen<Fields> = Frozen.of(Map()),
+}
+
+// A delete touches every field, and any other edit touches those that it names.
+pub spec fn touches(change: Change, field: Text) -> Bool {
+  match change {
+    :create(assignments) | :update(assignments) => any one in assignments { one.field == field }
+    :delete => true
+  }
+}
+
+pub fn touched_fields(fields: Fields, change: Change) -> Fields {
+  claim every field: Text {
+    result.get(field) == if touches(change, field) { fields.get(field) } else { none }
+  }
+
+  :create(assignments) | :update(assignments) = change else return fields
+  var touched: Fields = Map()
+  for one in assignments {
+    if not touched.has(one.field) and fields.get(one.field) is some(value) {
+      touched[one.field] = value
+    }
+  }
+
+  touched
+}
 
 // What a field holds after the assignments, if it held `before`.
 pub spec fn assigned(before: Value?, assignments: [Assignment], field: Text) -> Value? {
