@@ -90,12 +90,10 @@ fn Trial.check_rules(edit self) {
       if made.verb is :delete { expect device.is_deleting(id(made.name)) }
 
       // The user goes on seeing the last thing that they wrote in each field.
-      last = unsent.last_where(
-        other => other.verb is not :delete and (other.name, other.field) == (made.name, made.field)
-      )
-      if last is some(written) {
-        expect device.record(id(made.name))?.fields.get(made.field)
-          == assignments("{made.field}={written.value}")[0].value
+      for (field, _) in made.writes {
+        written = unsent.filter(one => one.name == made.name).filter_map(one => one.written(field))
+        expect device.record(id(made.name))?.fields.get(field)
+          == assignments("{field}={written[written.size - 1]}")[0].value
       }
     }
 

@@ -20,7 +20,13 @@ const values: List<Text> = ["", "x", "y", "@job/1", "@job/2", "@shop/1", "@shop/
 pub type Verb = create | set | delete
 
 // Each create gets a new `identity`, and other edits name the one that their author was looking at.
-pub data PlainEdit { verb: Verb, name: Text, identity: Origin = :server, field: Text, value: Text }
+pub data PlainEdit {
+  verb: Verb,
+  name: Text,
+  identity: Origin = :server,
+  writes: List<(Text, Text)>,  // Fields and their values, as they were typed.
+}
+
 pub data PlainRecord { identity: Origin, fields: Map<Text, Text> = Map() }
 pub data PlainFilter { kind: Text, field: Text, value: Text, is_equal: Bool }
 pub type PlainRecords = Map<Text, PlainRecord>
@@ -35,11 +41,11 @@ pub fn random_edit(edit rng: random.Rng) -> PlainEdit {
     else => :set
   }
 
+  count = if verb is :delete { 0 } else { rng.between(1, 3) }
   PlainEdit {
     verb,
     name: pick(edit rng, record_names),
-    field: pick(edit rng, field_names),
-    value: pick(edit rng, values),
+    writes: List.filled_by(count, _ => (pick(edit rng, field_names), pick(edit rng, values))),
   }
 }
 
@@ -54,10 +60,19 @@ pub fn random_filter(edit rng: random.Rng) -> PlainFilter? {
   }
 }
 
+pub fn PlainEdit.typed(self) -> Text {
+  @writes.map(((field, value)) => "{field}={value}").join(" ")
+}
+
+// The last value that the edit gives this field.
+pub fn PlainEdit.written(self, field: Text) -> Text? {
+  (try @writes.last_where(write => write.0 == field)).1
+}
+
 pub fn PlainEdit.change(self) -> Change {
   match @verb {
-    :create => :create(assignments("{@field}={@value}"))
-    :set => :update(assignments("{@field}={@value}"))
+    :create => :create(assignments(@typed()))
+    :set => :update(assignments(@typed()))
     :delete => :delete
   }
 }
@@ -69,8 +84,9 @@ pub fn PlainFilter.condition(self) -> Text {
 pub fn PlainFilter.real(self) -> Filter { filter_of(@kind, @condition()) }
 
 pub fn PlainRecord.write(edit self, made: PlainEdit) {
-  if made.verb is :delete { return }
-  if made.value == "" { @fields.swap_remove(made.field) } else { @fields[made.field] = made.value }
+  for (field, value) in made.writes {
+    if value == "" { @fields.swap_remove(field) } else { @fields[field] = value }
+  }
 }
 
 pub data PlainDatabase {

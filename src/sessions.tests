@@ -31,8 +31,7 @@ fn Session.command(edit self, text: Str, needs: [Text]) -> Bool {
 
 fn Session.make_edit(edit self, node: Text) {
   made = plain.random_edit(edit @rng)
-  assignment: Text = if made.verb is :delete { "" } else { "{made.field}={made.value}" }
-  if not @command("{node} {made.verb.name} {made.name} {assignment}", [node]) { return }
+  if not @command("{node} {made.verb.name} {made.name} {made.typed()}", [node]) { return }
 
   why = if node == "server" {
     @model.database.apply_in_office(made)
