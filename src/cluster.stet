@@ -4,7 +4,7 @@ part proofs/cluster
 
 import ./database {
   Database, Outcome, changes_only_as_asked, deletes, edits_by, follows, has_known, is_given,
-  outcomes_for,
+  only_protects, outcomes_for,
 }
 import ./device {
   Device, News, adds_one_edit, describes, patched, refused_among, sets_one_filter,
@@ -45,6 +45,11 @@ pub type Cluster {
   // A delete is final.
   claim every method {
     every id in old @server.database.deleted { @server.database.deleted.has(id) }
+  }
+
+  // No crash or other step undoes a protection, or adds one.
+  claim every method except [protect] {
+    identical(@server.database.protections, old @server.database.protections)
   }
 
   // Only the office makes edits in its own name.
@@ -147,6 +152,13 @@ pub fn Cluster.edit_on_server(edit self, id: Id, change: Change) -> Outcome {
   }
 
   outcome
+}
+
+pub fn Cluster.protect(edit self, kind: Text, fields: [Text]) {
+  claim identical(@links, old @links)
+  claim only_protects(old @server.database, @server.database, kind, fields)
+
+  @server.protect(kind, fields)
 }
 
 pub fn Cluster.edit_on_device(edit self, name: Text, id: Id, change: Change) {

@@ -1,12 +1,15 @@
 // The company's whole database, which only the server has.
-import ./records { Change, Edit, Id, Node, Record, Records, assign, assigned }
-
-pub table Refusal | message: Str {
-  name_taken      | "the name is taken"
-  was_deleted     | "it was deleted"
-  no_record       | "there's no such record"
-  other_record    | "the name belongs to another record"
+import ./protection {
+  Protection, Protections, adds_protection, are_clashes, clashes, clashes_on, is_protected,
 }
+import ./records { Change, Edit, Id, Node, Record, Records, Values, assign, assigned, touches }
+
+pub type Refusal =
+  | name_taken
+  | was_deleted
+  | no_record
+  | other_record
+  | clash(Values)  // What the server had in each field that the edit clashed on.
 
 pub type Outcome = accepted | refused(Refusal)
 
@@ -16,6 +19,7 @@ pub data Ruling { author: Node, made: Edit, outcome: Outcome }
 pub type Database {
   pub readonly records: Records = Map(),
   pub readonly deleted: Set<Id> = Set(),  // Kept so that an old reference never finds a new record.
+  pub readonly protections: Protections = Map(),
   pub readonly version: Size = 0,  // The number of edits that have been accepted.
   pub readonly history: ProofOnly<List<Ruling>> = proof_only([]),  // Every call of `apply`.
 }
@@ -51,6 +55,7 @@ pub spec fn outcomes_for(history: [Ruling], author: Node) -> [Outcome] {
 pub spec fn is_given(earlier: Database, later: Database, author: Node, edits: [Edit]) -> Bool {
   earlier.history.is_prefix_of(later.history)
     and later.history.size == earlier.history.size + edits.size
+    and identical(later.protections, earlier.protections)
     and edits_by(later.history, author) == edits_by(earlier.history, author) + edits
     and every other: Node {
       other == author
@@ -82,7 +87,21 @@ pub spec fn changes_only_as_asked(earlier: Database, later: Database, edits: [Ed
     }
 }
 
-fn Database.refusal(self, asked: Edit) -> Refusal? {
+// Says that the protections have grown, and nothing else has changed, not even the version.
+pub spec fn only_protects(earlier: Database, later: Database, kind: Text, fields: [Text]) -> Bool {
+  adds_protection(earlier.protections, later.protections, kind, fields)
+    and identical(later, Database { ..earlier, protections: later.protections })
+}
+
+// Protects these fields in every record of one kind, or all of their fields if none is named.
+pub fn Database.protect(edit self, kind: Text, fields: [Text]) {
+  claim only_protects(old self, self, kind, fields)
+
+  edit protection = @protections.get_or_insert(kind, Protection {})
+  if fields.is_empty() { protection.is_total = true } else { protection.fields.extend(fields) }
+}
+
+fn Database.refusal(self, author: Node, asked: Edit) -> Refusal? {
   if @deleted.has(asked.id) {
     return if asked.change is :create(_) { :name_taken } else { :was_deleted }
   }
@@ -92,28 +111,52 @@ fn Database.refusal(self, asked: Edit) -> Refusal? {
   }
 
   record = @records.get(asked.id) else return :no_record
-  if record.origin == asked.origin { none } else { :other_record }
+  if record.origin != asked.origin { return :other_record }
+  if author is :server { return none }
+
+  found = clashes(@protections, asked, record.fields)
+  if found.is_empty() { none } else { :clash(found) }
 }
 
 pub fn Database.apply(edit self, author: Node, asked: Edit) -> Outcome {
-  // A create needs a name that's never been used. Other edits need the record they were meant for.
+  // A create needs a name that's never been used. Other edits need the record they were meant for,
+  // and a device's mustn't clash.
   claim (result is :accepted)
     == if asked.change is :create(_) {
       not (old @records).has(asked.id) and not (old @deleted).has(asked.id)
     } else {
-      (old @records).get(asked.id) is some(record) and record.origin == asked.origin
+      (old @records).get(asked.id) is some(record)
+        and record.origin == asked.origin
+        and (author is :server
+          or every field: Text { not clashes_on(@protections, asked, record.fields, field) })
     }
+
+  // No device changes a protected field, or deletes its record, unless its user saw what's lost.
+  claim every id, record in old @records {
+    every field: Text {
+      is_lost = not @records.has(id) or @records[id].fields.get(field) != record.fields.get(field)
+      if is_lost and author is :device(_) and is_protected(@protections, id.kind, field) {
+        id == asked.id
+          and touches(asked.change, field)
+          and asked.seen.get(field) == record.fields.get(field)
+      }
+    }
+  }
 
   // A refusal changes nothing, and its reason is true.
   claim if result is :refused(reason) {
     identical(@records, old @records)
       and identical(@deleted, old @deleted)
+      and @version == old @version
       and (asked.change is :create(_)) == (reason is :name_taken)
       and match reason {
         :name_taken => has_known(self, asked.id)
         :was_deleted => @deleted.has(asked.id)
         :no_record => not has_known(self, asked.id)
         :other_record => @records.get(asked.id) is some(record) and record.origin != asked.origin
+        :clash(found) => @records.get(asked.id) is some(record)
+          and record.origin == asked.origin
+          and are_clashes(found, @protections, asked, record.fields)
       }
   }
 
@@ -136,7 +179,12 @@ pub fn Database.apply(edit self, author: Node, asked: Edit) -> Outcome {
   claim is_given(old self, self, author, [asked])
   claim outcomes_for(@history, author) == outcomes_for(old @history, author) + [result]
 
-  outcome: Outcome = if @refusal(asked) is some(reason) { :refused(reason) } else { :accepted }
+  outcome: Outcome = if @refusal(author, asked) is some(reason) {
+    :refused(reason)
+  } else {
+    :accepted
+  }
+
   @history = proof_only(@history + [Ruling { author, made: asked, outcome }])
   if outcome is :refused(_) { return outcome }
 

@@ -14,7 +14,7 @@ fn Trial.edit_on_server(edit self) {
   made = plain.random_edit(edit @rng)
   refusal: Text? = match @real.edit_on_server(id(made.name), made.change()) {
     :accepted => none
-    :refused(reason) => copy reason.message
+    :refused(reason) => runner.refusal_text(reason)
   }
 
   expect refusal == @model.database.apply_in_office(made)

@@ -140,7 +140,9 @@ fn Trial.check_news(edit self, events: [Event], person: Text, was: Device) {
   }
 
   for news in heard {
-    state.refusals_heard += news.refused.map(((made, why)) => "{made.id}: {why.message}")
+    state.refusals_heard += news.refused.map(
+      ((made, why)) => "{made.id}: {runner.refusal_text(why)}"
+    )
   }
 
   expect state.refusals_heard == refused

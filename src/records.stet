@@ -12,6 +12,9 @@ pub Id is Shown {
 pub type Value = text(Text) | reference(Id)
 pub type Fields = Map<Text, Value>
 
+// The values of a few chosen fields, with none for one that's absent.
+pub type Values = Map<Text, Value?>
+
 pub type Node = server | device(Text)
 
 // Who created a record. Two devices that are offline may choose the same name, and this keeps the
@@ -92,6 +95,22 @@ pub fn assign(edit fields: Fields, assignments: [Assignment]) {
       fields.swap_remove(assignment.field)
     }
   }
+}
+
+// Returns the value that the assignments leave in each field that they name.
+pub fn last_values(assignments: [Assignment]) -> Values {
+  claim every field: Text {
+    if assignments.last_where(one => one.field == field) is some(last) {
+      result.has(field) and result[field] == last.value
+    } else {
+      not result.has(field)
+    }
+  }
+
+  var values: Values = Map()
+  for one in assignments { values[one.field] = one.value }
+
+  values
 }
 
 test "the last assignment to a field wins, and none removes it" {

@@ -5,6 +5,7 @@ import ./listing
 import ./records { Change, Id, Node }
 import ./script { Command, Line }
 import ./simulation { Event, Simulation, Unavailable }
+import ./syntax
 
 type NoSuchFilter { name: Text }
 
@@ -34,7 +35,7 @@ pub fn perform(edit world: Simulation, line: Line) -> List<Text> {
       Unavailable(:down(node)) => "{node_name(node)} is down"
       Unavailable(:offline(name)) => "{name} is offline"
       Obstacle(obstacle) => copy obstacle.message
-      Refusal(refusal) => copy refusal.message
+      Refusal(refusal) => refusal_text(refusal)
       NoSuchFilter(filter) => "there's no filter called {filter.name}"
     }
 
@@ -51,6 +52,7 @@ fn attempt(edit world: Simulation, command: Command) -> List<Text> {
       fail reason
     }
     :change(:device(name), id, change) => world.edit_on_device(name, id, change)
+    :protect(kind, fields) => world.protect(kind, fields)
     :subscribe(device, name, filter) => world.set_filter(device, name, filter)
     :unsubscribe(device, name) => {
       if not world.cluster.links[device].device.filters.has(name) { fail NoSuchFilter { name } }
@@ -118,7 +120,7 @@ fn event_lines(event: Event) -> List<Text> {
 
 pub fn news_phrases(news: News) -> List<Text> {
   refused = news.refused.map(
-    ((made, reason)) => "{verb(made.change)} {made.id} was refused: {reason.message}"
+    ((made, reason)) => "{verb(made.change)} {made.id} was refused: {refusal_text(reason)}"
   )
   departed = news.departed.keys().sorted().map(id => match news.departed[id] {
     :evicted => "{id} left the slice"
@@ -129,6 +131,16 @@ pub fn news_phrases(news: News) -> List<Text> {
     + news.arrived.sorted().map(id => "{id} arrived")
     + news.updated.sorted().map(id => "{id} changed")
     + departed
+}
+
+pub fn refusal_text(refusal: Refusal) -> Text {
+  match refusal {
+    :name_taken => "the name is taken"
+    :was_deleted => "it was deleted"
+    :no_record => "there's no such record"
+    :other_record => "the name belongs to another record"
+    :clash(found) => "it clashes with {syntax.values_text(found)}"
+  }
 }
 
 table verb(change: Change) -> Str {

@@ -9,6 +9,7 @@ pub type Command =
   | faults(Faults)
   | add_devices(List<Text>)
   | change(Node, Id, Change)
+  | protect(kind: Text, fields: List<Text>)  // An empty list stands for every field.
   | subscribe(device: Text, name: Text, filter: Filter)
   | unsubscribe(device: Text, name: Text)
   | go_offline(device: Text)
@@ -74,8 +75,9 @@ fn parse_action(node: Node, words: [Text]) -> Command {
     (_, ["delete", id]) => :change(node, parse_id(id), :delete)
     (_, ["crash"]) => :crash(node)
     (_, ["restart"]) => :restart(node)
+    (:server, ["protect", kind, ..]) => :protect(parse_name(kind), words[2..].map(parse_name))
     (:server, _) => fail expected(
-      "create ID ..., set ID FIELD=VALUE ..., delete ID, crash or restart",
+      "create ID ..., set ID FIELD=VALUE ..., delete ID, protect KIND ..., crash or restart",
       words.join(" "),
     )
     (:device(device), ["subscribe", name, kind, ..]) => {

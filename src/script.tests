@@ -15,6 +15,8 @@ test "each command" {
   expect command("ann set job/1 a=@b/c d=")
     == :change(:device("ann"), id("job/1"), :update(assignments("a=@b/c d=")))
   expect command("ann delete job/1") == :change(:device("ann"), id("job/1"), :delete)
+  expect command("server protect job") == :protect("job", [])
+  expect command("server protect job status crew") == :protect("job", ["status", "crew"])
   expect command("ann subscribe f job a=b c!=d")
     == :subscribe("ann", "f", filter_of("job", "a=b c!=d"))
   expect command("ann unsubscribe f") == :unsubscribe("ann", "f")
@@ -75,6 +77,13 @@ test "mistakes" {
   expect complaint("faults loss=101") == "2: expected a percentage from 0 to 100, but found '101'"
   expect complaint(each("ann", "ann set job/1", "ann subscribe f", "server sync"))
     .starts_with("2: expected create ID")
+}
+
+test "only the server protects, and it names a kind and fields" {
+  expect complaint(each("ann protect job status", "server protect"))
+    .starts_with("2: expected create ID")
+  expect complaint(each("server protect job/1", "server protect job crew status=open"))
+    .starts_with("2: expected a name")
 }
 
 table Word   | text: Str {

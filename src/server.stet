@@ -1,7 +1,8 @@
 // The rules that the server follows. Each method is one transaction, which has to be saved before
 // its result is sent.
 import ./database {
-  Database, Outcome, changes_only_as_asked, follows, has_known, is_given, outcomes_for,
+  Database, Outcome, changes_only_as_asked, follows, has_known, is_given, only_protects,
+  outcomes_for,
 }
 import ./filters { is_in_slice, slice_of }
 import ./messages { Departure, Reply, Request }
@@ -160,4 +161,11 @@ pub fn Server.edit_record(edit self, id: Id, change: Change) -> Outcome {
 
   origin: Origin = @database.records.get(id)?.origin else :server
   @database.apply(:server, Edit { id, origin, change })
+}
+
+pub fn Server.protect(edit self, kind: Text, fields: [Text]) {
+  claim only_protects(old @database, @database, kind, fields)
+  claim identical(@outcomes, old @outcomes)
+
+  @database.protect(kind, fields)
 }

@@ -1,7 +1,7 @@
 // Drives a cluster one tick at a time, over a network whose faults are drawn from a seed.
 import random
 import ./cluster { Cluster, Direction, keeps_edits_and_filters, leaves_others_alone }
-import ./database { Database, Outcome, edits_by }
+import ./database { Database, Outcome, edits_by, only_protects }
 import ./device { News, adds_one_edit, sets_one_filter }
 import ./filters { Filter }
 import ./records { Change, Id, Node }
@@ -101,6 +101,18 @@ pub fn Simulation.edit_on_server(edit self, id: Id, change: Change) -> Outcome {
 
   @check_running(:server)
   @cluster.edit_on_server(id, change)
+}
+
+pub fn Simulation.protect(edit self, kind: Text, fields: [Text]) {
+  claim succeeds == (old @server_process is :up)
+  claim if succeeds {
+    only_protects(old @cluster.server.database, @cluster.server.database, kind, fields)
+  } else {
+    identical(@cluster, old @cluster)
+  }
+
+  @check_running(:server)
+  @cluster.protect(kind, fields)
 }
 
 pub fn Simulation.edit_on_device(edit self, name: Text, id: Id, change: Change) {

@@ -1,6 +1,6 @@
 // How values, fields and filters are written, in scripts and in listings.
 import ./filters { Condition, Filter }
-import ./records { Assignment, Fields, Id, Value }
+import ./records { Assignment, Fields, Id, Value, Values }
 
 pub data Mistake { message: Text }
 
@@ -99,6 +99,10 @@ fn is_bare(text: Str) -> Bool {
 
 pub fn fields_text(fields: Fields) -> Text {
   fields.keys().sorted().map(field => "{field}={value_text(fields[field])}").join(" ")
+}
+
+pub fn values_text(values: Values) -> Text {
+  values.keys().sorted().map(field => "{field}={value_text(values[field])}").join(" ")
 }
 
 pub fn filter_text(filter: Filter) -> Text {

@@ -1,0 +1,71 @@
+// Protected fields, which a device may only overwrite if its user has seen what they hold.
+import ./records { Edit, Fields, Id, Values, assigned, last_values }
+
+// The protected fields of one kind of record.
+pub data Protection { is_total: Bool = false, fields: Set<Text> = Set() }
+
+// By the kind of record.
+pub type Protections = Map<Text, Protection>
+
+pub spec fn is_protected(protections: Protections, kind: Text, field: Text) -> Bool {
+  protections.get(kind) is some(protection)
+    and (protection.is_total or protection.fields.has(field))
+}
+
+// Says that just these fields have become protected too, or all of this kind's if none is named.
+pub spec fn adds_protection(
+  before: Protections,
+  after: Protections,
+  kind: Text,
+  fields: [Text],
+) -> Bool {
+  every any_kind: Text {
+    every field: Text {
+      is_protected(after, any_kind, field)
+        == (is_protected(before, any_kind, field)
+          or (any_kind == kind and (fields.is_empty() or fields.has(field))))
+    }
+  }
+}
+
+// Says that a device's edit clashes on this field, if the server has `held` for its record.
+pub spec fn clashes_on(protections: Protections, asked: Edit, held: Fields, field: Text) -> Bool {
+  is_protected(protections, asked.id.kind, field)
+    and held.get(field) != asked.seen.get(field)
+    and match asked.change {
+      :create(_) => false
+      :update(assignments) => assigned(held.get(field), assignments, field) != held.get(field)
+      :delete => true
+    }
+}
+
+// Says that `found` has just the fields that the edit clashes on, each with the server's value.
+pub spec fn are_clashes(
+  found: Values,
+  protections: Protections,
+  asked: Edit,
+  held: Fields,
+) -> Bool {
+  (every field: Text {
+    found.has(field) == clashes_on(protections, asked, held, field)
+  }) and every field, value in found { value == held.get(field) }
+}
+
+pub fn clashes(protections: Protections, asked: Edit, held: Fields) -> Values {
+  claim are_clashes(result, protections, asked, held)
+
+  protection = protections.get(asked.id.kind) else return Map()
+  at_stake: List<Text> = match asked.change {
+    :create(_) => []
+    :update(assignments) =>
+      last_values(assignments).filter((field, value) => value != held.get(field)).keys()
+    :delete => held.keys() + asked.seen.keys()
+  }
+
+  clashing = at_stake.filter(field => {
+    (protection.is_total or protection.fields.has(field))
+      and held.get(field) != asked.seen.get(field)
+  })
+
+  Map.of(clashing, field => (field, copy held.get(field)))
+}
