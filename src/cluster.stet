@@ -2,6 +2,7 @@
 // happen. Nothing here chooses what happens next, so the claims hold for every order of events.
 part proofs/cluster
 
+import ./conflicts { adds_clashed, conflicts_for }
 import ./database {
   Database, Outcome, changes_only_as_asked, deletes, edits_by, follows, has_known, is_given,
   only_protects, outcomes_for,
@@ -99,11 +100,18 @@ pub spec fn keeps_edits_and_filters(before: Cluster, after: Cluster) -> Bool {
     }
 }
 
-// Says that two states of a device have the same records with the same fields, and that the
-// database accepted each edit that only one of them counts as acknowledged.
+pub spec fn have_same_conflicts(one: Device, other: Device) -> Bool {
+  every id: Id {
+    conflicts_for(one.conflicts, id) == conflicts_for(other.conflicts, id)
+  }
+}
+
+// Says that two states of a device have the same records with the same fields and conflicts, and
+// that the database accepted each edit that only one of them counts as acknowledged.
 pub spec fn differs_by_no_news(one: Device, other: Device, database: Database) -> Bool {
   outcomes = outcomes_for(database.history, :device(one.name))
   (every id: Id { one.record(id)?.fields == other.record(id)?.fields })
+    and have_same_conflicts(one, other)
     and every at in min(one.acknowledged, other.acknowledged)..max(
       one.acknowledged, other.acknowledged,
     ) {
@@ -289,11 +297,19 @@ pub spec fn was_deleted_by_someone(id: Id, cluster: Cluster) -> Bool {
   }
 }
 
-// The user hears of just those newly acknowledged edits that the database refused, and why.
+// The user hears of just those newly acknowledged edits that the database refused, and why. Those
+// that clashed join the conflicts, and no conflict goes.
 pub spec fn tells_refusals(news: News, was: Device, now: Device, database: Database) -> Bool {
   outcomes = outcomes_for(database.history, :device(was.name))
   was.acknowledged <= now.acknowledged <= outcomes.size
     and news.refused == refused_among(was.outbox, outcomes[was.acknowledged..now.acknowledged])
+    and adds_clashed(
+      was.conflicts,
+      now.conflicts,
+      was.outbox,
+      outcomes[was.acknowledged..now.acknowledged],
+      was.acknowledged,
+    )
 }
 
 // The device takes in one of the replies that are on their way, and saves it if there's anything to

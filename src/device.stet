@@ -1,4 +1,5 @@
 // The rules that a device follows.
+import ./conflicts { Conflicts, adds_clashed, keep_clashed }
 import ./database { Outcome, Refusal }
 import ./filters { Filter, Filters }
 import ./messages { Departure, Reply, Request }
@@ -25,6 +26,7 @@ pub type Device {
   pub readonly acknowledged: Size = 0,
   pub readonly outbox: List<Edit> = [],
   pub readonly drafts: Map<Id, Draft> = Map(),
+  pub readonly conflicts: Conflicts = Map(),
   pub readonly history: ProofOnly<List<Edit>> = proof_only([]),  // Every edit made here.
 }
   // An edit is either acknowledged or in the outbox.
@@ -330,6 +332,7 @@ pub fn Device.receive(edit self, reply: Reply) -> News? {
   claim if result is some(news) {
     tells_what_is_new(news, old self, self)
       and news.refused == refused_among(old @outbox, reply.outcomes)
+      and adds_clashed(old @conflicts, @conflicts, old @outbox, reply.outcomes, old @acknowledged)
   }
 
   // A record that's kept for its unsent edits loses no field that the server hasn't replaced.
@@ -347,6 +350,7 @@ pub fn Device.receive(edit self, reply: Reply) -> News? {
   seen = @fields_at_stake(reply)
   leaving = reply.departures.filter((id, _) => @holds(id))
 
+  keep_clashed(edit @conflicts, @outbox, reply.outcomes, @acknowledged)
   patch(edit @confirmed, reply)
   @version = reply.version
   @round += 1

@@ -1,5 +1,6 @@
 // Lists what a node holds, and why.
 import unicode
+import ./conflicts { Conflicts }
 import ./database { Database }
 import ./device { Device }
 import ./filters { Reason, reasons }
@@ -9,7 +10,8 @@ import ./syntax
 // A cell that's wider than this sticks out of its column, so that the other rows needn't grow.
 const widest_column = 80
 
-// Returns a line for each filter, and then one for each record, with what keeps it on the device.
+// Returns a line for each filter, then one for each record, with what keeps it on the device, and
+// then one for each conflict.
 pub fn of_device(device: Device) -> List<Text> {
   filter_lines = device.filters.keys()
     .sorted()
@@ -20,7 +22,7 @@ pub fn of_device(device: Device) -> List<Text> {
   for made in device.outbox { unsent.increment(made.id) }
 
   held = Set.of(device.confirmed.keys() + device.drafts.keys()).keys().sorted()
-  filter_lines + aligned(held.map(id => {
+  record_lines = aligned(held.map(id => {
     record = device.record(id) else panic("a device has each record that it holds")
     var grounds = filter_grounds(justified.get(id) else [])
     if unsent.get(id) is some(count) {
@@ -33,6 +35,19 @@ pub fn of_device(device: Device) -> List<Text> {
     if grounds.is_empty() { grounds.push("awaiting sync") }
     record_row(id, record.fields) + ["[{grounds.join("; ")}]"]
   }))
+
+  filter_lines + record_lines + conflict_lines(device.conflicts)
+}
+
+fn conflict_lines(conflicts: Conflicts) -> List<Text> {
+  var lines = Map<Size, Text>()
+  for id, kept in conflicts {
+    for one in kept {
+      lines[one.edit_number] = "conflict: {syntax.edit_text(id, one.change)}"
+    }
+  }
+
+  lines.keys().sorted().map(number => copy lines[number])
 }
 
 pub fn of_server(database: Database) -> List<Text> {

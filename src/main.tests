@@ -452,3 +452,76 @@ test "a device's protect is a mistake, and nothing runs" with scenarios {
     expect ran.exit_code == 1 and ran.stdout == "" and ran.stderr.starts_with("slices: line 3: ")
   })
 }
+
+test "a clash whose reply is lost keeps its values, and the next edit is judged by itself"
+    with scenarios {
+  expect_output(
+    [
+      "device ann",
+      "server protect job status",
+      "server create job/1 status=open",
+      "ann subscribe all job",
+      "ann sync",
+      "ann set job/1 status=done",
+      "ann set job/1 note=gate",
+      "server set job/1 status=held",
+      "tick 2",
+      "ann offline",
+      "tick",
+      "server set job/1 status=open",
+      "ann online",
+      "settle",
+      "show",
+    ],
+    [
+      "[0] ann: job/1 arrived",
+      "[2] ann: went offline",
+      "[3] ann: came online",
+      "[6] ann: set job/1 was refused: it clashes with status=held",
+      "[6] ann: job/1 changed",
+      "[6] ann holds 1 record, 1 conflict, settled",
+      "    filter all: job",
+      "    job/1  note=gate status=open  [all]",
+      "    conflict: set job/1 status=done",
+    ],
+  )
+}
+
+test "conflicts are listed oldest first, and outlast a crash and their records" with scenarios {
+  expect_output(
+    [
+      "device ann",
+      "server protect job",
+      "server create job/1 status=open crew=ann",
+      "server create job/2 status=open",
+      "ann subscribe open job status=open",
+      "ann sync",
+      "ann set job/1 status=started note=\"left at door\" crew= status=done",
+      "ann delete job/2",
+      "ann set job/1 status=paid",
+      "server set job/1 status=held",
+      "server set job/2 note=x",
+      "ann sync",
+      "server delete job/2",
+      "ann sync",
+      "ann crash",
+      "show",
+    ],
+    [
+      "[0] ann: job/1 arrived",
+      "[0] ann: job/2 arrived",
+      "[0] ann: set job/1 was refused: it clashes with status=held",
+      "[0] ann: delete job/2 was refused: it clashes with note=x",
+      "[0] ann: set job/1 was refused: it clashes with status=held",
+      "[0] ann: job/2 changed",
+      "[0] ann: job/1 left the slice",
+      "[0] ann: job/2 was deleted",
+      "[0] ann: crashed",
+      "[0] ann holds 0 records, 3 conflicts, settled, down",
+      "    filter open: job status=open",
+      "    conflict: set job/1 crew= note=\"left at door\" status=done",
+      "    conflict: delete job/2",
+      "    conflict: set job/1 status=paid",
+    ],
+  )
+}

@@ -96,6 +96,8 @@ fn show(edit world: Simulation, node: Node) -> List<Text> {
       device = world.cluster.links[name].device
       held = device.confirmed.size + device.drafts.count((id, _) => not device.confirmed.has(id))
       facts.push(held.with_noun("record", "records"))
+      conflicts = device.conflicts.map((_, kept) => kept.size).sum()
+      if conflicts > 0 { facts.push(conflicts.with_noun("conflict", "conflicts")) }
       facts.push(if world.cluster.is_settled(name) { "settled" } else { "not settled" })
       if world.statuses[name].connection is not :up { facts.push("offline") }
       if world.statuses[name].process is not :up { facts.push("down") }
@@ -120,7 +122,7 @@ fn event_lines(event: Event) -> List<Text> {
 
 pub fn news_phrases(news: News) -> List<Text> {
   refused = news.refused.map(
-    ((made, reason)) => "{verb(made.change)} {made.id} was refused: {refusal_text(reason)}"
+    ((made, reason)) => "{syntax.verb(made.change)} {made.id} was refused: {refusal_text(reason)}"
   )
   departed = news.departed.keys().sorted().map(id => match news.departed[id] {
     :evicted => "{id} left the slice"
@@ -141,12 +143,6 @@ pub fn refusal_text(refusal: Refusal) -> Text {
     :other_record => "the name belongs to another record"
     :clash(found) => "it clashes with {syntax.values_text(found)}"
   }
-}
-
-table verb(change: Change) -> Str {
-  :create(_) => "create"
-  :update(_) => "set"
-  :delete    => "delete"
 }
 
 fn node_name(node: Node) -> Str {

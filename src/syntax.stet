@@ -1,6 +1,6 @@
-// How values, fields and filters are written, in scripts and in listings.
+// How values, fields, edits and filters are written, in scripts and in listings.
 import ./filters { Condition, Filter }
-import ./records { Assignment, Fields, Id, Value, Values }
+import ./records { Assignment, Change, Fields, Id, Value, Values, last_values }
 
 pub data Mistake { message: Text }
 
@@ -103,6 +103,18 @@ pub fn fields_text(fields: Fields) -> Text {
 
 pub fn values_text(values: Values) -> Text {
   values.keys().sorted().map(field => "{field}={value_text(values[field])}").join(" ")
+}
+
+pub table verb(change: Change) -> Str {
+  :create(_) => "create"
+  :update(_) => "set"
+  :delete    => "delete"
+}
+
+// Gives each field once, with the last value that the change has for it.
+pub fn edit_text(id: Id, change: Change) -> Text {
+  :create(assignments) | :update(assignments) = change else return "{verb(change)} {id}"
+  "{verb(change)} {id} {values_text(last_values(assignments))}"
 }
 
 pub fn filter_text(filter: Filter) -> Text {

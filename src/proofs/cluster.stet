@@ -163,6 +163,9 @@ proof fn empty_news_hides_nothing(
   }
 
   require news.refused == refused_among(before.outbox, reply.outcomes)
+  require adds_clashed(
+    before.conflicts, after.conflicts, before.outbox, reply.outcomes, before.acknowledged,
+  )
   require after.acknowledged == before.acknowledged + reply.outcomes.size
 
   claim differs_by_no_news(before, after, server.database)
