@@ -1,5 +1,5 @@
 // The rules that a device follows.
-import ./conflicts { Conflicts, adds_clashed, keep_clashed }
+import ./conflicts { Conflicts, adds_clashed, clashed_among, keep_clashed }
 import ./database { Outcome, Refusal }
 import ./filters { Filter, Filters }
 import ./messages { Departure, Reply, Request }
@@ -8,7 +8,13 @@ import ./records {
 }
 
 // A record as it looks with its unsent edits. An edit is "unsent" until it's acknowledged.
-pub data Draft { record: Record, is_deleted: Bool = false }
+pub data Draft {
+  record: Record,
+  is_deleted: Bool = false,
+
+  // The fields without those edits, while the device has no copy of this record from the server.
+  remnant: Fields = Map(),
+}
 
 pub type Device {
   pub readonly name: Text,
@@ -40,7 +46,7 @@ pub type Device {
 
   // A draft shows its unsent edits, and they're all meant for the record that it shows.
   claim every id, draft in @drafts {
-    is_draft_of(draft, base_of(draft.record, id, @confirmed), @outbox, id)
+    is_draft_of(draft, beneath(draft, id, @confirmed), @outbox, id)
   }
   claim every unsent in @outbox { @drafts.get(unsent.id)?.record.origin == unsent.origin }
 
@@ -74,6 +80,11 @@ pub spec fn is_overlaid(shown: Record, base: Record, edits: [Edit], id: Id) -> B
 // belongs to another record, they go on top of what the user has `seen`.
 pub spec fn base_of(seen: Record, id: Id, confirmed: Records) -> Record {
   if confirmed.get(id) is some(held) and held.origin == seen.origin { held } else { seen }
+}
+
+// What a draft would show without its unsent edits.
+spec fn beneath(draft: Draft, id: Id, confirmed: Records) -> Record {
+  base_of(Record { ..draft.record, fields: draft.remnant }, id, confirmed)
 }
 
 spec fn is_draft_of(draft: Draft, base: Record, edits: [Edit], id: Id) -> Bool {
@@ -300,6 +311,17 @@ pub spec fn refused_among(edits: [Edit], outcomes: [Outcome]) -> [(Edit, Refusal
   }
 }
 
+// The edits that have one of these outcomes, apart from those that clashed.
+spec fn unclashed(edits: [Edit], outcomes: [Outcome]) -> [Edit] {
+  outcome = outcomes.last() else return []
+  earlier = unclashed(edits, outcomes[..outcomes.size - 1])
+  if outcome is not :refused(:clash(_)) and edits.get(outcomes.size - 1) is some(made) {
+    earlier + [made]
+  } else {
+    earlier
+  }
+}
+
 // What a device has of one record from the server, once it has taken in the reply.
 pub spec fn patched(confirmed: Records, reply: Reply, id: Id) -> Record? {
   if reply.arrivals.has(id) { return reply.arrivals.get(id) }
@@ -335,11 +357,28 @@ pub fn Device.receive(edit self, reply: Reply) -> News? {
       and adds_clashed(old @conflicts, @conflicts, old @outbox, reply.outcomes, old @acknowledged)
   }
 
-  // A record that's kept for its unsent edits loses no field that the server hasn't replaced.
+  // A record that's kept for its unsent edits loses no field that the server hasn't replaced,
+  // unless an edit of it has clashed.
   claim every unsent in @outbox {
     (old self).record(unsent.id) is some(seen)
       and @record(unsent.id) is some(shown)
-      and is_overlaid(shown, base_of(seen, unsent.id, @confirmed), @outbox, unsent.id)
+      and if clashed_among(old @outbox, reply.outcomes, old @acknowledged, unsent.id).is_empty() {
+        is_overlaid(shown, base_of(seen, unsent.id, @confirmed), @outbox, unsent.id)
+      }
+  }
+
+  // An edit that clashed leaves no trace in it, even if there's no copy from the server to go by.
+  claim every id, draft in @drafts {
+    (old @drafts).get(id) is some(was)
+      and draft.record.origin == was.record.origin
+      and if @confirmed.get(id)?.origin != draft.record.origin {
+        is_overlaid(
+          beneath(draft, id, @confirmed),
+          beneath(was, id, old @confirmed),
+          unclashed(old @outbox, reply.outcomes),
+          id,
+        )
+      }
   }
 
   if not @is_current(reply) { return none }
@@ -349,6 +388,7 @@ pub fn Device.receive(edit self, reply: Reply) -> News? {
   arrived = reply.arrivals.keys().filter(id => not @holds(id))
   seen = @fields_at_stake(reply)
   leaving = reply.departures.filter((id, _) => @holds(id))
+  remnants = @remnants(reply.outcomes)
 
   keep_clashed(edit @conflicts, @outbox, reply.outcomes, @acknowledged)
   patch(edit @confirmed, reply)
@@ -356,7 +396,7 @@ pub fn Device.receive(edit self, reply: Reply) -> News? {
   @round += 1
   @acknowledged += reply.outcomes.size
   @outbox.remove_range(0, reply.outcomes.size)
-  rebase(edit @drafts, @outbox, @confirmed)
+  @drafts = rebase(remnants, @outbox, @confirmed)
 
   prove every id: Id {
     if (old self).holds(id) and @holds(id) and not seen.has(id) {
@@ -386,6 +426,41 @@ fn Device.fields_at_stake(self, reply: Reply) -> Map<Id, Fields> {
   Map.of(ids, id => (id, copy (@record(id) else panic("the device holds it")).fields))
 }
 
+// Returns each record that these outcomes leave with unsent edits, as it would look without those
+// and without any that clashed.
+fn Device.remnants(self, outcomes: [Outcome]) -> Records {
+  proved require outcomes.size <= @outbox.size
+  claim every unsent in @outbox[outcomes.size..] { result.has(unsent.id) }
+  claim every id, remnant in result {
+    @drafts.get(id) is some(draft)
+      and is_overlaid(remnant, beneath(draft, id, @confirmed), unclashed(@outbox, outcomes), id)
+  }
+
+  var remnants: Records = Map()
+  for unsent in @outbox[outcomes.size..] {
+    if not remnants.has(unsent.id) { remnants[unsent.id] = @without_unsent_edits(unsent.id) }
+  }
+
+  for at, outcome in outcomes {
+    if outcome is not :refused(:clash(_))
+        and @outbox[at].change is :create(assignments) | :update(assignments)
+        and edit remnants.get(@outbox[at].id) is some(remnant) {
+      assign(edit remnant.fields, assignments)
+    }
+  }
+
+  remnants
+}
+
+fn Device.without_unsent_edits(self, id: Id) -> Record {
+  require @drafts.has(id)
+  claim identical(result, beneath(@drafts[id], id, @confirmed))
+
+  draft = @drafts[id]
+  if @confirmed.get(id) is some(held) and held.origin == draft.record.origin { return held }
+  Record { ..draft.record, fields: draft.remnant }
+}
+
 fn refusals(outbox: [Edit], outcomes: [Outcome]) -> List<(Edit, Refusal)> {
   claim result == refused_among(outbox, outcomes)
 
@@ -406,17 +481,15 @@ fn patch(edit confirmed: Records, reply: Reply) {
   for id, record in reply.arrivals { confirmed[id] = record }
 }
 
-// Drops the drafts whose edits are all acknowledged, and redoes the others' on the server's record.
-// If the server didn't send that record, the draft is all that's left of it, so it's kept as it is.
-fn rebase(edit drafts: Map<Id, Draft>, outbox: [Edit], confirmed: Records) {
-  proved require every unsent in outbox { drafts.has(unsent.id) }
+// Redoes the unsent edits on the server's record, or on its remnant if the server didn't send it.
+fn rebase(remnants: Records, outbox: [Edit], confirmed: Records) -> Map<Id, Draft> {
+  proved require every unsent in outbox { remnants.has(unsent.id) }
   claim every id: Id {
-    drafts.has(id) == any unsent in outbox { unsent.id == id }
+    result.has(id) == any unsent in outbox { unsent.id == id }
   }
 
-  claim every id, draft in drafts {
-    (old drafts).get(id) is some(kept)
-      and is_draft_of(draft, base_of(kept.record, id, confirmed), outbox, id)
+  claim every id, draft in result {
+    remnants.get(id) is some(kept) and is_draft_of(draft, base_of(kept, id, confirmed), outbox, id)
   }
 
   var rebased = Map<Id, Draft>()
@@ -426,18 +499,21 @@ fn rebase(edit drafts: Map<Id, Draft>, outbox: [Edit], confirmed: Records) {
     }
 
     invariant every id, draft in rebased {
-      drafts.get(id) is some(kept)
-        and is_draft_of(draft, base_of(kept.record, id, confirmed), outbox[..at], id)
+      remnants.get(id) is some(kept)
+        and is_draft_of(draft, base_of(kept, id, confirmed), outbox[..at], id)
     }
 
     edit draft = rebased.get_or_insert_by(unsent.id, () => {
-      kept = drafts[unsent.id].record
-      is_same = confirmed.get(unsent.id)?.origin == kept.origin
-      Draft { record: if is_same { confirmed[unsent.id] } else { kept } }
+      kept = remnants[unsent.id]
+      if confirmed.get(unsent.id)?.origin == kept.origin {
+        Draft { record: confirmed[unsent.id] }
+      } else {
+        Draft { record: kept, remnant: kept.fields }
+      }
     })
 
     draft.apply(unsent.change)
   }
 
-  drafts = rebased
+  rebased
 }

@@ -125,3 +125,22 @@ test "a user is told when an acknowledgement uncovers someone's later edit" {
   expect ann.sync(edit server).updated == [id("job/1")]
   expect ann.record(id("job/1"))?.fields == fields("status=open note=office")
 }
+
+test "an edit that clashed stops showing in a record that's only kept for a later edit" {
+  var (server, ann) = synced()
+  server.protect("job", ["status"])
+  _ = server.edit_record(id("job/1"), :update(assignments("status=cancelled")))
+  ann.edit_record(id("job/1"), :update(assignments("crew=ann")))
+  ann.edit_record(id("job/1"), :update(assignments("status=started crew= paid=yes")))
+  first = server.handle(ann.request())
+  ann.edit_record(id("job/1"), :update(assignments("status=done")))
+  expect ann.receive(first)?.updated == [id("job/1")]
+  expect ann.record(id("job/1"))?.fields == fields("status=done crew=ann")
+
+  // Taking this edit back mustn't uncover the one that clashed before it.
+  second = server.handle(ann.request())
+  ann.edit_record(id("job/1"), :update(assignments("note=gate")))
+  expect ann.receive(second)?.updated == [id("job/1")]
+  expect ann.record(id("job/1"))?.fields == fields("status=open crew=ann note=gate")
+  expect ann.conflicts[id("job/1")].size == 2
+}
