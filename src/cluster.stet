@@ -8,8 +8,8 @@ import ./database {
   only_protects, outcomes_for,
 }
 import ./device {
-  Device, News, adds_one_edit, describes, patched, refused_among, sets_one_filter,
-  tells_what_is_new,
+  Device, News, Obstacle, adds_one_edit, describes, discards, patched, refused_among, retries,
+  sets_one_filter, tells_what_is_new,
 }
 import ./filters { Filter, Filters, is_in_slice }
 import ./messages { Departure, Reply, Request }
@@ -60,7 +60,7 @@ pub type Cluster {
 
   // Only a device's user makes edits or changes its filters. This covers steps that are added
   // later.
-  claim every method except [add_device, edit_on_device, set_filter] {
+  claim every method except [add_device, edit_on_device, retry, set_filter] {
     keeps_edits_and_filters(old self, self)
   }
 
@@ -69,9 +69,9 @@ pub type Cluster {
     if link.on_disk is some(saved) { differs_by_no_news(saved, link.device, @server.database) }
   }
 
-  // Apart from a user's own edits, only the steps that return news do anything that's news. So no
-  // crash takes any back, or leaves it to be told again.
-  claim every method except [edit_on_device, deliver_reply, sync] {
+  // Apart from a user's own decisions, only the steps that return news do anything that's news, or
+  // touch a conflict. So no crash takes any back, or leaves it to be told again.
+  claim every method except [edit_on_device, retry, discard, deliver_reply, sync] {
     every name, link in old @links {
       @links.has(name) and differs_by_no_news(@links[name].device, link.device, @server.database)
     }
@@ -186,6 +186,26 @@ pub fn Cluster.edit_on_device(edit self, name: Text, id: Id, change: Change) {
 
   // A longer outbox leaves the messages that are on their way as good as they were.
   proof outbox_grows(before, @links[name].device, @server)
+}
+
+pub fn Cluster.retry(edit self, name: Text, id: Id) -> Obstacle? {
+  require @links.has(name)
+  claim identical(@server, old @server) and leaves_others_alone(old self, self, name)
+  claim retries((old @links)[name].device, @links[name].device, id, result)
+  claim @links[name].on_disk is none
+
+  @save(name)
+  @links[name].device.retry(id)
+}
+
+pub fn Cluster.discard(edit self, name: Text, id: Id) {
+  require @links.has(name)
+  claim identical(@server, old @server) and leaves_others_alone(old self, self, name)
+  claim discards((old @links)[name].device, @links[name].device, id)
+  claim @links[name].on_disk is none
+
+  @save(name)
+  @links[name].device.discard(id)
 }
 
 pub fn Cluster.set_filter(edit self, name: Text, filter_name: Str, filter: Filter?) {

@@ -10,6 +10,15 @@ pub type Conflicts = Map<Id, List<Conflict>>
 
 pub spec fn conflicts_for(conflicts: Conflicts, id: Id) -> [Conflict] { conflicts.get(id) else [] }
 
+// Says that this many of one record's oldest conflicts have gone, and that all others have stayed.
+pub spec fn drops_oldest(before: Conflicts, after: Conflicts, id: Id, count: Int) -> Bool {
+  0 <= count <= conflicts_for(before, id).size
+    and conflicts_for(after, id) == conflicts_for(before, id)[count..]
+    and every other: Id {
+      other == id or conflicts_for(after, other) == conflicts_for(before, other)
+    }
+}
+
 // The edits of one record that clashed, in order, if these are their outcomes and the first edit
 // has the number `first`.
 pub spec fn clashed_among(edits: [Edit], outcomes: [Outcome], first: Int, id: Id) -> [Conflict] {

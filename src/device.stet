@@ -1,5 +1,7 @@
 // The rules that a device follows.
-import ./conflicts { Conflicts, adds_clashed, clashed_among, keep_clashed }
+import ./conflicts {
+  Conflicts, adds_clashed, clashed_among, conflicts_for, drops_oldest, keep_clashed,
+}
 import ./database { Outcome, Refusal }
 import ./filters { Filter, Filters }
 import ./messages { Departure, Reply, Request }
@@ -250,6 +252,85 @@ fn Draft.apply(edit self, change: Change) {
     :create(assignments) | :update(assignments) => assign(edit @record.fields, assignments)
     :delete => @is_deleted = true
   }
+}
+
+// Says that one record's conflicts have gone, and nothing else has changed.
+pub spec fn discards(before: Device, after: Device, id: Id) -> Bool {
+  drops_oldest(before.conflicts, after.conflicts, id, conflicts_for(before.conflicts, id).size)
+    and identical(after, Device { ..before, conflicts: after.conflicts })
+}
+
+pub fn Device.discard(edit self, id: Id) {
+  claim discards(old self, self, id)
+
+  @conflicts.swap_remove(id)
+}
+
+// Says that the edits were made one after another in this record, as its user saw it at each.
+spec fn are_made_in_turn(edits: [Edit], shown: Record, id: Id) -> Bool {
+  every at in 0..edits.size {
+    edits[at].origin == shown.origin and every field: Text {
+      if touches(edits[at].change, field) {
+        edits[at].seen.get(field)
+          == if last_write(edits[..at], id, field) is some(written) {
+            written.value
+          } else {
+            shown.fields.get(field)
+          }
+      }
+    }
+  }
+}
+
+// Says that some of one record's oldest conflicts have become new edits, in order.
+pub spec fn remakes_oldest(before: Device, after: Device, id: Id) -> Bool {
+  if not before.outbox.is_prefix_of(after.outbox) { return false }
+  made = after.outbox[before.outbox.size..]
+  drops_oldest(before.conflicts, after.conflicts, id, made.size)
+    and (every at in 0..made.size {
+      made[at].id == id and made[at].change == conflicts_for(before.conflicts, id)[at].change
+    })
+    and (if before.record(id) is some(shown) {
+      are_made_in_turn(made, shown, id)
+    } else {
+      made.is_empty() or made[0].change is :create(_)
+    })
+    and after.history == before.history + made
+    and identical(after, Device {
+      ..before,
+      outbox: after.outbox,
+      drafts: after.drafts,
+      conflicts: after.conflicts,
+      history: after.history,
+    })
+}
+
+// Says that the conflicts have become edits, as far as the first that can't be made.
+pub spec fn retries(before: Device, after: Device, id: Id, obstacle: Obstacle?) -> Bool {
+  remakes_oldest(before, after, id)
+    and if conflicts_for(after.conflicts, id).first() is some(next) {
+      obstacle is not none
+        and (after.is_deleting(id) or after.holds(id) == (next.change is :create(_)))
+    } else {
+      obstacle is none
+    }
+}
+
+// Makes a record's conflicts into new edits, oldest first. Returns what stopped it, if any are
+// left.
+pub fn Device.retry(edit self, id: Id) -> Obstacle? {
+  claim retries(old self, self, id, result)
+
+  var waiting = try @conflicts.swap_remove(id)
+  for at in 0..waiting.size {
+    @edit_record(id, waiting[at].change) catch obstacle {
+      waiting.remove_range(0, at)
+      @conflicts[id] = waiting
+      return obstacle
+    }
+  }
+
+  none
 }
 
 // Says that the request gives the device's filters and what it has from the server.

@@ -4,7 +4,7 @@ import ./device { News, Obstacle }
 import ./listing
 import ./records { Change, Id, Node }
 import ./script { Command, Line }
-import ./simulation { Event, Simulation, Unavailable }
+import ./simulation { Event, NoConflict, Simulation, Unavailable }
 import ./syntax
 
 type NoSuchFilter { name: Text }
@@ -36,6 +36,7 @@ pub fn perform(edit world: Simulation, line: Line) -> List<Text> {
       Unavailable(:offline(name)) => "{name} is offline"
       Obstacle(obstacle) => copy obstacle.message
       Refusal(refusal) => refusal_text(refusal)
+      NoConflict(missing) => "there's no conflict for {missing.id}"
       NoSuchFilter(filter) => "there's no filter called {filter.name}"
     }
 
@@ -53,6 +54,8 @@ fn attempt(edit world: Simulation, command: Command) -> List<Text> {
     }
     :change(:device(name), id, change) => world.edit_on_device(name, id, change)
     :protect(kind, fields) => world.protect(kind, fields)
+    :retry(device, id) => if world.retry(device, id) is some(obstacle) { fail obstacle }
+    :discard(device, id) => world.discard(device, id)
     :subscribe(device, name, filter) => world.set_filter(device, name, filter)
     :unsubscribe(device, name) => {
       if not world.cluster.links[device].device.filters.has(name) { fail NoSuchFilter { name } }

@@ -10,6 +10,8 @@ pub type Command =
   | add_devices(List<Text>)
   | change(Node, Id, Change)
   | protect(kind: Text, fields: List<Text>)  // An empty list stands for every field.
+  | retry(device: Text, id: Id)
+  | discard(device: Text, id: Id)
   | subscribe(device: Text, name: Text, filter: Filter)
   | unsubscribe(device: Text, name: Text)
   | go_offline(device: Text)
@@ -80,6 +82,8 @@ fn parse_action(node: Node, words: [Text]) -> Command {
       "create ID ..., set ID FIELD=VALUE ..., delete ID, protect KIND ..., crash or restart",
       words.join(" "),
     )
+    (:device(device), ["retry", id]) => :retry(device, parse_id(id))
+    (:device(device), ["discard", id]) => :discard(device, parse_id(id))
     (:device(device), ["subscribe", name, kind, ..]) => {
       filter = Filter { kind: parse_name(kind), conditions: words[3..].map(parse_condition) }
       :subscribe(device, parse_name(name), filter)
@@ -93,8 +97,8 @@ fn parse_action(node: Node, words: [Text]) -> Command {
 }
 
 const device_actions: Text =
-  "create ID ..., set ID FIELD=VALUE ..., delete ID, subscribe NAME KIND ..., "
-    + "unsubscribe NAME, offline, online, sync, crash or restart"
+  "create ID ..., set ID FIELD=VALUE ..., delete ID, retry ID, discard ID, "
+    + "subscribe NAME KIND ..., unsubscribe NAME, offline, online, sync, crash or restart"
 
 fn declare(word: Str, edit devices: Set<Text>) -> Text {
   name = parse_name(word)

@@ -17,6 +17,8 @@ test "each command" {
   expect command("ann delete job/1") == :change(:device("ann"), id("job/1"), :delete)
   expect command("server protect job") == :protect("job", [])
   expect command("server protect job status crew") == :protect("job", ["status", "crew"])
+  expect command("ann retry job/1") == :retry("ann", id("job/1"))
+  expect command("ann discard job/1") == :discard("ann", id("job/1"))
   expect command("ann subscribe f job a=b c!=d")
     == :subscribe("ann", "f", filter_of("job", "a=b c!=d"))
   expect command("ann unsubscribe f") == :unsubscribe("ann", "f")
@@ -84,6 +86,15 @@ test "only the server protects, and it names a kind and fields" {
     .starts_with("2: expected create ID")
   expect complaint(each("server protect job/1", "server protect job crew status=open"))
     .starts_with("2: expected a name")
+}
+
+test "only a device retries or discards, and it names one record" {
+  verb = each("retry", "discard")
+  for line in ["server {verb} job/1", "ann {verb}", "ann {verb} job/1 job/2"] {
+    expect complaint(line).starts_with("2: expected create ID")
+  }
+
+  expect complaint("ann {verb} job").starts_with("2: expected a record's name")
 }
 
 table Word   | text: Str {

@@ -2,7 +2,7 @@
 import random
 import ./cluster { Cluster, Direction, keeps_edits_and_filters, leaves_others_alone }
 import ./database { Database, Outcome, edits_by, only_protects }
-import ./device { News, adds_one_edit, sets_one_filter }
+import ./device { News, Obstacle, adds_one_edit, discards, retries, sets_one_filter }
 import ./filters { Filter }
 import ./records { Change, Id, Node }
 import ./server { is_office_edit }
@@ -38,6 +38,8 @@ pub data Traffic { sent: Size = 0, repeated: Size = 0, lost: Size = 0, stale: Si
 // Why something can't be done at the moment.
 pub type Unavailable = down(Node) | offline(Text)
 
+pub data NoConflict { id: Id }
+
 pub type Simulation {
   pub faults: Faults = Faults {},
   pub readonly cluster: Cluster = Cluster(),
@@ -52,7 +54,7 @@ pub type Simulation {
 
   // Neither time nor any fault makes an edit, loses one or changes a filter. `process` is left
   // out because it lends an Uptime, which is no part of the cluster.
-  claim every method except [add_device, edit_on_device, set_filter, process] {
+  claim every method except [add_device, edit_on_device, retry, set_filter, process] {
     keeps_edits_and_filters(old @cluster, @cluster)
   }
 
@@ -131,6 +133,46 @@ pub fn Simulation.edit_on_device(edit self, name: Text, id: Id, change: Change) 
   @check_running(:device(name))
   @cluster.edit_on_device(name, id, change)
   @statuses[name].next_request = @now
+}
+
+pub fn Simulation.retry(edit self, name: Text, id: Id) -> Obstacle? {
+  claim succeeds
+    == ((old @statuses)[name].process is :up
+      and (old @cluster.links)[name].device.conflicts.has(id))
+  claim if succeeds {
+    leaves_others_alone(old @cluster, @cluster, name)
+      and retries((old @cluster.links)[name].device, @cluster.links[name].device, id, result)
+  } else {
+    identical(@cluster, old @cluster)
+  }
+
+  @check_can_decide(name, id)
+  unsent = @cluster.links[name].device.outbox.size
+  obstacle = @cluster.retry(name, id)
+
+  // Even a retry that was stopped may have made edits.
+  if @cluster.links[name].device.outbox.size > unsent { @statuses[name].next_request = @now }
+  obstacle
+}
+
+pub fn Simulation.discard(edit self, name: Text, id: Id) {
+  claim succeeds
+    == ((old @statuses)[name].process is :up
+      and (old @cluster.links)[name].device.conflicts.has(id))
+  claim if succeeds {
+    leaves_others_alone(old @cluster, @cluster, name)
+      and discards((old @cluster.links)[name].device, @cluster.links[name].device, id)
+  } else {
+    identical(@cluster, old @cluster)
+  }
+
+  @check_can_decide(name, id)
+  @cluster.discard(name, id)
+}
+
+fn Simulation.check_can_decide(self, name: Text, id: Id) {
+  @check_running(:device(name))
+  if not @cluster.links[name].device.conflicts.has(id) { fail NoConflict { id } }
 }
 
 pub fn Simulation.set_filter(edit self, name: Text, filter_name: Str, filter: Filter?) {

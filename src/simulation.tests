@@ -98,3 +98,34 @@ test "a server that crashes may have saved an edit that it never acknowledged" {
 
   expect handled.keys().sorted() == [0, 1]
 }
+
+// Ann's delete of job/1 has clashed twice, and she has just sent a request.
+fn clashing() -> Simulation {
+  var world = Simulation()
+  world.add_device("ann")
+  world.protect("job", [])
+  _ = world.edit_on_server(id("job/1"), :create([]))
+  world.set_filter("ann", "all", filter_of("job", ""))
+  world.sync("ann")
+  for note in ["note=1", "note=2"] {
+    world.edit_on_device("ann", id("job/1"), :delete)
+    _ = world.edit_on_server(id("job/1"), :update(assignments(note)))
+    world.sync("ann")
+  }
+
+  world.tick()
+  world
+}
+
+fn Simulation.ann_asks_next_tick(edit self) -> Bool {
+  @tick()
+  @cluster.in_flight("ann", :to_server) > 0
+}
+
+test "a retry brings the next request forward just if it made an edit, and a discard doesn't" {
+  var world = clashing()
+  expect world.retry("ann", id("job/1")) == :being_deleted and world.ann_asks_next_tick()
+  expect world.retry("ann", id("job/1")) == :being_deleted and not world.ann_asks_next_tick()
+  world.discard("ann", id("job/1"))
+  expect not world.ann_asks_next_tick()
+}
