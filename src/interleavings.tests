@@ -34,6 +34,23 @@ fn Trial.change_filter(edit self, name: Text) {
   @model.people[name].set_filter(label, filter)
 }
 
+fn Trial.protect(edit self) {
+  protection = plain.random_protection(edit @rng)
+  @real.protect(protection.kind, protection.fields)
+  @model.database.protections.push(protection)
+}
+
+fn Trial.decide(edit self, name: Text) {
+  edit person = @model.people[name]
+  record = plain.random_conflict(edit @rng, person.memory.conflicts)
+  if @rng.below(3) == 0 {
+    @real.discard(name, id(record))
+    person.discard(record)
+  } else {
+    expect @real.retry(name, id(record))?.message == person.retry(name, record)
+  }
+}
+
 // Loses, repeats or delivers any one of the messages that are on their way.
 fn Trial.move_message(edit self, name: Text, direction: Direction) {
   count = @real.in_flight(name, direction)
@@ -72,7 +89,7 @@ fn Trial.move_message(edit self, name: Text, direction: Direction) {
 
 fn Trial.take_step(edit self) {
   name = plain.pick(edit @rng, plain.people)
-  match @rng.below(30) {
+  match @rng.below(31) {
     0..=7 => @edit_on_device(name)
     8 | 9 => @edit_on_server()
     10 => @change_filter(name)
@@ -88,7 +105,8 @@ fn Trial.take_step(edit self) {
       @real.send_request(name)
       @model.people[name].send_request()
     }
-    17..=22 => @move_message(name, :to_server)
+    17 => if @rng.below(4) == 0 { @protect() } else { @decide(name) }
+    18..=23 => @move_message(name, :to_server)
     else => @move_message(name, :to_device)
   }
 }
@@ -103,10 +121,11 @@ fn Trial.compare(self) {
   }
 }
 
-fn run_trial(seed: Int, steps: Int) {
+fn run_trial(seed: Int, steps: Int, protections: Int = 0) {
   var trial = Trial { rng: random.new(seed) }
   for name in plain.people { trial.real.add_device(name) }
   for name in plain.people { trial.change_filter(name) }
+  for _ in 0..protections { trial.protect() }
   for _ in 0..steps {
     trial.take_step()
     trial.compare()
@@ -118,3 +137,7 @@ test "the cluster agrees with its plain version after every step" (seed: Int, st
 }
 
 test "the cluster agrees with its plain version over long runs" { run_trial(each(0..100), 400) }
+
+test "the cluster agrees with its plain version when most fields are protected from the start" {
+  run_trial(each(100..200), 400, protections: 4)
+}

@@ -3,8 +3,8 @@
 import random
 import ./device { Device, Obstacle }
 import ./listing
-import ./plain { PlainDatabase, PlainEdit, PlainFilters, people, squeezed }
-import ./records { Node, Origin }
+import ./plain { PlainDatabase, PlainEdit, PlainFilters, PlainRecord, people, squeezed }
+import ./records { Node }
 import ./runner
 import ./samples { assignments, id, names }
 import ./script { Line }
@@ -15,7 +15,25 @@ data Person {
   refusals: List<Text?> = [],
   filters: PlainFilters = Map(),
   refusals_heard: List<Text> = [],
-  round_seen: Int = 0,  // The device's round at its last news or listing.
+  decided: Set<Int> = Set(),  // The numbers of the edits that were retried or discarded.
+  round_seen: Int = 0,        // The device's round at its last news or listing.
+}
+
+// The numbers of the acknowledged edits that clashed, and that the person has yet to decide on.
+fn Person.conflicts(self, acknowledged: Int) -> List<Int> {
+  List
+    .filled_by(acknowledged, number => number)
+    .filter(number => plain.is_clash(@refusals[number]) and not @decided.has(number))
+}
+
+fn shown_on(device: Device, name: Text) -> PlainRecord? {
+  record = try device.record(id(name))
+  fields = record.fields.map((field, value) => match value {
+    :text(text) => (copy field, copy text)
+    :reference(target) => (copy field, "@{target}")
+  })
+
+  PlainRecord { identity: record.origin, fields: Map.of_pairs(fields) }
 }
 
 data Model { database: PlainDatabase = PlainDatabase {}, people: Map<Text, Person> = Map() }
@@ -29,11 +47,47 @@ fn Trial.make_edit(edit self, author: Node) {
       _ = @model.database.apply_in_office(made)
     }
     :device(person) => {
-      seen: Origin? = @world.cluster.links[person].device.record(id(made.name))?.origin
+      shown = shown_on(@world.cluster.links[person].device, made.name)
       @world.edit_on_device(person, id(made.name), made.change()) catch Obstacle(_) { return }
       edit edits = @model.people[person].edits
-      edits.push(PlainEdit { ..made, identity: seen else :device(person, edits.size) })
+      edits.push(PlainEdit {
+        ..made,
+        identity: shown?.identity else :device(person, edits.size),
+        shown,
+      })
     }
+  }
+}
+
+fn Trial.protect(edit self) {
+  protection = plain.random_protection(edit @rng)
+  @world.protect(protection.kind, protection.fields)
+  @model.database.protections.push(protection)
+}
+
+// Retries or discards the conflicts of one record, if the person has any.
+fn Trial.decide(edit self, person: Text) {
+  device = copy @world.cluster.links[person].device
+  edit state = @model.people[person]
+  conflicts = state.conflicts(device.acknowledged)
+  chosen = @rng.choice(conflicts) else return
+  name = copy state.edits[chosen].name
+  numbers = conflicts.filter(number => state.edits[number].name == name)
+  if @rng.below(3) == 0 {
+    @world.discard(person, id(name))
+    return state.decided.extend(numbers)
+  }
+
+  _ = @world.retry(person, id(name))
+  var shown = shown_on(device, name) else return
+  for number in numbers {
+    if state.edits[device.acknowledged..].any(one => one.name == name and one.verb is :delete) {
+      return
+    }
+
+    state.edits.push(PlainEdit { ..state.edits[number], identity: shown.identity, shown })
+    shown.write(state.edits[number])
+    state.decided.add(number)
   }
 }
 
@@ -52,7 +106,7 @@ fn Trial.show(edit self, person: Text) {
 
 fn Trial.take_step(edit self) {
   person = plain.pick(edit @rng, people)
-  match @rng.below(22) {
+  match @rng.below(23) {
     0..=7 => @make_edit(:device(person))
     8 => @make_edit(:server)
     9 => @change_filter(person)
@@ -62,6 +116,7 @@ fn Trial.take_step(edit self) {
       @world.set_process(:device(person), :held_down)
       @world.set_process(:device(person), :up)
     }
+    13 => if @rng.below(4) == 0 { @protect() } else { @decide(person) }
     else => @world.tick()
   }
 }
@@ -97,9 +152,13 @@ fn Trial.check_rules(edit self) {
       }
     }
 
+    listed = listing.of_device(device)
+    conflicts =
+      state.conflicts(device.acknowledged).map(number => plain.conflict_line(state.edits[number]))
+    expect listed.filter(line => line.starts_with("conflict: ")) == conflicts
     if @world.cluster.is_settled(person) {
-      expect squeezed(listing.of_device(device))
-        == plain.device_listing(@model.database.slice(state.filters), state.filters)
+      expect squeezed(listed)
+        == plain.device_listing(@model.database.slice(state.filters), state.filters) + conflicts
     }
   }
 }
@@ -117,6 +176,12 @@ fn Trial.check_departures(self, events: [Event], was_current: Bool) {
   }
 }
 
+// Leaves out the conflicts, which a discard changes with no reply, and which `check_rules`
+// compares.
+fn filters_and_records(device: Device) -> List<Text> {
+  listing.of_device(device).filter(line => not line.starts_with("conflict: "))
+}
+
 // The events have to account for all that replies and crashes did to a device, and nothing else.
 fn Trial.check_news(edit self, events: [Event], person: Text, was: Device) {
   now = @world.cluster.links[person].device
@@ -131,7 +196,7 @@ fn Trial.check_news(edit self, events: [Event], person: Text, was: Device) {
   // Each reply starts a new round, and no crash undoes one that the user has seen.
   if heard.any(news => runner.news_phrases(news).size > 0) { state.round_seen = was.round + 1 }
   expect now.round >= state.round_seen
-  if now.round == was.round { expect listing.of_device(now) == listing.of_device(was) }
+  if now.round == was.round { expect filters_and_records(now) == filters_and_records(was) }
 
   // Over the whole run, each refusal is heard once.
   var refused = List<Text>()

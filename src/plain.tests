@@ -25,10 +25,12 @@ pub data PlainEdit {
   name: Text,
   identity: Origin = :server,
   writes: List<(Text, Text)>,  // Fields and their values, as they were typed.
+  shown: PlainRecord? = none,  // The whole record as a device showed it. The office has none.
 }
 
 pub data PlainRecord { identity: Origin, fields: Map<Text, Text> = Map() }
 pub data PlainFilter { kind: Text, field: Text, value: Text, is_equal: Bool }
+pub data PlainProtection { kind: Text, fields: List<Text> }
 pub type PlainRecords = Map<Text, PlainRecord>
 pub type PlainFilters = Map<Text, PlainFilter>
 
@@ -60,6 +62,19 @@ pub fn random_filter(edit rng: random.Rng) -> PlainFilter? {
   }
 }
 
+pub fn random_protection(edit rng: random.Rng) -> PlainProtection {
+  PlainProtection {
+    kind: pick(edit rng, kinds),
+    fields: field_names.filter(_ => rng.below(2) == 0),
+  }
+}
+
+// Picks a record to retry or discard, which is mostly one that has a conflict.
+pub fn random_conflict(edit rng: random.Rng, conflicts: [PlainEdit]) -> Text {
+  any_name = pick(edit rng, record_names)
+  pick(edit rng, conflicts.map(made => copy made.name) + [any_name])
+}
+
 pub fn PlainEdit.typed(self) -> Text {
   @writes.map(((field, value)) => "{field}={value}").join(" ")
 }
@@ -83,6 +98,8 @@ pub fn PlainFilter.condition(self) -> Text {
 
 pub fn PlainFilter.real(self) -> Filter { filter_of(@kind, @condition()) }
 
+fn PlainRecord.value(self, field: Text) -> Text { @fields.get(field) else "" }
+
 pub fn PlainRecord.write(edit self, made: PlainEdit) {
   for (field, value) in made.writes {
     if value == "" { @fields.swap_remove(field) } else { @fields[field] = value }
@@ -93,7 +110,24 @@ pub data PlainDatabase {
   records: PlainRecords = Map(),
   deleted: Set<Text> = Set(),
   changes: Int = 0,
+  protections: List<PlainProtection> = [],
 }
+
+fn PlainDatabase.is_clashing(self, made: PlainEdit, field: Text) -> Bool {
+  shown = made.shown else return false
+  now = @records[made.name].value(field)
+  is_protected = @protections.any(one => {
+    made.name.starts_with("{one.kind}/") and (one.fields.is_empty() or one.fields.has(field))
+  })
+
+  is_protected and now != shown.value(field) and match made.verb {
+    :create => false
+    :set => made.written(field) is some(value) and value != now
+    :delete => true
+  }
+}
+
+pub fn is_clash(refusal: Text?) -> Bool { refusal is some(why) and why.starts_with("it clashes") }
 
 // Returns why the edit was refused, or none if it was accepted.
 pub fn PlainDatabase.apply(edit self, made: PlainEdit) -> Text? {
@@ -103,10 +137,15 @@ pub fn PlainDatabase.apply(edit self, made: PlainEdit) -> Text? {
   }
 
   if @deleted.has(made.name) { return "it was deleted" }
-  edit record = @records.get(made.name) else return "there's no such record"
+  record = @records.get(made.name) else return "there's no such record"
   if record.identity != made.identity { return "the name belongs to another record" }
 
-  record.write(made)
+  clashing = field_names.filter(field => @is_clashing(made, field))
+  if clashing.size > 0 {
+    return "it clashes with {clashing.map(field => "{field}={record.value(field)}").join(" ")}"
+  }
+
+  @records[made.name].write(made)
   @changes += 1
   if made.verb is :delete {
     @records.swap_remove(made.name)
@@ -173,6 +212,11 @@ pub fn device_listing(
     if why.is_empty() { why.push("awaiting sync") }
     "{describe(name, shown[name])} [{why.join("; ")}]"
   })
+}
+
+pub fn conflict_line(made: PlainEdit) -> Text {
+  written = field_names.filter_map(field => made.written(field).map(value => " {field}={value}"))
+  "conflict: {made.verb.name} {made.name}{written.join("")}"
 }
 
 // Takes out the spaces that line up a listing's columns.

@@ -1,6 +1,7 @@
 // A plain version of the whole protocol, which takes nothing from the program. It has no record
 // versions, differences or drafts: a reply is a copy of the whole slice.
-import ./plain { PlainDatabase, PlainEdit, PlainFilter, PlainFilters, PlainRecords }
+import ./plain { PlainDatabase, PlainEdit, PlainFilter, PlainFilters, PlainRecord, PlainRecords }
+import ./records { Origin }
 
 // A request stands for all of a person's first `edit_count` edits.
 pub data PlainRequest { round: Int, edit_count: Int }
@@ -12,6 +13,10 @@ pub data Memory {
   acknowledged: Int = 0,
   shown: PlainRecords = Map(),
   changes_heard: Int? = none,
+  conflicts: List<PlainEdit> = [],
+
+  // The last copy that ever came of each record, and how many edits were acknowledged by then.
+  copies: Map<(Text, Origin), (PlainRecord, Int)> = Map(),
 }
 
 pub data Person {
@@ -28,6 +33,7 @@ pub fn Person.unsent(self) -> List<PlainEdit> { @edits[@memory.acknowledged..] }
 
 pub fn Person.listing(self) -> List<Text> {
   plain.device_listing(@memory.shown, @filters, @unsent())
+    + @memory.conflicts.map(plain.conflict_line)
 }
 
 pub fn Person.save(edit self) { @disk = @memory }
@@ -43,14 +49,31 @@ pub fn Person.make(edit self, person: Text, wanted: PlainEdit) -> Text? {
 
   if wanted.verb is :create {
     if @memory.shown.has(name) { return "it's already on the device" }
-    @memory.shown[name] = plain.PlainRecord { identity: :device(person, @edits.size) }
+    @memory.shown[name] = PlainRecord { identity: :device(person, @edits.size) }
   }
 
   edit record = @memory.shown.get(name) else return "it isn't on the device"
+  @edits.push(PlainEdit { ..wanted, identity: record.identity, shown: copy record })
   record.write(wanted)
-  @edits.push(PlainEdit { ..wanted, identity: record.identity })
   @save()
   none
+}
+
+// Returns why it stopped, or none if it made them all.
+pub fn Person.retry(edit self, person: Text, name: Text) -> Text? {
+  @save()
+  while @memory.conflicts.find_where(made => made.name == name) is some(at) {
+    if @make(person, @memory.conflicts[at]) is some(why) { return why }
+    _ = @memory.conflicts.remove(at)
+    @save()
+  }
+
+  none
+}
+
+pub fn Person.discard(edit self, name: Text) {
+  @memory.conflicts.retain(made => made.name != name)
+  @save()
 }
 
 pub fn Person.set_filter(edit self, label: Text, filter: PlainFilter?) {
@@ -65,16 +88,30 @@ pub fn Person.send_request(edit self) {
   @requests.push(PlainRequest { round: @memory.round, edit_count: @edits.size })
 }
 
+// Returns the last copy of an unsent edit's record, with the edits that have been acknowledged
+// since and didn't clash.
+fn Person.last_known(self, unsent: PlainEdit, acknowledged: Int) -> PlainRecord {
+  var (record, since) = copy @memory.copies.get((unsent.name, unsent.identity))
+    else (PlainRecord { identity: unsent.identity }, 0)
+  for number in since..acknowledged {
+    made = @edits[number]
+    is_same = made.name == unsent.name and made.identity == unsent.identity
+    if is_same and not plain.is_clash(@refusals[number]) { record.write(made) }
+  }
+
+  record
+}
+
 // Returns what the user is told, or none if the reply is stale.
 pub fn Person.deliver_reply(edit self, at: Int) -> List<Text>? {
   reply = @replies.remove(at)
   if reply.request.round != @memory.round { return none }
 
-  // The unsent edits go on top of the slice, or of what the user saw if their record isn't in it.
+  // The unsent edits go on top of the slice, or of what's last known if their record isn't in it.
   var shown = copy reply.slice
   for made in @edits[reply.request.edit_count..] {
     if shown.get(made.name)?.identity != made.identity {
-      shown[made.name] = @memory.shown[made.name]
+      shown[made.name] = @last_known(made, reply.request.edit_count)
     }
 
     shown[made.name].write(made)
@@ -85,11 +122,17 @@ pub fn Person.deliver_reply(edit self, at: Int) -> List<Text>? {
     made = @edits[number]
     if @refusals[number] is some(why) {
       news.push("{made.verb.name} {made.name} was refused: {why}")
+      if plain.is_clash(why) { @memory.conflicts.push(made) }
     }
+  }
+
+  for name, record in reply.slice {
+    @memory.copies[(name, record.identity)] = (record, reply.request.edit_count)
   }
 
   news.append(differences(@memory.shown, shown, reply.deleted))
   @memory = Memory {
+    ..@memory,
     round: @memory.round + 1,
     acknowledged: reply.request.edit_count,
     shown,

@@ -42,6 +42,27 @@ fn Session.make_edit(edit self, node: Text) {
   if why is some(reason) { @skip(reason) }
 }
 
+fn Session.protect(edit self) {
+  protection = plain.random_protection(edit @rng)
+  if @command("server protect {protection.kind} {protection.fields.join(" ")}", ["server"]) {
+    @model.database.protections.push(protection)
+  }
+}
+
+fn Session.decide(edit self, name: Text) {
+  record = plain.random_conflict(edit @rng, @model.people[name].memory.conflicts)
+  verb = plain.pick(edit @rng, ["retry", "retry", "discard"])
+  if not @command("{name} {verb} {record}", [name]) { return }
+
+  if not @model.people[name].memory.conflicts.any(made => made.name == record) {
+    @skip("there's no conflict for {record}")
+  } else if verb == "discard" {
+    @model.people[name].discard(record)
+  } else if @model.people[name].retry(name, record) is some(why) {
+    @skip(why)
+  }
+}
+
 fn Session.change_filter(edit self, name: Text) {
   label = plain.pick(edit @rng, plain.filter_names)
   if plain.random_filter(edit @rng) is some(filter) {
@@ -92,7 +113,13 @@ fn Session.show(edit self, node: Text) {
     (@model.people[node].memory.shown.size, settled, @model.people[node].listing())
   }
 
-  var heading = "{node} holds {count} {if count == 1 { "record" } else { "records" }}, {state}"
+  var heading = "{node} holds {count} {if count == 1 { "record" } else { "records" }}"
+  conflicts = body.count(line => line.starts_with("conflict: "))
+  if conflicts > 0 {
+    heading += if conflicts == 1 { ", 1 conflict" } else { ", {conflicts} conflicts" }
+  }
+
+  heading += ", {state}"
   if @offline.has(node) { heading += ", offline" }
   if @down.has(node) { heading += ", down" }
   @say(heading)
@@ -102,12 +129,13 @@ fn Session.show(edit self, node: Text) {
 fn Session.take_step(edit self) {
   name = plain.pick(edit @rng, plain.people)
   node = plain.pick(edit @rng, plain.people + ["server"])
-  match @rng.below(20) {
+  match @rng.below(21) {
     0..=7 => @make_edit(node)
     8 | 9 => @change_filter(name)
     10..=13 => @sync(name)
     14 | 15 => @set_running(node, @rng.below(4) > 0)
     16 => @set_online(name, @rng.below(4) > 0)
+    17 => if @rng.below(4) == 0 { @protect() } else { @decide(name) }
     else => @show(node)
   }
 }
