@@ -106,6 +106,7 @@ test "a random day can be piped to run" with scenarios {
     day = run_command("random --seed 7 --devices 1 --jobs 1 --ticks 5").stdout
     expect day.starts_with("seed 7\ndevice van1\n")
     expect run_command("run", input: day).stdout.contains(", settled\n")
+    expect run_command("random --protect").stdout.contains("\nserver protect job status crew\n")
     expect run_command("random --devices 0").exit_code == 2
   })
 }

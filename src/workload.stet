@@ -14,6 +14,7 @@ pub data Plan {
   devices: Positive = 3,  // how many devices there are
   jobs: Positive = 12,    // how many jobs there are at the start
   ticks: Size = 40,       // how long the day is
+  protect: Bool = false,  // protect jobs' status and crew, and retry or discard what clashes
 }
 
 pub Plan is cli.Cli
@@ -40,6 +41,7 @@ pub fn write_script(plan: Plan) -> List<Text> {
 
   day.play("seed {plan.seed}")
   day.play("device {devices.join(" ")}")
+  if plan.protect { day.play("server protect job status crew") }
   for number in 1..=day.customers {
     day.play("server create customer/{number} phone={day.phone()}")
   }
@@ -52,6 +54,8 @@ pub fn write_script(plan: Plan) -> List<Text> {
   for _ in 0..plan.ticks {
     for device in devices {
       if day.rng.below(3) == 0 { day.work(device) }
+      if plan.protect and day.rng.below(3) == 0 { day.overrule(device) }
+      if plan.protect and day.rng.below(4) == 0 { day.decide(device) }
     }
 
     if day.rng.below(4) == 0 and day.world.server_process is :up { day.create_job("server") }
@@ -100,6 +104,30 @@ fn Day.change(edit self, device: Text, verb: Str, kind: Str, assignment: Str) {
   held = Set.of(holder.confirmed.keys() + holder.drafts.keys()).keys()
   choices = held.filter(id => id.kind == kind and not holder.is_deleting(id))
   if @rng.choice(choices) is some(id) { @play("{device} {verb} {id}{assignment}") }
+}
+
+// Has the office change a job that the device is editing. In a large company, little else clashes.
+fn Day.overrule(edit self, device: Text) {
+  if @world.server_process is not :up { return }
+  choices = @world.cluster.links[device].device.drafts.keys()
+    .filter(id => id.kind == "job" and @world.cluster.server.database.records.has(id))
+  id = @rng.choice(choices) else return
+  @play("server set {id} {if @rng.below(6) == 0 { "status=cancelled" } else { "crew=office" }}")
+}
+
+// Retries or discards the conflicts of one record, if the device has any.
+fn Day.decide(edit self, device: Text) {
+  if @world.statuses[device].process is not :up { return }
+  holder = @world.cluster.links[device].device
+  choices = holder.conflicts.keys()
+  id = @rng.choice(choices) else return
+
+  // No edit can follow a delete.
+  waiting = holder.conflicts[id]
+  can_retry = holder.holds(id)
+    and not holder.is_deleting(id)
+    and not waiting[..waiting.size - 1].any(conflict => conflict.change is :delete)
+  @play("{device} {if can_retry and @rng.below(3) > 0 { "retry" } else { "discard" }} {id}")
 }
 
 fn Day.create_job(edit self, author: Str) {

@@ -7,7 +7,7 @@ fn output(plan: Plan, is_quiet: Bool = false) -> List<Text> {
 }
 
 test "a random day replays with nothing skipped, and ends with every record justified" (seed: Int) {
-  printed = output(Plan { seed })
+  printed = output(Plan { seed, protect: each(false, true) })
   expect not printed.any(line => line.contains("skipped"))
 
   headings = printed.filter(line => line.contains(" holds "))
@@ -18,7 +18,7 @@ test "a random day replays with nothing skipped, and ends with every record just
 }
 
 test "a user who follows a day's news knows just which records their device holds" {
-  plan = Plan { seed: each(1..=500) }
+  plan = Plan { seed: each(1..=500), protect: each(false, true) }
   commands = write_script(plan)
   printed = output(plan)
   for van in ["van1", "van2", "van3"] {
@@ -43,7 +43,7 @@ fn last_listed(printed: [Text], van: Str) -> Set<Text> {
   heading = printed.find_last_where(line => line.contains("] {van} holds")) else panic("it's shown")
   var names = Set<Text>()
   for line in printed[heading + 1..] {
-    if line.starts_with("[") { break }
+    if line.starts_with("[") or line.starts_with("    conflict: ") { break }
     if not line.starts_with("    filter ") { names.add(syntax.words(line)[0]) }
   }
 
@@ -51,7 +51,8 @@ fn last_listed(printed: [Text], van: Str) -> Set<Text> {
 }
 
 test "a day's crashes leave the same listings whether or not its events are printed" (seed: Int) {
-  expect output(Plan { seed }, is_quiet: true) == output(Plan { seed })
+  plan = Plan { seed, protect: each(false, true) }
+  expect output(plan, is_quiet: true) == output(plan)
     .filter(line => not ["server", "van1", "van2", "van3"].any(node => line.contains("] {node}: ")))
 }
 
@@ -62,6 +63,15 @@ test "a random day has some of everything" {
     "van1: crashed", "server: crashed",
   ] {
     expect printed.any(line => line.contains(phrase))
+  }
+}
+
+test "a day has protections, retries and discards just if they're asked for, whatever its size" {
+  (devices, jobs) = each((1, 1), (3, 12), (3, 300))
+  plan = Plan { devices, jobs, ticks: 300, protect: each(false, true) }
+  commands = write_script(plan)
+  for phrase in ["server protect job status crew", "server set ", " retry job/", " discard job/"] {
+    expect commands.any(line => line.contains(phrase)) == plan.protect
   }
 }
 

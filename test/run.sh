@@ -41,6 +41,11 @@ expect_text err 'no such file or folder'
 expect_exit 0 "$PROGRAM" --help
 expect_text out usage
 
+# Without --protect, a seed gives the day that it gave before there was such an option.
+expect_exit 0 "$PROGRAM" random --seed 7 --ticks 300
+cksum < out > sum
+expect_text sum '646391108 16322'
+
 # Output that can't be written is an error, on systems that have a device for trying that.
 if [ -w /dev/full ]; then
   echo traffic > script
