@@ -38,3 +38,34 @@ done
 
 { echo 'server create job/1'; many 'ann subscribe f%d job\n'; } |
   expect_quick 'many filters' 'ann holds 1 record, settled'
+
+# Ann has a conflict for each of many jobs.
+clash_in_many_jobs() {
+  printf 'server protect job\nann subscribe f job\n'
+  many 'server create job/%d\n'
+  echo 'ann sync'
+  many 'ann set job/%d crew=ann\n'
+  many 'server set job/%d crew=bob\n'
+  echo 'ann sync'
+}
+
+clash_in_many_jobs | expect_quick 'many conflicts' '200,000 records, 200,000 conflicts, settled'
+for verb in retry discard; do
+  { clash_in_many_jobs; many "ann $verb job/%d\n"; } |
+    expect_quick "$verb many conflicts" 'ann holds 200,000 records, settled'
+done
+
+one_job='server create job/1\nann subscribe f job crew=\nann sync\n'
+
+{
+  printf "${one_job}server protect job\nserver set job/1 crew=bob\n"
+  many 'ann set job/1 crew=%d\n'
+  echo 'ann sync'
+  many 'ann retry job/1 # %d\n'
+} | expect_quick 'many retries that are skipped' 'ann holds 0 records, 200,000 conflicts, settled'
+
+{
+  printf "${one_job}server protect job"; many ' f%d'
+  printf '\nann set job/1'; many ' f%d=ann'
+  printf '\nann delete job/1\nserver set job/1'; many ' f%d=bob'
+} | expect_quick 'edits clash on many fields' 'ann holds 1 record, 2 conflicts, settled'
