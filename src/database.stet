@@ -9,7 +9,7 @@ pub type Refusal =
   | was_deleted
   | no_record
   | other_record
-  | clash(Values)  // What the server had in each field that the edit clashed on.
+  | clash(Frozen<Values>)  // What the server had in each field that the edit clashed on.
 
 pub type Outcome = accepted | refused(Refusal)
 
@@ -115,7 +115,7 @@ fn Database.refusal(self, author: Node, asked: Edit) -> Refusal? {
   if author is :server { return none }
 
   found = clashes(@protections, asked, record.fields)
-  if found.is_empty() { none } else { :clash(found) }
+  if found.is_empty() { none } else { :clash(Frozen.of(found)) }
 }
 
 pub fn Database.apply(edit self, author: Node, asked: Edit) -> Outcome {
@@ -156,7 +156,7 @@ pub fn Database.apply(edit self, author: Node, asked: Edit) -> Outcome {
         :other_record => @records.get(asked.id) is some(record) and record.origin != asked.origin
         :clash(found) => @records.get(asked.id) is some(record)
           and record.origin == asked.origin
-          and are_clashes(found, @protections, asked, record.fields)
+          and are_clashes(found.value, @protections, asked, record.fields)
       }
   }
 

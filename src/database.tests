@@ -47,7 +47,7 @@ fn Database.try_as_ann(edit self, seen: Str, change: Change, origin: Origin = :s
   @apply(:device("ann"), Edit { id: id("job/1"), origin, change, seen: Frozen.of(fields(seen)) })
 }
 
-fn clash(text: Str) -> Outcome { :refused(:clash(last_values(assignments(text)))) }
+fn clash(text: Str) -> Outcome { :refused(:clash(Frozen.of(last_values(assignments(text))))) }
 
 test "a set clashes on the stale protected fields that it would change, and is refused whole" {
   var database = guarded("status=held note=office")
