@@ -443,16 +443,17 @@ pub fn Device.receive(edit self, reply: Reply) -> News? {
   claim every unsent in @outbox {
     (old self).record(unsent.id) is some(seen)
       and @record(unsent.id) is some(shown)
-      and if clashed_among(old @outbox, reply.outcomes, old @acknowledged, unsent.id).is_empty() {
-        is_overlaid(shown, base_of(seen, unsent.id, @confirmed), @outbox, unsent.id)
-      }
+      and if result is none
+          or clashed_among(old @outbox, reply.outcomes, old @acknowledged, unsent.id).is_empty() {
+            is_overlaid(shown, base_of(seen, unsent.id, @confirmed), @outbox, unsent.id)
+          }
   }
 
   // An edit that clashed leaves no trace in it, even if there's no copy from the server to go by.
   claim every id, draft in @drafts {
     (old @drafts).get(id) is some(was)
       and draft.record.origin == was.record.origin
-      and if @confirmed.get(id)?.origin != draft.record.origin {
+      and if result is not none and @confirmed.get(id)?.origin != draft.record.origin {
         is_overlaid(
           beneath(draft, id, @confirmed),
           beneath(was, id, old @confirmed),
