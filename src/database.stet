@@ -2,14 +2,16 @@
 import ./protection {
   Protection, Protections, adds_protection, are_clashes, clashes, clashes_on, is_protected,
 }
-import ./records { Change, Edit, Id, Node, Record, Records, Values, assign, assigned, touches }
+import ./records {
+  Change, Edit, Id, Node, Record, Records, Snapshot, assign, assigned, seen_in, snapshot, touches,
+}
 
 pub type Refusal =
   | name_taken
   | was_deleted
   | no_record
   | other_record
-  | clash(Frozen<Values>)  // What the server had in each field that the edit clashed on.
+  | clash(Snapshot)  // What the server had in each field that the edit clashed on.
 
 pub type Outcome = accepted | refused(Refusal)
 
@@ -115,7 +117,7 @@ fn Database.refusal(self, author: Node, asked: Edit) -> Refusal? {
   if author is :server { return none }
 
   found = clashes(@protections, asked, record.fields)
-  if found.is_empty() { none } else { :clash(Frozen.of(found)) }
+  if found.is_empty() { none } else { :clash(snapshot(record.fields, found)) }
 }
 
 pub fn Database.apply(edit self, author: Node, asked: Edit) -> Outcome {
@@ -138,7 +140,7 @@ pub fn Database.apply(edit self, author: Node, asked: Edit) -> Outcome {
       if is_lost and author is :device(_) and is_protected(@protections, id.kind, field) {
         id == asked.id
           and touches(asked.change, field)
-          and asked.seen.get(field) == record.fields.get(field)
+          and seen_in(asked, field) == record.fields.get(field)
       }
     }
   }

@@ -1,4 +1,4 @@
-import ./records { Origin, last_values }
+import ./records { Origin }
 import ./samples { assignments, fields, id }
 
 fn Database.try_edit(edit self, origin: Origin, change: Change) -> Outcome {
@@ -44,15 +44,20 @@ fn guarded(held: Str) -> Database {
 }
 
 fn Database.try_as_ann(edit self, seen: Str, change: Change, origin: Origin = :server) -> Outcome {
-  @apply(:device("ann"), Edit { id: id("job/1"), origin, change, seen: Frozen.of(fields(seen)) })
+  @apply(:device("ann"), Edit {
+    id: id("job/1"),
+    origin,
+    change,
+    seen: Frozen.of(assignments(seen)),
+  })
 }
 
-fn clash(text: Str) -> Outcome { :refused(:clash(Frozen.of(last_values(assignments(text))))) }
+fn clash(text: Str) -> Outcome { :refused(:clash(Frozen.of(assignments(text)))) }
 
 test "a set clashes on the stale protected fields that it would change, and is refused whole" {
   var database = guarded("status=held note=office")
   (typed, outcome) = each(
-    ("status=done crew=ann note=ann", clash("crew= status=held")),
+    ("status=done crew=ann note=ann", clash("status=held crew=")),
     ("status=held status=", clash("status=held")),
     ("status=open", clash("status=held")),
     ("status=done status=held crew=", Outcome.accepted),
@@ -67,7 +72,7 @@ test "a set clashes on the stale protected fields that it would change, and is r
 
 test "a delete clashes on each stale protected field, whichever side lacks it" {
   var database = guarded("status=held note=office")
-  expect database.try_as_ann("crew=bob", :delete) == clash("crew= status=held")
+  expect database.try_as_ann("crew=bob", :delete) == clash("status=held crew=")
   expect database.try_as_ann("status=held", :delete) == :accepted
 }
 

@@ -6,7 +6,8 @@ import ./database { Outcome, Refusal }
 import ./filters { Filter, Filters }
 import ./messages { Departure, Reply, Request }
 import ./records {
-  Assignment, Change, Edit, Fields, Id, Origin, Record, Records, assign, touched_fields, touches,
+  Assignment, Change, Edit, Fields, Id, Origin, Record, Records, assign, seen_in, touched_values,
+  touches,
 }
 
 // A record as it looks with its unsent edits. An edit is "unsent" until it's acknowledged.
@@ -188,7 +189,7 @@ spec fn has_right_origin(made: Edit, device: Device) -> Bool {
 spec fn has_what_was_seen(made: Edit, device: Device) -> Bool {
   every field: Text {
     if touches(made.change, field) {
-      made.seen.get(field) == device.record(made.id)?.fields.get(field)
+      seen_in(made, field) == device.record(made.id)?.fields.get(field)
     }
   }
 }
@@ -240,7 +241,7 @@ pub fn Device.edit_record(edit self, id: Id, change: Change) {
   }
 
   edit draft = @drafts[id]
-  seen = Frozen.of(touched_fields(draft.record.fields, change))
+  seen = touched_values(draft.record.fields, change)
   made = Edit { id, origin: draft.record.origin, change, seen }
   draft.apply(change)
   @history = proof_only(@history + [made])
@@ -271,7 +272,7 @@ spec fn are_made_in_turn(edits: [Edit], shown: Record, id: Id) -> Bool {
   every at in 0..edits.size {
     edits[at].origin == shown.origin and every field: Text {
       if touches(edits[at].change, field) {
-        edits[at].seen.get(field)
+        seen_in(edits[at], field)
           == if last_write(edits[..at], id, field) is some(written) {
             written.value
           } else {

@@ -15,7 +15,7 @@ test "an edit carries what its user saw in the fields that it touches, unsent ed
   ann.edit_record(id("job/1"), :update(assignments("status=started note=gate status=done")))
   ann.edit_record(id("job/1"), :delete)
   expect ann.request().edits.map(made => copy made.seen.value)
-    == [fields(""), fields("status=open"), fields("status=done crew=a note=gate")]
+    == ["", "status=open", "status=done crew=a note=gate"].map(assignments)
 }
 
 test "a device edits only what it holds, and holds what it's deleting" {

@@ -1,5 +1,5 @@
 // Protected fields, which a device may only overwrite if its user has seen what they hold.
-import ./records { Edit, Fields, Id, Values, assigned, last_values }
+import ./records { Assignment, Edit, Fields, assign, assigned, last_values, seen_in }
 
 // The protected fields of one kind of record.
 pub data Protection { is_total: Bool = false, fields: Set<Text> = Set() }
@@ -31,7 +31,7 @@ pub spec fn adds_protection(
 // Says that a device's edit clashes on this field, if the server has `held` for its record.
 pub spec fn clashes_on(protections: Protections, asked: Edit, held: Fields, field: Text) -> Bool {
   is_protected(protections, asked.id.kind, field)
-    and held.get(field) != asked.seen.get(field)
+    and held.get(field) != seen_in(asked, field)
     and match asked.change {
       :create(_) => false
       :update(assignments) => assigned(held.get(field), assignments, field) != held.get(field)
@@ -41,31 +41,34 @@ pub spec fn clashes_on(protections: Protections, asked: Edit, held: Fields, fiel
 
 // Says that `found` has just the fields that the edit clashes on, each with the server's value.
 pub spec fn are_clashes(
-  found: Values,
+  found: [Assignment],
   protections: Protections,
   asked: Edit,
   held: Fields,
 ) -> Bool {
-  (every field: Text {
-    found.has(field) == clashes_on(protections, asked, held, field)
-  }) and every field, value in found { value == held.get(field) }
+  (every one in found { one.value == held.get(one.field) }) and every field: Text {
+    clashes_on(protections, asked, held, field) == any one in found { one.field == field }
+  }
 }
 
-pub fn clashes(protections: Protections, asked: Edit, held: Fields) -> Values {
-  claim are_clashes(result, protections, asked, held)
+// Returns the fields that a device's edit clashes on.
+pub fn clashes(protections: Protections, asked: Edit, held: Fields) -> List<Text> {
+  claim every field: Text {
+    result.has(field) == clashes_on(protections, asked, held, field)
+  }
 
-  protection = protections.get(asked.id.kind) else return Map()
+  protection = protections.get(asked.id.kind) else return []
+  var seen: Fields = Map()
+  assign(edit seen, asked.seen.value)
+
   at_stake: List<Text> = match asked.change {
     :create(_) => []
     :update(assignments) =>
       last_values(assignments).filter((field, value) => value != held.get(field)).keys()
-    :delete => held.keys() + asked.seen.keys()
+    :delete => held.keys() + seen.keys().filter(field => not held.has(field))
   }
 
-  clashing = at_stake.filter(field => {
-    (protection.is_total or protection.fields.has(field))
-      and held.get(field) != asked.seen.get(field)
+  at_stake.filter(field => {
+    (protection.is_total or protection.fields.has(field)) and held.get(field) != seen.get(field)
   })
-
-  Map.of(clashing, field => (field, copy held.get(field)))
 }

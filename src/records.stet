@@ -12,9 +12,6 @@ pub Id is Shown {
 pub type Value = text(Text) | reference(Id)
 pub type Fields = Map<Text, Value>
 
-// The values of a few chosen fields, with none for one that's absent.
-pub type Values = Map<Text, Value?>
-
 pub type Node = server | device(Text)
 
 // Who created a record. Two devices that are offline may choose the same name, and this keeps the
@@ -33,6 +30,9 @@ pub type Records = Map<Id, Record>
 // A value of none removes the field.
 pub data Assignment { field: Text, value: Value? }
 
+// What some of a record's fields held at one time. It's shared by all the messages that repeat it.
+pub type Snapshot = Frozen<List<Assignment>>
+
 pub type Change = create(List<Assignment>) | update(List<Assignment>) | delete
 
 pub data Edit {
@@ -40,9 +40,8 @@ pub data Edit {
   origin: Origin,  // That of the record which the person had in front of them.
   change: Change,
 
-  // What a device showed, just before the edit, in the fields that the edit touches. It's shared,
-  // since each request has its own copy of the edit.
-  seen: Frozen<Fields> = Frozen.of(Map()),
+  // What a device showed, just before the edit, in the fields that the edit touches.
+  seen: Snapshot = Frozen.of([]),
 }
 
 // A delete touches every field, and any other edit touches those that it names.
@@ -53,20 +52,35 @@ pub spec fn touches(change: Change, field: Text) -> Bool {
   }
 }
 
-pub fn touched_fields(fields: Fields, change: Change) -> Fields {
+// What the edit's author saw in a field that it touches.
+pub spec fn seen_in(made: Edit, field: Text) -> Value? { assigned(none, made.seen.value, field) }
+
+// Returns the values of the fields that the change touches, leaving out those that are absent.
+pub fn touched_values(fields: Fields, change: Change) -> Snapshot {
   claim every field: Text {
-    result.get(field) == if touches(change, field) { fields.get(field) } else { none }
+    if touches(change, field) { assigned(none, result.value, field) == fields.get(field) }
   }
 
-  :create(assignments) | :update(assignments) = change else return fields
-  var touched: Fields = Map()
-  for one in assignments {
-    if not touched.has(one.field) and fields.get(one.field) is some(value) {
-      touched[one.field] = value
+  snapshot(fields, match change {
+    :create(assignments) | :update(assignments) => {
+      var names = Set<Text>()
+      for one in assignments {
+        if fields.has(one.field) { names.add(one.field) }
+      }
+
+      names.keys()
     }
+    :delete => fields.keys()
+  })
+}
+
+pub fn snapshot(fields: Fields, names: [Text]) -> Snapshot {
+  claim every one in result.value { one.value == fields.get(one.field) }
+  claim every field: Text {
+    names.has(field) == any one in result.value { one.field == field }
   }
 
-  touched
+  Frozen.of(names.map(field => Assignment { field, value: fields.get(field) }))
 }
 
 // What a field holds after the assignments, if it held `before`.
@@ -98,7 +112,7 @@ pub fn assign(edit fields: Fields, assignments: [Assignment]) {
 }
 
 // Returns the value that the assignments leave in each field that they name.
-pub fn last_values(assignments: [Assignment]) -> Values {
+pub fn last_values(assignments: [Assignment]) -> Map<Text, Value?> {
   claim every field: Text {
     if assignments.last_where(one => one.field == field) is some(last) {
       result.has(field) and result[field] == last.value
@@ -107,7 +121,7 @@ pub fn last_values(assignments: [Assignment]) -> Values {
     }
   }
 
-  var values: Values = Map()
+  var values = Map<Text, Value?>()
   for one in assignments { values[one.field] = one.value }
 
   values

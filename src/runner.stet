@@ -144,7 +144,7 @@ pub fn refusal_text(refusal: Refusal) -> Text {
     :was_deleted => "it was deleted"
     :no_record => "there's no such record"
     :other_record => "the name belongs to another record"
-    :clash(found) => "it clashes with {syntax.values_text(found.value)}"
+    :clash(found) => "it clashes with {syntax.assignments_text(found.value)}"
   }
 }
 

@@ -1,6 +1,6 @@
 // How values, fields, edits and filters are written, in scripts and in listings.
 import ./filters { Condition, Filter }
-import ./records { Assignment, Change, Fields, Id, Value, Values, last_values }
+import ./records { Assignment, Change, Fields, Id, Value, last_values }
 
 pub data Mistake { message: Text }
 
@@ -101,7 +101,9 @@ pub fn fields_text(fields: Fields) -> Text {
   fields.keys().sorted().map(field => "{field}={value_text(fields[field])}").join(" ")
 }
 
-pub fn values_text(values: Values) -> Text {
+// Gives each field once, with its last value.
+pub fn assignments_text(assignments: [Assignment]) -> Text {
+  values = last_values(assignments)
   values.keys().sorted().map(field => "{field}={value_text(values[field])}").join(" ")
 }
 
@@ -111,10 +113,9 @@ pub table verb(change: Change) -> Str {
   :delete    => "delete"
 }
 
-// Gives each field once, with the last value that the change has for it.
 pub fn edit_text(id: Id, change: Change) -> Text {
   :create(assignments) | :update(assignments) = change else return "{verb(change)} {id}"
-  "{verb(change)} {id} {values_text(last_values(assignments))}"
+  "{verb(change)} {id} {assignments_text(assignments)}"
 }
 
 pub fn filter_text(filter: Filter) -> Text {
