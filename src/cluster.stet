@@ -195,7 +195,12 @@ pub fn Cluster.retry(edit self, name: Text, id: Id) -> Obstacle? {
   claim @links[name].on_disk is none
 
   @save(name)
-  @links[name].device.retry(id)
+  spec before = @links[name]
+  obstacle = @links[name].device.retry(id)
+
+  proof retry_names_a_real_record(before.device, @links[name].device, id, obstacle, @server)
+  proof outbox_grows(before, @links[name].device, @server)
+  obstacle
 }
 
 pub fn Cluster.discard(edit self, name: Text, id: Id) {

@@ -1,7 +1,7 @@
 // The rules that a device follows.
-import ./conflicts {
-  Conflicts, adds_clashed, clashed_among, conflicts_for, drops_oldest, keep_clashed,
-}
+part proofs/device
+
+import ./conflicts { Conflict, Conflicts, adds_clashed, conflicts_for, drops_oldest, keep_clashed }
 import ./database { Outcome, Refusal }
 import ./filters { Filter, Filters }
 import ./messages { Departure, Reply, Request }
@@ -283,18 +283,24 @@ spec fn are_made_in_turn(edits: [Edit], shown: Record, id: Id) -> Bool {
   }
 }
 
-// Says that some of one record's oldest conflicts have become new edits, in order.
-pub spec fn remakes_oldest(before: Device, after: Device, id: Id) -> Bool {
+// Says that these conflicts of one record have been made as new edits, in order. They show on top
+// of what the user saw, and no other record looks any different.
+spec fn remakes(before: Device, after: Device, id: Id, conflicts: [Conflict]) -> Bool {
   if not before.outbox.is_prefix_of(after.outbox) { return false }
   made = after.outbox[before.outbox.size..]
-  drops_oldest(before.conflicts, after.conflicts, id, made.size)
+  made.size == conflicts.size
     and (every at in 0..made.size {
-      made[at].id == id and made[at].change == conflicts_for(before.conflicts, id)[at].change
+      made[at].id == id and made[at].change == conflicts[at].change
     })
     and (if before.record(id) is some(shown) {
       are_made_in_turn(made, shown, id)
+        and after.record(id) is some(now)
+        and is_overlaid(now, shown, made, id)
     } else {
       made.is_empty() or made[0].change is :create(_)
+    })
+    and (every other: Id {
+      other == id or identical(after.record(other), before.record(other))
     })
     and after.history == before.history + made
     and identical(after, Device {
@@ -308,7 +314,9 @@ pub spec fn remakes_oldest(before: Device, after: Device, id: Id) -> Bool {
 
 // Says that the conflicts have become edits, as far as the first that can't be made.
 pub spec fn retries(before: Device, after: Device, id: Id, obstacle: Obstacle?) -> Bool {
-  remakes_oldest(before, after, id)
+  count = after.outbox.size - before.outbox.size
+  drops_oldest(before.conflicts, after.conflicts, id, count)
+    and remakes(before, after, id, conflicts_for(before.conflicts, id)[..count])
     and if conflicts_for(after.conflicts, id).first() is some(next) {
       obstacle is not none
         and (after.is_deleting(id) or after.holds(id) == (next.change is :create(_)))
@@ -323,7 +331,11 @@ pub fn Device.retry(edit self, id: Id) -> Obstacle? {
   claim retries(old self, self, id, result)
 
   var waiting = try @conflicts.swap_remove(id)
+  spec start = self
   for at in 0..waiting.size {
+    invariant waiting == conflicts_for(old @conflicts, id)
+    invariant remakes(start, self, id, waiting[..at]) and identical(@conflicts, start.conflicts)
+
     @edit_record(id, waiting[at].change) catch obstacle {
       waiting.remove_range(0, at)
       @conflicts[id] = waiting
@@ -393,6 +405,13 @@ pub spec fn refused_among(edits: [Edit], outcomes: [Outcome]) -> [(Edit, Refusal
   }
 }
 
+// Says that an edit of this record clashed, if these are the edits' outcomes.
+spec fn has_clashed(edits: [Edit], outcomes: [Outcome], id: Id) -> Bool {
+  any at in 0..outcomes.size {
+    outcomes[at] is :refused(:clash(_)) and edits.get(at)?.id == id
+  }
+}
+
 // The edits that have one of these outcomes, apart from those that clashed.
 spec fn unclashed(edits: [Edit], outcomes: [Outcome]) -> [Edit] {
   outcome = outcomes.last() else return []
@@ -444,10 +463,9 @@ pub fn Device.receive(edit self, reply: Reply) -> News? {
   claim every unsent in @outbox {
     (old self).record(unsent.id) is some(seen)
       and @record(unsent.id) is some(shown)
-      and if result is none
-          or clashed_among(old @outbox, reply.outcomes, old @acknowledged, unsent.id).is_empty() {
-            is_overlaid(shown, base_of(seen, unsent.id, @confirmed), @outbox, unsent.id)
-          }
+      and if result is none or not has_clashed(old @outbox, reply.outcomes, unsent.id) {
+        is_overlaid(shown, base_of(seen, unsent.id, @confirmed), @outbox, unsent.id)
+      }
   }
 
   // An edit that clashed leaves no trace in it, even if there's no copy from the server to go by.
@@ -480,6 +498,13 @@ pub fn Device.receive(edit self, reply: Reply) -> News? {
   @acknowledged += reply.outcomes.size
   @outbox.remove_range(0, reply.outcomes.size)
   @drafts = rebase(remnants, @outbox, @confirmed)
+
+  prove every id, draft in @drafts {
+    has_clashed(old @outbox, reply.outcomes, id)
+      or is_overlaid(draft.record, base_of((old @drafts)[id].record, id, @confirmed), @outbox, id)
+  } by {
+    only_a_clash_takes_back(old self, reply.outcomes, id, remnants[id], draft, @confirmed)
+  }
 
   prove every id: Id {
     if (old self).holds(id) and @holds(id) and not seen.has(id) {
@@ -525,6 +550,17 @@ fn Device.remnants(self, outcomes: [Outcome]) -> Records {
   }
 
   for at, outcome in outcomes {
+    invariant every unsent in @outbox[outcomes.size..] { remnants.has(unsent.id) }
+    invariant every id, remnant in remnants {
+      @drafts.get(id) is some(draft)
+        and is_overlaid(
+          remnant,
+          beneath(draft, id, @confirmed),
+          unclashed(@outbox, outcomes[..at]),
+          id,
+        )
+    }
+
     if outcome is not :refused(:clash(_))
         and @outbox[at].change is :create(assignments) | :update(assignments)
         and edit remnants.get(@outbox[at].id) is some(remnant) {
@@ -564,6 +600,13 @@ fn patch(edit confirmed: Records, reply: Reply) {
   for id, record in reply.arrivals { confirmed[id] = record }
 }
 
+// Says that the draft is of the remnant's record, and has kept it unless the server has sent a
+// copy.
+spec fn rests_on(draft: Draft, remnant: Record, id: Id, confirmed: Records) -> Bool {
+  draft.record.origin == remnant.origin
+    and (confirmed.get(id)?.origin == remnant.origin or identical(draft.remnant, remnant.fields))
+}
+
 // Redoes the unsent edits on the server's record, or on its remnant if the server didn't send it.
 fn rebase(remnants: Records, outbox: [Edit], confirmed: Records) -> Map<Id, Draft> {
   proved require every unsent in outbox { remnants.has(unsent.id) }
@@ -572,7 +615,9 @@ fn rebase(remnants: Records, outbox: [Edit], confirmed: Records) -> Map<Id, Draf
   }
 
   claim every id, draft in result {
-    remnants.get(id) is some(kept) and is_draft_of(draft, base_of(kept, id, confirmed), outbox, id)
+    remnants.get(id) is some(kept)
+      and rests_on(draft, kept, id, confirmed)
+      and is_draft_of(draft, beneath(draft, id, confirmed), outbox, id)
   }
 
   var rebased = Map<Id, Draft>()
@@ -583,7 +628,8 @@ fn rebase(remnants: Records, outbox: [Edit], confirmed: Records) -> Map<Id, Draf
 
     invariant every id, draft in rebased {
       remnants.get(id) is some(kept)
-        and is_draft_of(draft, base_of(kept, id, confirmed), outbox[..at], id)
+        and rests_on(draft, kept, id, confirmed)
+        and is_draft_of(draft, beneath(draft, id, confirmed), outbox[..at], id)
     }
 
     edit draft = rebased.get_or_insert_by(unsent.id, () => {

@@ -63,12 +63,20 @@ pub fn clashes(protections: Protections, asked: Edit, held: Fields) -> List<Text
 
   at_stake: List<Text> = match asked.change {
     :create(_) => []
-    :update(assignments) =>
-      last_values(assignments).filter((field, value) => value != held.get(field)).keys()
+    :update(assignments) => changed_fields(held, assignments)
     :delete => held.keys() + seen.keys().filter(field => not held.has(field))
   }
 
   at_stake.filter(field => {
     (protection.is_total or protection.fields.has(field)) and held.get(field) != seen.get(field)
   })
+}
+
+fn changed_fields(held: Fields, assignments: [Assignment]) -> List<Text> {
+  claim every field: Text {
+    result.has(field) == (assigned(held.get(field), assignments, field) != held.get(field))
+  }
+
+  values = last_values(assignments)
+  values.keys().filter(field => values[field] != held.get(field))
 }

@@ -61,23 +61,27 @@ pub fn touched_values(fields: Fields, change: Change) -> Snapshot {
     if touches(change, field) { assigned(none, result.value, field) == fields.get(field) }
   }
 
-  snapshot(fields, match change {
-    :create(assignments) | :update(assignments) => {
-      var names = Set<Text>()
-      for one in assignments {
-        if fields.has(one.field) { names.add(one.field) }
-      }
-
-      names.keys()
+  :create(assignments) | :update(assignments) = change else return snapshot(fields, fields.keys())
+  var names = Set<Text>()
+  for at, one in assignments {
+    invariant every done in assignments[..at] {
+      names.has(done.field) or not fields.has(done.field)
     }
-    :delete => fields.keys()
-  })
+
+    if fields.has(one.field) { names.add(one.field) }
+  }
+
+  snapshot(fields, names.keys())
 }
 
 pub fn snapshot(fields: Fields, names: [Text]) -> Snapshot {
   claim every one in result.value { one.value == fields.get(one.field) }
   claim every field: Text {
     names.has(field) == any one in result.value { one.field == field }
+  }
+
+  claim every field: Text {
+    assigned(none, result.value, field) == if names.has(field) { fields.get(field) } else { none }
   }
 
   Frozen.of(names.map(field => Assignment { field, value: fields.get(field) }))

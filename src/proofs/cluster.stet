@@ -212,6 +212,18 @@ proof fn edit_names_a_real_record(
   claim names_real_records(after.history, handled, server.database)
 }
 
+proof fn retry_names_a_real_record(
+  before: Device,
+  after: Device,
+  id: Id,
+  obstacle: Obstacle?,
+  server: Server,
+) {
+  require is_sound_device(before, server) and retries(before, after, id, obstacle)
+
+  claim names_real_records(after.history, server.handled(before.name), server.database)
+}
+
 proof fn only_people_delete(cluster: Cluster, id: Id) {
   spec history = cluster.server.database.history
 
