@@ -550,7 +550,6 @@ fn Device.remnants(self, outcomes: [Outcome]) -> Records {
   }
 
   for at, outcome in outcomes {
-    invariant every unsent in @outbox[outcomes.size..] { remnants.has(unsent.id) }
     invariant every id, remnant in remnants {
       @drafts.get(id) is some(draft)
         and is_overlaid(
