@@ -8,6 +8,7 @@ record that goes has left their slice or was deleted.
     stet build                                    # writes tmp/main
     tmp/main run examples/districts.txt           # runs a script; -q leaves out the events
     tmp/main random --seed 7 | tmp/main run       # writes and runs a faulty day of field work
+    tmp/main random --protect | tmp/main run      # the same, with clashes, retries and discards
 
 `show` lists what a device holds, and why. In the example, Ann has closed job/1 while offline, at
 tick 8:
@@ -34,6 +35,9 @@ device or `server`.
 | `WHO create job/1 status=open customer=@customer/ada` | Creates a record. `@` makes a reference |
 | `WHO set job/1 note="side gate" crew=` | Changes fields. No value removes one. Inside quotes, `""` is a quote |
 | `WHO delete job/1` | Deletes a record for everyone |
+| `server protect job status crew` | Protects these fields of every job, present or future, or all of their fields if none is named |
+| `ann retry job/1` | Turns her conflicts for this record into new edits, oldest first, as far as the first that can't be made |
+| `ann discard job/1` | Drops her conflicts for this record |
 | `ann subscribe north job status=open crew!=bob` | Adds or replaces the filter `north`, for the jobs that meet every condition. `crew=` asks that there be no such field, and `crew!=` that there be one |
 | `ann unsubscribe north` | Removes a filter |
 | `ann offline`, `ann online` | Cuts or restores a device's connection |
@@ -49,17 +53,33 @@ device or `server`.
 The exit code is 1 for a mistake in the script, 2 for a wrong option or a file that can't be read,
 3 if output was lost, 102 if memory ran out, and 141 if the output's reader went away.
 
+## Protected fields
+In an unprotected field, the last edit wins. But a device's edit *clashes* if it would change a
+protected field, or delete its record, and the server's value there isn't what the device showed just
+before the edit. Absence counts as a value. Creates and the office's edits never clash.
+
+An edit that clashes is refused whole, and its device keeps it as a *conflict* until its user retries
+or discards it. Both work offline, and a retried edit can clash again.
+
+    [3] ann: set job/1 was refused: it clashes with crew=bob
+    [3] ann: job/1 changed
+    [3] ann holds 1 record, 1 conflict, settled
+        filter all: job
+        job/1  crew=bob status=open  [all]
+        conflict: set job/1 crew=ann note=gate
+
 ## How it works
 A device (src/device.stet) sends its filters, its unsent edits and the version of each record that
 it has. The server (src/server.stet) applies the edits that it hasn't seen, works out the slice, and
 replies with acknowledgements, arrivals and departures. The device accepts a reply only in the state
-that asked for it, and keeps its edited records as drafts beside the server's copies.
+that asked for it, and keeps its edited records as drafts beside the server's copies. Each edit
+carries what its user saw in the fields that it touches, for src/protection.stet to judge it by.
 src/cluster.stet joins the nodes, and src/simulation.stet chooses the faults.
 
 Disks are simulated too, and a save is taken to be atomic. The server saves before it replies. A
 device saves each of its user's changes at once, and a reply before it reports any of it. A reply with
-no news is saved at the device's next tick, request, listing, change of filters or attempt at an edit,
-so a crash can undo only a reply that nobody has seen.
+no news is saved at the device's next tick, request, listing, change of filters, discard or attempt at
+an edit, so a crash can undo only a reply that nobody has seen.
 
 Each request makes the server scan the whole database: a random day with 50,000 jobs and 8 devices
 runs in about 4 seconds, and one with 500,000 in about 70 seconds and 2 GB.
@@ -68,8 +88,8 @@ A simulation's size has no cap, and memory is the limit. A huge `random --jobs` 
 out of it, and so can a long wait at `delay=100`, where every request stays on its way.
 
 ## What's proved
-These hold for any number of devices, and any order of edits, filter changes, losses, repeats,
-deliveries and crashes.
+These hold for any number of devices, and any order of edits, filter changes, protections, retries,
+discards, losses, repeats, deliveries and crashes.
 - A settled device holds exactly the records that its filters match and those they refer to, each as
   the server has it. One exchange with nothing in between always leaves a device settled.
 - The database changes only by edits that someone made, and loses a record only to a delete of that
@@ -83,11 +103,22 @@ deliveries and crashes.
   server has handled it.
 - Each field of such a record has the last value that an unsent edit gave it. Any other field is as
   in the device's copy from the server or, if it has no copy of that record, as the user last saw it.
+  But once an edit is reported to have clashed, what it wrote is taken back.
 - The server handles a device's edits in order, and none twice. Once the device is settled, it has
   handled them all.
 - A reply gives each edit the outcome that it had when it was applied, even on a repeat. The user is
   told of just the acknowledged edits that were refused, each with a reason that was true then.
-- When a device takes in a reply, it reports just the records that arrived, those whose fields now
+- No device changes a protected field, or deletes its record, unless the value being lost is the one
+  that it showed just before the edit. An edit is refused for a clash just if it has one and there's
+  no other reason to refuse it. It then changes nothing, and the refusal has just the clashing fields,
+  with the server's values.
+- Protections add up, and change no record, device or version. No crash or other step undoes one.
+- An edit that clashed becomes one conflict, whole, when its refusal is taken in. Nothing else adds a
+  conflict, and only its user's retry or discard of that record removes one.
+- A discard drops one record's conflicts, and makes no edit. A retry turns them into edits, oldest
+  first, and stops only at one that can't be made, which stays with the later ones. Both are saved at
+  once, and work on any running device that has such a conflict.
+ reports just the records that arrived, those whose fields now
   look different, and those that went.
 - A reply that has news is saved whole before the news is handed on, and `show` leaves a device that
   it lists with nothing unsaved.
@@ -114,9 +145,10 @@ the simulated disks as they are, and say nothing about a call that panics or run
 - That the simulation really causes each kind of fault, that messages get through once faults stop,
   and that `settle` ends, and brings back the devices that were down by chance.
 - Reading scripts, carrying out their commands, and putting events and listings into words. That
-  includes a listing's count of unsent edits, when it says `awaiting sync`, and that it gives each
-  value exactly.
-- That large records, many references and many filters stay quick (test/growth.sh).
+  includes a listing's counts of unsent edits and conflicts, when it says `awaiting sync`, that it
+  gives each value exactly, and that it has each conflict once, oldest first.
+- Which reason is given for an edit or a retry that's skipped.
+- That large records, and many references, filters or conflicts, stay quick (test/growth.sh).
 
 Three random tests compare the program with plain versions that share none of its logic
 (src/plain.tests and src/plain_cluster.tests).
