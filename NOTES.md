@@ -1,20 +1,24 @@
 # Notes
 
 ## Open questions about the spec
-- What should a record show when an edit of it clashes, if it has left the slice and stays only for a
-  later unsent edit? The server sends no copy of it then. For now, it shows the last copy that the
-  device had, with the user's other edits on top, and not the values that the clash reported. So a
-  retry at that point can clash again.
+- Should an undo reach an edit that has gone out in a request, but isn't acknowledged yet? `show`
+  still counts it as unsent, but the server may have applied it, and the device can't tell. Taking it
+  back would break rules 3 and 5. So for now it can't be undone, even if the request was in fact lost,
+  and the undo is skipped with `there's nothing to undo`.
+- May an undo bring news? The ticket says that it prints nothing. But a reply that came after the edit
+  may have removed, changed or brought the record, which the edit hid. Silence would break rules 4
+  and 7. So for now, in just that case, the undo brings the news that the edit held back.
 
 ## Rules that must always hold
 1. A record that's dropped from my device is still there for everyone else. Only a delete deletes.
-2. A record that I've edited stays on my device until the server has acknowledged those edits.
+2. A record that I've edited stays on my device until the server has acknowledged those edits, or
+   I've undone them.
 3. Once syncing settles, my device holds exactly the records that my filters match and those they
    refer to, each as the server has it.
 4. Whoever crashes and whenever, a record never goes from my device unless I'm told truthfully
-   whether it left my slice or was deleted.
+   whether it left my slice or was deleted, or I undo my own create of it.
 5. The server handles each of my edits once and in order, whatever is lost or repeated, and whoever
-   crashes.
+   crashes. An edit that I've undone counts as never made.
 6. The listing gives every filter that justifies a record, and no other.
 7. I hear of each arrival, change, departure and refusal exactly once, and of nothing that didn't
    happen. No crash undoes any of a reply once it's been reported or a listing has shown its effect.
@@ -24,6 +28,8 @@
     its user saw. An edit that clashes changes nothing.
 11. An edit of mine that clashed stays on my device, whole and listed once, until I retry or discard
     it, whatever is lost or repeated and whoever crashes.
+12. After an undo, my device shows what it would if I had never made that edit.
+13. An undo takes back one edit, and leaves my other edits, my conflicts and my filters alone.
 
 ## Other rules
 - References are followed one step: a job brings its customer, but not what the customer refers to.
@@ -38,12 +44,22 @@
   clash, and any other refusal comes first.
 - An edit that clashes is refused whole, and later edits are each judged by themselves. The news has
   the server's values from when it refused.
+- If an edit clashes when its record has left the slice and stays only for a later unsent edit, the
+  record shows the device's last copy with the user's other edits on top, and not the values that the
+  clash reported. So a retry at that point can clash again.
 - A conflict isn't an unsent edit: it keeps no record on the device, shows in no record's fields and
   doesn't prevent settling. It outlasts its record's departure or deletion.
 - A retry makes a record's conflicts into new edits, oldest first, and stops at the first that can't
   be made. That one and the later ones stay. An edit that clashes again is the newest conflict.
 - A discard makes no edit, so it doesn't bring the device's next request forward. A retry or a discard
   that finds no conflict does nothing, and saves nothing.
+- An undo takes back the newest edit that no request has carried, and never a change of filters or a
+  discard. A retried edit that's undone doesn't become a conflict again.
+- An undo is saved at once, and doesn't move the device's next request. One that's skipped saves
+  nothing.
+- An undo's news is what the last reply would have said of that record without the edit, unless the
+  user has heard it already. So if an undone create hid someone else's record, that one "arrived", and
+  its name can't be created again.
 - In a day from `random --protect`, the office sometimes changes a job that a van is editing, so that
   edits clash in a company of any size. A van retries only if none of it would be skipped.
 - A refusal is an acknowledgement: the device reports the refused edit, and stops keeping the record
@@ -53,8 +69,8 @@
   refused, and so are its edits to what it created.
 - News goes by name, also for the loser of a name. After the refusal, it hears what's true of the
   record that has the name: it "changed", "left the slice" or "was deleted".
-- A user hears that a record with unsent edits has gone only once those edits are acknowledged. Until
-  then it's listed under the filters that the device's copy matches.
+- A user hears that a record with unsent edits has gone only once those edits are acknowledged or
+  undone. Until then it's listed under the filters that the device's copy matches.
 - A device can set or delete only a record that it holds. It can create one outside its slice, which
   leaves once its edits are acknowledged.
 - A reference to a record that doesn't exist is allowed, and brings nothing until it does.
