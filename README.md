@@ -118,7 +118,7 @@ discards, losses, repeats, deliveries and crashes.
 - A discard drops one record's conflicts, and makes no edit. A retry turns them into edits, oldest
   first, and stops only at one that can't be made, which stays with the later ones. Both are saved at
   once, and work on any running device that has such a conflict.
- reports just the records that arrived, those whose fields now
+- When a device takes in a reply, it reports just the records that arrived, those whose fields now
   look different, and those that went.
 - A reply that has news is saved whole before the news is handed on, and `show` leaves a device that
   it lists with nothing unsaved.
