@@ -8,8 +8,8 @@ import ./database {
   only_protects, outcomes_for,
 }
 import ./device {
-  Device, News, Obstacle, adds_one_edit, describes, discards, patched, refused_among, retries,
-  sets_one_filter, tells_what_is_new,
+  Device, News, Obstacle, adds_one_edit, commits_to_edits, describes, discards, patched,
+  refused_among, retries, sets_one_filter, tells_what_is_new,
 }
 import ./filters { Filter, Filters, is_in_slice }
 import ./messages { Departure, Reply, Request }
@@ -225,7 +225,7 @@ pub fn Cluster.set_filter(edit self, name: Text, filter_name: Str, filter: Filte
 pub fn Cluster.send_request(edit self, name: Text) {
   require @links.has(name)
   claim identical(@server, old @server) and leaves_others_alone(old self, self, name)
-  claim identical(@links[name].device, (old @links)[name].device)
+  claim commits_to_edits((old @links)[name].device, @links[name].device)
   claim @links[name].requests.last() is some(sent)
     and sent.round == @links[name].device.round
     and sent.edits == @links[name].device.outbox

@@ -1,13 +1,13 @@
 // The rules that a device follows.
-part proofs/device
+part undo, proofs/device
 
 import ./conflicts { Conflict, Conflicts, adds_clashed, conflicts_for, drops_oldest, keep_clashed }
 import ./database { Outcome, Refusal }
 import ./filters { Filter, Filters }
 import ./messages { Departure, Reply, Request }
 import ./records {
-  Assignment, Change, Edit, Fields, Id, Origin, Record, Records, assign, seen_in, touched_values,
-  touches,
+  Assignment, Change, Edit, Fields, Id, Origin, Record, Records, Snapshot, assign, seen_in,
+  touched_values, touches,
 }
 
 // A record as it looks with its unsent edits. An edit is "unsent" until it's acknowledged.
@@ -35,8 +35,12 @@ pub type Device {
   pub readonly acknowledged: Size = 0,
   pub readonly outbox: List<Edit> = [],
   pub readonly drafts: Map<Id, Draft> = Map(),
+
+  // One for each edit at the end of the outbox that no request has carried.
+  pub readonly undoable: List<Cover> = [],
+
   pub readonly conflicts: Conflicts = Map(),
-  pub readonly history: ProofOnly<List<Edit>> = proof_only([]),  // Every edit made here.
+  pub readonly history: ProofOnly<List<Edit>> = proof_only([]),  // Every edit that stands.
 }
   // An edit is either acknowledged or in the outbox.
   claim @history.size == @acknowledged + @outbox.size and @history[@acknowledged..] == @outbox
@@ -207,6 +211,7 @@ pub spec fn adds_one_edit(before: Device, after: Device, id: Id, change: Change)
       ..before,
       outbox: after.outbox,
       drafts: after.drafts,
+      undoable: after.undoable,
       history: after.history,
     })
 }
@@ -234,7 +239,8 @@ pub fn Device.edit_record(edit self, id: Id, change: Change) {
 
   if @obstacle(id, change) is some(obstacle) { fail obstacle }
 
-  if not @drafts.has(id) {
+  is_first = not @drafts.has(id)
+  if is_first {
     origin: Origin = :device(@name, @acknowledged + @outbox.size)
     record: Record = @confirmed.get(id) else Record { origin, version: 0, fields: Map() }
     @drafts[id] = Draft { record }
@@ -246,6 +252,7 @@ pub fn Device.edit_record(edit self, id: Id, change: Change) {
   draft.apply(change)
   @history = proof_only(@history + [made])
   @outbox.push(made)
+  @undoable.push(Cover { is_first, hidden: seen })
 }
 
 fn Draft.apply(edit self, change: Change) {
@@ -307,6 +314,7 @@ spec fn remakes(before: Device, after: Device, id: Id, conflicts: [Conflict]) ->
       ..before,
       outbox: after.outbox,
       drafts: after.drafts,
+      undoable: after.undoable,
       conflicts: after.conflicts,
       history: after.history,
     })
@@ -353,10 +361,18 @@ pub spec fn describes(request: Request, device: Device) -> Bool {
   }
 }
 
-pub fn Device.request(self) -> Request {
+// Says that no edit can be undone any more, and nothing else has changed.
+pub spec fn commits_to_edits(before: Device, after: Device) -> Bool {
+  identical(after, Device { ..before, undoable: [] })
+}
+
+// Makes a request, after which none of the edits in it can be undone.
+pub fn Device.request(edit self) -> Request {
+  claim commits_to_edits(old self, self)
   claim result.device == @name and result.round == @round and describes(result, self)
   claim result.acknowledged == @acknowledged and result.edits == @outbox
 
+  @undoable = []
   Request {
     device: @name,
     round: @round,
@@ -434,7 +450,7 @@ pub fn Device.is_current(self, reply: Reply) -> Bool { reply.round == @round }
 
 // Takes in a reply, or returns none if it's stale.
 pub fn Device.receive(edit self, reply: Reply) -> News? {
-  proved require if reply.round == @round { reply.outcomes.size <= @outbox.size }
+  proved require if reply.round == @round { reply.outcomes.size <= @outbox.size - @undoable.size }
 
   claim (result is none) == (reply.round != old @round)
   claim if result is none { identical(self, old self) }
@@ -497,7 +513,7 @@ pub fn Device.receive(edit self, reply: Reply) -> News? {
   @round += 1
   @acknowledged += reply.outcomes.size
   @outbox.remove_range(0, reply.outcomes.size)
-  @drafts = rebase(remnants, @outbox, @confirmed)
+  @drafts = rebase(remnants, @outbox, @confirmed, edit @undoable)
 
   prove every id, draft in @drafts {
     has_clashed(old @outbox, reply.outcomes, id)
@@ -607,7 +623,13 @@ spec fn rests_on(draft: Draft, remnant: Record, id: Id, confirmed: Records) -> B
 }
 
 // Redoes the unsent edits on the server's record, or on its remnant if the server didn't send it.
-fn rebase(remnants: Records, outbox: [Edit], confirmed: Records) -> Map<Id, Draft> {
+// The last edits have `covers`, which are brought up to date too.
+fn rebase(
+  remnants: Records,
+  outbox: [Edit],
+  confirmed: Records,
+  edit covers: List<Cover>,
+) -> Map<Id, Draft> {
   proved require every unsent in outbox { remnants.has(unsent.id) }
   claim every id: Id {
     result.has(id) == any unsent in outbox { unsent.id == id }
@@ -619,6 +641,7 @@ fn rebase(remnants: Records, outbox: [Edit], confirmed: Records) -> Map<Id, Draf
       and is_draft_of(draft, beneath(draft, id, confirmed), outbox, id)
   }
 
+  carried = outbox.size - covers.size
   var rebased = Map<Id, Draft>()
   for at, unsent in outbox {
     invariant every id: Id {
@@ -631,6 +654,7 @@ fn rebase(remnants: Records, outbox: [Edit], confirmed: Records) -> Map<Id, Draf
         and is_draft_of(draft, beneath(draft, id, confirmed), outbox[..at], id)
     }
 
+    is_first = not rebased.has(unsent.id)
     edit draft = rebased.get_or_insert_by(unsent.id, () => {
       kept = remnants[unsent.id]
       if confirmed.get(unsent.id)?.origin == kept.origin {
@@ -639,6 +663,13 @@ fn rebase(remnants: Records, outbox: [Edit], confirmed: Records) -> Map<Id, Draf
         Draft { record: kept, remnant: kept.fields }
       }
     })
+
+    if at >= carried {
+      covers[at - carried] = Cover {
+        is_first,
+        hidden: touched_values(draft.record.fields, unsent.change),
+      }
+    }
 
     draft.apply(unsent.change)
   }

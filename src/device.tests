@@ -144,3 +144,44 @@ test "an edit that clashed stops showing in a record that's only kept for a late
   expect ann.record(id("job/1"))?.fields == fields("status=open crew=ann note=gate")
   expect ann.conflicts[id("job/1")].size == 2
 }
+
+test "undos take back edits newest first, whichever records they're for" {
+  var (_, ann) = synced()
+  ann.edit_record(id("job/1"), :update(assignments("crew=ann")))
+  ann.edit_record(id("job/2"), :create(assignments("status=open")))
+  ann.edit_record(id("job/1"), :update(assignments("status=a crew= note=gate status=b")))
+  ann.edit_record(id("job/1"), :delete)
+
+  ann.undo()
+  expect ann.visible()[id("job/1")].fields == fields("status=b note=gate")
+  ann.undo()
+  expect ann.record(id("job/1"))?.fields == fields("status=open crew=ann")
+  ann.undo()
+  expect not ann.holds(id("job/2"))
+  ann.undo()
+  expect ann.visible() == synced().1.visible() and ann.outbox.is_empty() and ann.drafts.is_empty()
+}
+
+test "a request puts its edits beyond an undo, and leaves later ones within it" {
+  var (_, ann) = synced()
+  ann.edit_record(id("job/1"), :update(assignments("note=sent")))
+  _ = ann.request()
+  expect ann.undoable.is_empty()
+
+  ann.edit_record(id("job/1"), :update(assignments("note=slip")))
+  ann.undo()
+  expect ann.undoable.is_empty() and ann.outbox.size == 1
+  expect ann.record(id("job/1"))?.fields == fields("status=open note=sent")
+}
+
+test "an undo shows what a reply has put beneath the edit, and not what its user saw" {
+  var (server, ann) = synced()
+  _ = server.edit_record(id("job/1"), :update(assignments("crew=bob")))
+  reply = server.handle(ann.request())
+  ann.edit_record(id("job/1"), :update(assignments("note=gate")))
+  ann.edit_record(id("job/1"), :update(assignments("crew=ann note=slip")))
+  _ = ann.receive(reply)
+
+  ann.undo()
+  expect ann.record(id("job/1"))?.fields == fields("status=open crew=bob note=gate")
+}
