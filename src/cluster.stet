@@ -58,9 +58,9 @@ pub type Cluster {
     edits_by(@server.database.history, :server) == edits_by(old @server.database.history, :server)
   }
 
-  // Only a device's user makes edits or changes its filters. This covers steps that are added
-  // later.
-  claim every method except [add_device, edit_on_device, retry, set_filter] {
+  // Only a device's user makes or undoes edits, or changes its filters. This covers steps that are
+  // added later.
+  claim every method except [add_device, edit_on_device, undo, retry, set_filter] {
     keeps_edits_and_filters(old self, self)
   }
 
@@ -71,7 +71,7 @@ pub type Cluster {
 
   // Apart from a user's own decisions, only the steps that return news do anything that's news, or
   // touch a conflict. So no crash takes any back, or leaves it to be told again.
-  claim every method except [edit_on_device, retry, discard, deliver_reply, sync] {
+  claim every method except [edit_on_device, undo, retry, discard, deliver_reply, sync] {
     every name, link in old @links {
       @links.has(name) and differs_by_no_news(@links[name].device, link.device, @server.database)
     }
@@ -186,6 +186,15 @@ pub fn Cluster.edit_on_device(edit self, name: Text, id: Id, change: Change) {
 
   // A longer outbox leaves the messages that are on their way as good as they were.
   proof outbox_grows(before, @links[name].device, @server)
+}
+
+pub fn Cluster.undo(edit self, name: Text) {
+  require @links.has(name) and not @links[name].device.undoable.is_empty()
+  claim identical(@server, old @server) and leaves_others_alone(old self, self, name)
+  claim @links[name].on_disk is none
+
+  @save(name)
+  @links[name].device.undo()
 }
 
 pub fn Cluster.retry(edit self, name: Text, id: Id) -> Obstacle? {

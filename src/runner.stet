@@ -4,7 +4,7 @@ import ./device { News, Obstacle }
 import ./listing
 import ./records { Change, Id, Node }
 import ./script { Command, Line }
-import ./simulation { Event, NoConflict, Simulation, Unavailable }
+import ./simulation { Event, NoConflict, NothingToUndo, Simulation, Unavailable }
 import ./syntax
 
 type NoSuchFilter { name: Text }
@@ -37,6 +37,7 @@ pub fn perform(edit world: Simulation, line: Line) -> List<Text> {
       Obstacle(obstacle) => copy obstacle.message
       Refusal(refusal) => refusal_text(refusal)
       NoConflict(missing) => "there's no conflict for {missing.id}"
+      NothingToUndo(_) => "there's nothing to undo"
       NoSuchFilter(filter) => "there's no filter called {filter.name}"
     }
 
@@ -54,6 +55,7 @@ fn attempt(edit world: Simulation, command: Command) -> List<Text> {
     }
     :change(:device(name), id, change) => world.edit_on_device(name, id, change)
     :protect(kind, fields) => world.protect(kind, fields)
+    :undo(device) => world.undo(device)
     :retry(device, id) => if world.retry(device, id) is some(obstacle) { fail obstacle }
     :discard(device, id) => world.discard(device, id)
     :subscribe(device, name, filter) => world.set_filter(device, name, filter)

@@ -10,6 +10,7 @@ pub type Command =
   | add_devices(List<Text>)
   | change(Node, Id, Change)
   | protect(kind: Text, fields: List<Text>)  // An empty list stands for every field.
+  | undo(device: Text)
   | retry(device: Text, id: Id)
   | discard(device: Text, id: Id)
   | subscribe(device: Text, name: Text, filter: Filter)
@@ -82,6 +83,7 @@ fn parse_action(node: Node, words: [Text]) -> Command {
       "create ID ..., set ID FIELD=VALUE ..., delete ID, protect KIND ..., crash or restart",
       words.join(" "),
     )
+    (:device(device), ["undo"]) => :undo(device)
     (:device(device), ["retry", id]) => :retry(device, parse_id(id))
     (:device(device), ["discard", id]) => :discard(device, parse_id(id))
     (:device(device), ["subscribe", name, kind, ..]) => {
@@ -97,7 +99,7 @@ fn parse_action(node: Node, words: [Text]) -> Command {
 }
 
 const device_actions: Text =
-  "create ID ..., set ID FIELD=VALUE ..., delete ID, retry ID, discard ID, "
+  "create ID ..., set ID FIELD=VALUE ..., delete ID, undo, retry ID, discard ID, "
     + "subscribe NAME KIND ..., unsubscribe NAME, offline, online, sync, crash or restart"
 
 fn declare(word: Str, edit devices: Set<Text>) -> Text {

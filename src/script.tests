@@ -17,6 +17,7 @@ test "each command" {
   expect command("ann delete job/1") == :change(:device("ann"), id("job/1"), :delete)
   expect command("server protect job") == :protect("job", [])
   expect command("server protect job status crew") == :protect("job", ["status", "crew"])
+  expect command("ann undo") == :undo("ann")
   expect command("ann retry job/1") == :retry("ann", id("job/1"))
   expect command("ann discard job/1") == :discard("ann", id("job/1"))
   expect command("ann subscribe f job a=b c!=d")
@@ -95,6 +96,11 @@ test "only a device retries or discards, and it names one record" {
   }
 
   expect complaint("ann {verb} job").starts_with("2: expected a record's name")
+}
+
+test "only a device undoes, and it names nothing" {
+  expect complaint(each("server undo", "ann undo job/1", "ann undo 2"))
+    .starts_with("2: expected create ID")
 }
 
 table Word   | text: Str {

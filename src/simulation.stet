@@ -39,6 +39,7 @@ pub data Traffic { sent: Size = 0, repeated: Size = 0, lost: Size = 0, stale: Si
 pub type Unavailable = down(Node) | offline(Text)
 
 pub data NoConflict { id: Id }
+pub data NothingToUndo {}
 
 pub type Simulation {
   pub faults: Faults = Faults {},
@@ -54,7 +55,7 @@ pub type Simulation {
 
   // Neither time nor any fault makes an edit, loses one or changes a filter. `process` is left
   // out because it lends an Uptime, which is no part of the cluster.
-  claim every method except [add_device, edit_on_device, retry, set_filter, process] {
+  claim every method except [add_device, edit_on_device, undo, retry, set_filter, process] {
     keeps_edits_and_filters(old @cluster, @cluster)
   }
 
@@ -133,6 +134,12 @@ pub fn Simulation.edit_on_device(edit self, name: Text, id: Id, change: Change) 
   @check_running(:device(name))
   @cluster.edit_on_device(name, id, change)
   @statuses[name].next_request = @now
+}
+
+pub fn Simulation.undo(edit self, name: Text) {
+  @check_running(:device(name))
+  if @cluster.links[name].device.undoable.is_empty() { fail NothingToUndo {} }
+  @cluster.undo(name)
 }
 
 pub fn Simulation.retry(edit self, name: Text, id: Id) -> Obstacle? {

@@ -129,3 +129,25 @@ test "a retry brings the next request forward just if it made an edit, and a dis
   world.discard("ann", id("job/1"))
   expect not world.ann_asks_next_tick()
 }
+
+test "an edit can't be undone once it has left, whatever becomes of the request" {
+  var world = closing()
+  world.faults = each(Faults {}, Faults { loss: 100 }, Faults { delay: 100 })
+  for _ in 0..each(1, 2) { world.tick() }
+  expect world.undo("ann") fails NothingToUndo {}
+  world.settle()
+  expect not world.ann_holds_job() and world.cluster.server.database.version == 2
+}
+
+test "an undo doesn't change when the device next asks" {
+  var world = closing()
+  world.undo("ann")
+  expect world.ann_asks_next_tick()
+
+  world.set_connection("ann", :held_down)
+  world.edit_on_device("ann", id("job/1"), :delete)
+  world.tick()
+  world.set_connection("ann", :up)
+  world.undo("ann")
+  expect List.filled_by(3, _ => world.ann_asks_next_tick()) == [false, false, true]
+}
