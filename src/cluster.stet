@@ -188,7 +188,7 @@ pub fn Cluster.edit_on_device(edit self, name: Text, id: Id, change: Change) {
   proof outbox_grows(before, @links[name].device, @server)
 }
 
-pub fn Cluster.undo(edit self, name: Text) {
+pub fn Cluster.undo(edit self, name: Text) -> News {
   require @links.has(name) and not @links[name].device.undoable.is_empty()
   claim identical(@server, old @server) and leaves_others_alone(old self, self, name)
   claim @links[name].on_disk is none

@@ -6,8 +6,8 @@ import ./database { Outcome, Refusal }
 import ./filters { Filter, Filters }
 import ./messages { Departure, Reply, Request }
 import ./records {
-  Assignment, Change, Edit, Fields, Id, Origin, Record, Records, Snapshot, assign, seen_in,
-  touched_values, touches,
+  Assignment, Change, Edit, Fields, Id, Origin, Record, Records, Snapshot, assign, fields_in,
+  seen_in, touched_values, touches,
 }
 
 // A record as it looks with its unsent edits. An edit is "unsent" until it's acknowledged.
@@ -38,6 +38,11 @@ pub type Device {
 
   // One for each edit at the end of the outbox that no request has carried.
   pub readonly undoable: List<Cover> = [],
+
+  // For an undo's news: the drafts that the last reply would have removed, and those that have been
+  // reported as changed since it came.
+  pub readonly departing: Map<Id, Departure> = Map(),
+  pub readonly told_changed: Set<Id> = Set(),
 
   pub readonly conflicts: Conflicts = Map(),
   pub readonly history: ProofOnly<List<Edit>> = proof_only([]),  // Every edit that stands.
@@ -385,10 +390,10 @@ pub fn Device.request(edit self) -> Request {
 
 // What a reply did to the device, as its user would be told.
 pub data News {
-  refused: List<(Edit, Refusal)>,
-  arrived: List<Id>,
-  updated: List<Id>,
-  departed: Map<Id, Departure>,
+  refused: List<(Edit, Refusal)> = [],
+  arrived: List<Id> = [],
+  updated: List<Id> = [],
+  departed: Map<Id, Departure> = Map(),
 }
 
 pub fn News.is_empty(self) -> Bool {
@@ -533,6 +538,8 @@ pub fn Device.receive(edit self, reply: Reply) -> News? {
     updated.has(id) == (seen.has(id) and @record(id) is some(record) and record.fields != seen[id])
   }
 
+  @departing = leaving.filter((id, _) => @drafts.has(id))
+  @told_changed = Set.of(updated.filter(id => @drafts.has(id)))
   News { refused, arrived, updated, departed: leaving.filter((id, _) => not @holds(id)) }
 }
 

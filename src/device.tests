@@ -152,13 +152,13 @@ test "undos take back edits newest first, whichever records they're for" {
   ann.edit_record(id("job/1"), :update(assignments("status=a crew= note=gate status=b")))
   ann.edit_record(id("job/1"), :delete)
 
-  ann.undo()
+  expect ann.undo().is_empty()
   expect ann.visible()[id("job/1")].fields == fields("status=b note=gate")
-  ann.undo()
+  expect ann.undo().is_empty()
   expect ann.record(id("job/1"))?.fields == fields("status=open crew=ann")
-  ann.undo()
+  expect ann.undo().is_empty()
   expect not ann.holds(id("job/2"))
-  ann.undo()
+  expect ann.undo().is_empty()
   expect ann.visible() == synced().1.visible() and ann.outbox.is_empty() and ann.drafts.is_empty()
 }
 
@@ -169,7 +169,7 @@ test "a request puts its edits beyond an undo, and leaves later ones within it" 
   expect ann.undoable.is_empty()
 
   ann.edit_record(id("job/1"), :update(assignments("note=slip")))
-  ann.undo()
+  expect ann.undo().is_empty()
   expect ann.undoable.is_empty() and ann.outbox.size == 1
   expect ann.record(id("job/1"))?.fields == fields("status=open note=sent")
 }
@@ -182,6 +182,32 @@ test "an undo shows what a reply has put beneath the edit, and not what its user
   ann.edit_record(id("job/1"), :update(assignments("crew=ann note=slip")))
   _ = ann.receive(reply)
 
-  ann.undo()
+  expect ann.undo().updated == [id("job/1")]
   expect ann.record(id("job/1"))?.fields == fields("status=open crew=bob note=gate")
+}
+
+test "a reply's change to a record is told once, however many edits hid some of it" {
+  var (server, ann) = synced()
+  _ = server.edit_record(id("job/1"), :update(assignments("crew=bob note=bob")))
+  reply = server.handle(ann.request())
+  ann.edit_record(id("job/1"), :update(assignments("crew=ann")))
+  hides_all = each(false, true)
+  ann.edit_record(id("job/1"), if hides_all { :update(assignments("note=ann")) } else { :delete })
+
+  expect ann.receive(reply)?.is_empty() == hides_all
+  expect ann.undo().is_empty() != hides_all
+  expect ann.undo().is_empty()
+  expect ann.record(id("job/1"))?.fields == fields("status=open crew=bob note=bob")
+}
+
+test "undoing an edit to a record that lost its name uncovers the winner's" {
+  var (server, ann) = synced()
+  _ = server.edit_record(id("job/2"), :create(assignments("status=open")))
+  ann.edit_record(id("job/2"), :create(assignments("by=ann")))
+  refusal = server.handle(ann.request())
+  ann.edit_record(id("job/2"), :delete)
+  expect ann.receive(refusal)?.updated == []
+
+  expect ann.undo().updated == [id("job/2")]
+  expect ann.record(id("job/2"))?.fields == fields("status=open")
 }

@@ -911,3 +911,67 @@ test "an edit that the server has applied isn't undone when a crash makes it uns
     ],
   )
 }
+
+test "an undo brings the news that its edit held back, once, even after a crash" with scenarios {
+  expect_output(
+    [
+      "device ann",
+      "server create job/1 status=open",
+      "server create job/2 status=open",
+      "server create job/3 status=open crew=ann",
+      "ann subscribe open job status=open",
+      "ann sync",
+      "server set job/1 status=held",
+      "server delete job/2",
+      "server set job/3 crew=bob",
+      "server create job/4 status=open",
+      "tick 2  # The reply is on its way.",
+      "ann set job/1 note=gate",
+      "ann delete job/2",
+      "ann set job/3 crew=cy",
+      "ann create job/4 by=ann",
+      "ann offline",
+      "faults delay=100",
+      "tick  # Ann misses her turn to ask.",
+      "faults",
+      "ann online",
+      "tick  # The reply comes, and her edits hide all of it.",
+      "show",
+      "ann crash",
+      "ann restart",
+      "ann undo",
+      "ann undo",
+      "ann undo",
+      "ann undo",
+      "ann crash",
+      "ann restart",
+      "show",
+      "settle",
+    ],
+    [
+      "[0] ann: job/1 arrived",
+      "[0] ann: job/2 arrived",
+      "[0] ann: job/3 arrived",
+      "[2] ann: went offline",
+      "[3] ann: came online",
+      "[4] ann holds 4 records, not settled",
+      "    filter open: job status=open",
+      "    job/1  note=gate status=open  [open; 1 unsent edit]",
+      "    job/2  status=open            [1 unsent edit; being deleted]",
+      "    job/3  crew=cy status=open    [open; 1 unsent edit]",
+      "    job/4  by=ann                 [1 unsent edit]",
+      "[4] ann: crashed",
+      "[4] ann: restarted",
+      "[4] ann: job/4 arrived",
+      "[4] ann: job/3 changed",
+      "[4] ann: job/2 was deleted",
+      "[4] ann: job/1 left the slice",
+      "[4] ann: crashed",
+      "[4] ann: restarted",
+      "[4] ann holds 2 records, settled",
+      "    filter open: job status=open",
+      "    job/3  crew=bob status=open  [open]",
+      "    job/4  status=open           [open]",
+    ],
+  )
+}

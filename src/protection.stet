@@ -1,5 +1,5 @@
 // Protected fields, which a device may only overwrite if its user has seen what they hold.
-import ./records { Assignment, Edit, Fields, assign, assigned, last_values, seen_in }
+import ./records { Assignment, Edit, Fields, assigned, fields_in, last_values, seen_in }
 
 // The protected fields of one kind of record.
 pub data Protection { is_total: Bool = false, fields: Set<Text> = Set() }
@@ -58,8 +58,7 @@ pub fn clashes(protections: Protections, asked: Edit, held: Fields) -> List<Text
   }
 
   protection = protections.get(asked.id.kind) else return []
-  var seen: Fields = Map()
-  assign(edit seen, asked.seen.value)
+  seen = fields_in(asked.seen)
 
   at_stake: List<Text> = match asked.change {
     :create(_) => []

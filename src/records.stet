@@ -115,6 +115,14 @@ pub fn assign(edit fields: Fields, assignments: [Assignment]) {
   }
 }
 
+pub fn fields_in(values: Snapshot) -> Fields {
+  claim every field: Text { result.get(field) == assigned(none, values.value, field) }
+
+  var fields: Fields = Map()
+  assign(edit fields, values.value)
+  fields
+}
+
 // Returns the value that the assignments leave in each field that they name.
 pub fn last_values(assignments: [Assignment]) -> Map<Text, Value?> {
   claim every field: Text {

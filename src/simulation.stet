@@ -139,7 +139,8 @@ pub fn Simulation.edit_on_device(edit self, name: Text, id: Id, change: Change) 
 pub fn Simulation.undo(edit self, name: Text) {
   @check_running(:device(name))
   if @cluster.links[name].device.undoable.is_empty() { fail NothingToUndo {} }
-  @cluster.undo(name)
+  news = @cluster.undo(name)
+  @report(:device(name), :heard(news))
 }
 
 pub fn Simulation.retry(edit self, name: Text, id: Id) -> Obstacle? {
