@@ -27,6 +27,12 @@ fn Trial.edit_on_device(edit self, name: Text) {
   expect obstacle == @model.people[name].make(name, made)
 }
 
+fn Trial.undo(edit self, name: Text) {
+  told = @model.people[name].undo()
+  expect @real.links[name].device.undoable.is_empty() == (told is none)
+  if told is some(phrases) { expect runner.news_phrases(@real.undo(name)) == phrases }
+}
+
 fn Trial.change_filter(edit self, name: Text) {
   label = plain.pick(edit @rng, plain.filter_names)
   filter = plain.random_filter(edit @rng)
@@ -89,7 +95,7 @@ fn Trial.move_message(edit self, name: Text, direction: Direction) {
 
 fn Trial.take_step(edit self) {
   name = plain.pick(edit @rng, plain.people)
-  match @rng.below(31) {
+  match @rng.below(33) {
     0..=7 => @edit_on_device(name)
     8 | 9 => @edit_on_server()
     10 => @change_filter(name)
@@ -107,6 +113,7 @@ fn Trial.take_step(edit self) {
     }
     17 => if @rng.below(4) == 0 { @protect() } else { @decide(name) }
     18..=23 => @move_message(name, :to_server)
+    24 | 25 => @undo(name)
     else => @move_message(name, :to_device)
   }
 }
@@ -121,11 +128,16 @@ fn Trial.compare(self) {
   }
 }
 
-fn run_trial(seed: Int, steps: Int, protections: Int = 0) {
+fn start_trial(seed: Int, protections: Int) -> Trial {
   var trial = Trial { rng: random.new(seed) }
   for name in plain.people { trial.real.add_device(name) }
   for name in plain.people { trial.change_filter(name) }
   for _ in 0..protections { trial.protect() }
+  trial
+}
+
+fn run_trial(seed: Int, steps: Int, protections: Int = 0) {
+  var trial = start_trial(seed, protections)
   for _ in 0..steps {
     trial.take_step()
     trial.compare()
@@ -140,4 +152,26 @@ test "the cluster agrees with its plain version over long runs" { run_trial(each
 
 test "the cluster agrees with its plain version when most fields are protected from the start" {
   run_trial(each(100..200), 400, protections: 4)
+}
+
+// Random steps seldom put a reply with news between an edit and its undo, so this does it each
+// time.
+test "the cluster agrees with its plain version when edits are undone after a reply" {
+  var trial = start_trial(each(200..300), protections: each(0, 2))
+  for _ in 0..20 {
+    for _ in 0..3 { trial.edit_on_server() }
+    for _ in 0..trial.rng.below(3) { trial.edit_on_device("ann") }
+    if trial.rng.below(4) == 0 { trial.change_filter("ann") }
+    trial.real.send_request("ann")
+    trial.model.people["ann"].send_request()
+    trial.move_message("ann", :to_server)
+
+    for _ in 0..6 { trial.edit_on_device("ann") }
+    trial.move_message("ann", :to_device)
+    if trial.rng.below(2) == 0 { trial.edit_on_device("ann") }
+    for _ in 0..6 {
+      trial.undo("ann")
+      trial.compare()
+    }
+  }
 }

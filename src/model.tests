@@ -8,7 +8,7 @@ import ./records { Node }
 import ./runner
 import ./samples { assignments, id, names }
 import ./script { Line }
-import ./simulation { Event, Faults, Simulation, Unavailable }
+import ./simulation { Event, Faults, NothingToUndo, Simulation, Unavailable }
 
 data Person {
   edits: List<PlainEdit> = [],
@@ -59,6 +59,16 @@ fn Trial.make_edit(edit self, author: Node) {
   }
 }
 
+// An edit that the server has handled, or that's on its way there, mustn't be undone.
+fn Trial.undo(edit self, person: Text) {
+  @world.undo(person) catch NothingToUndo(_) { return }
+  edit state = @model.people[person]
+  expect state.edits.pop() is not none and state.refusals.size <= state.edits.size
+  expect @world.cluster.links[person].requests.all(
+    request => request.acknowledged + request.edits.size <= state.edits.size
+  )
+}
+
 fn Trial.protect(edit self) {
   protection = plain.random_protection(edit @rng)
   @world.protect(protection.kind, protection.fields)
@@ -106,7 +116,7 @@ fn Trial.show(edit self, person: Text) {
 
 fn Trial.take_step(edit self) {
   person = plain.pick(edit @rng, people)
-  match @rng.below(23) {
+  match @rng.below(25) {
     0..=7 => @make_edit(:device(person))
     8 => @make_edit(:server)
     9 => @change_filter(person)
@@ -117,6 +127,7 @@ fn Trial.take_step(edit self) {
       @world.set_process(:device(person), :up)
     }
     13 => if @rng.below(4) == 0 { @protect() } else { @decide(person) }
+    14 | 15 => @undo(person)
     else => @world.tick()
   }
 }
@@ -187,9 +198,9 @@ fn Trial.check_news(edit self, events: [Event], person: Text, was: Device) {
   now = @world.cluster.links[person].device
   own = events.filter(event => event.node == :device(person))
 
-  // The user's own edits aren't news.
+  // The user's own edits aren't news. src/interleavings.tests checks the news of an undo.
   edit state = @model.people[person]
-  if was.acknowledged + was.outbox.size < state.edits.size { return }
+  if was.acknowledged + was.outbox.size != state.edits.size { return }
 
   heard = own.filter_map(event => if event.happening is :heard(news) { news } else { none })
 

@@ -11,16 +11,23 @@ pub data PlainReply { request: PlainRequest, slice: PlainRecords, deleted: Set<T
 pub data Memory {
   round: Int = 0,
   acknowledged: Int = 0,
+  slice: PlainRecords = Map(),
   shown: PlainRecords = Map(),
   changes_heard: Int? = none,
   conflicts: List<PlainEdit> = [],
 
   // The last copy that ever came of each record, and how many edits were acknowledged by then.
   copies: Map<(Text, Origin), (PlainRecord, Int)> = Map(),
+
+  // What the last reply would have said if the person had only made this many edits, and what
+  // they've been told of it.
+  would_have_said: Map<Int, List<Text>> = Map(),
+  told: List<Text> = [],
 }
 
 pub data Person {
   edits: List<PlainEdit> = [],
+  sent: Int = 0,               // How many of the edits have been in a request.
   refusals: List<Text?> = [],  // One for each edit that the server has handled.
   filters: PlainFilters = Map(),
   memory: Memory = Memory {},
@@ -59,6 +66,20 @@ pub fn Person.make(edit self, person: Text, wanted: PlainEdit) -> Text? {
   none
 }
 
+// Works everything out again without the last edit. Returns what the user is told, or none if
+// there's nothing to undo.
+pub fn Person.undo(edit self) -> List<Text>? {
+  if @edits.size == @sent { return none }
+  _ = @edits.pop()
+  @memory.shown = @view(@memory.slice, @memory.acknowledged, @edits.size)
+
+  owed = @memory.would_have_said.swap_remove(@edits.size) else []
+  news = owed.filter(phrase => not @memory.told.has(phrase))
+  @memory.told += news
+  @save()
+  news
+}
+
 // Returns why it stopped, or none if it made them all.
 pub fn Person.retry(edit self, person: Text, name: Text) -> Text? {
   @save()
@@ -85,6 +106,7 @@ pub fn Person.set_filter(edit self, label: Text, filter: PlainFilter?) {
 
 pub fn Person.send_request(edit self) {
   @save()
+  @sent = @edits.size
   @requests.push(PlainRequest { round: @memory.round, edit_count: @edits.size })
 }
 
@@ -102,19 +124,33 @@ fn Person.last_known(self, unsent: PlainEdit, acknowledged: Int) -> PlainRecord 
   record
 }
 
+// The unsent edits go on top of the slice, or of what's last known if their record isn't in it.
+fn Person.view(self, slice: PlainRecords, acknowledged: Int, edit_count: Int) -> PlainRecords {
+  var shown = copy slice
+  for made in @edits[acknowledged..edit_count] {
+    if shown.get(made.name)?.identity != made.identity {
+      shown[made.name] = @last_known(made, acknowledged)
+    }
+
+    shown[made.name].write(made)
+  }
+
+  shown
+}
+
 // Returns what the user is told, or none if the reply is stale.
 pub fn Person.deliver_reply(edit self, at: Int) -> List<Text>? {
   reply = @replies.remove(at)
   if reply.request.round != @memory.round { return none }
 
-  // The unsent edits go on top of the slice, or of what's last known if their record isn't in it.
-  var shown = copy reply.slice
-  for made in @edits[reply.request.edit_count..] {
-    if shown.get(made.name)?.identity != made.identity {
-      shown[made.name] = @last_known(made, reply.request.edit_count)
-    }
-
-    shown[made.name].write(made)
+  shown = @view(reply.slice, reply.request.edit_count, @edits.size)
+  var would_have_said = Map<Int, List<Text>>()
+  for count in @sent..@edits.size {
+    would_have_said[count] = differences(
+      @view(@memory.slice, @memory.acknowledged, count),
+      @view(reply.slice, reply.request.edit_count, count),
+      reply.deleted,
+    )
   }
 
   var news = List<Text>()
@@ -135,8 +171,11 @@ pub fn Person.deliver_reply(edit self, at: Int) -> List<Text>? {
     ..@memory,
     round: @memory.round + 1,
     acknowledged: reply.request.edit_count,
+    slice: reply.slice,
     shown,
     changes_heard: reply.changes,
+    would_have_said,
+    told: news,
   }
 
   if news.size > 0 { @save() }

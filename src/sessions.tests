@@ -42,6 +42,12 @@ fn Session.make_edit(edit self, node: Text) {
   if why is some(reason) { @skip(reason) }
 }
 
+fn Session.undo(edit self, name: Text) {
+  if not @command("{name} undo", [name]) { return }
+  news = @model.people[name].undo() else return @skip("there's nothing to undo")
+  expect news.is_empty()  // No reply can come between an edit and its undo here.
+}
+
 fn Session.protect(edit self) {
   protection = plain.random_protection(edit @rng)
   if @command("server protect {protection.kind} {protection.fields.join(" ")}", ["server"]) {
@@ -129,13 +135,14 @@ fn Session.show(edit self, node: Text) {
 fn Session.take_step(edit self) {
   name = plain.pick(edit @rng, plain.people)
   node = plain.pick(edit @rng, plain.people + ["server"])
-  match @rng.below(21) {
+  match @rng.below(23) {
     0..=7 => @make_edit(node)
     8 | 9 => @change_filter(name)
     10..=13 => @sync(name)
     14 | 15 => @set_running(node, @rng.below(4) > 0)
     16 => @set_online(name, @rng.below(4) > 0)
     17 => if @rng.below(4) == 0 { @protect() } else { @decide(name) }
+    18 | 19 => @undo(name)
     else => @show(node)
   }
 }
