@@ -69,3 +69,23 @@ one_job='server create job/1\nann subscribe f job crew=\nann sync\n'
   printf '\nann set job/1'; many ' f%d=ann'
   printf '\nann delete job/1\nserver set job/1'; many ' f%d=bob'
 } | expect_quick 'edits clash on many fields' 'ann holds 1 record, 2 conflicts, settled'
+
+{
+  echo 'ann create log/1'
+  many 'ann set log/1 reading%d=ok\nann create job/1\nann undo\n'
+  many 'ann create job/%d\n'
+  many 'ann undo # %d\nann undo\n'
+} | expect_quick 'many undos' 'server holds 1 record, 0 deleted'
+
+# A reply that removes many jobs comes while Ann has an edit of each that she can still undo.
+{
+  echo 'ann subscribe f job'
+  many 'server create job/%d\n'
+  echo 'ann sync'
+  many 'server delete job/%d\n'
+  echo 'tick 2'
+  many 'ann set job/%d crew=ann\n'
+  printf 'ann offline\nfaults delay=100\ntick\nfaults\nann online\ntick\n'
+  many 'ann undo # %d\n'
+  echo 'ann offline'
+} | expect_quick 'many undos bring news' 'ann holds 0 records, settled, offline'
