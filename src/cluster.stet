@@ -8,13 +8,14 @@ import ./database {
   only_protects, outcomes_for,
 }
 import ./device {
-  Device, News, Obstacle, adds_one_edit, commits_to_edits, describes, discards, patched,
-  refused_among, retries, sets_one_filter, tells_what_is_new,
+  Device, News, Obstacle, adds_one_edit, commits_to_edits, describes, discards,
+  knows_why_drafts_stay, patched, refused_among, retries, sets_one_filter, tells_what_is_new,
+  tells_what_is_uncovered, undoes,
 }
 import ./filters { Filter, Filters, is_in_slice }
 import ./messages { Departure, Reply, Request }
 import ./records { Change, Edit, Id, Record, Records }
-import ./server { Server, answers, is_office_edit }
+import ./server { Server, answers, is_named_by, is_office_edit }
 
 // One device, and the messages that are on their way from it and to it.
 pub data Link {
@@ -193,8 +194,31 @@ pub fn Cluster.undo(edit self, name: Text) -> News {
   claim identical(@server, old @server) and leaves_others_alone(old self, self, name)
   claim @links[name].on_disk is none
 
+  spec was = (old @links)[name].device
+  claim undoes(was, @links[name].device)
+
+  // The server never has the edit, and no message could bring it there.
+  claim @server.handled(name) <= @links[name].device.history.size
+  claim every request in @links[name].requests {
+    request.acknowledged + request.edits.size <= @links[name].device.history.size
+  }
+
+  claim tells_what_is_uncovered(result, was, @links[name].device)
+  claim are_true_departures(result.departed, was.version else 0, @server.database)
+  claim every id, departure in result.departed {
+    if departure is :deleted { was_deleted_by_someone(id, self) }
+  }
+
   @save(name)
-  @links[name].device.undo()
+  spec before = @links[name]
+  news = @links[name].device.undo()
+
+  proof outbox_shrinks(before, @links[name].device, @server)
+  prove every id in @server.database.deleted { was_deleted_by_someone(id, self) } by {
+    only_people_delete(self, id)
+  }
+
+  news
 }
 
 pub fn Cluster.retry(edit self, name: Text, id: Id) -> Obstacle? {
@@ -431,6 +455,9 @@ pub fn Cluster.crash(edit self, name: Text) {
   // No edit and no filter is lost.
   claim @links[name].device.history == (old @links)[name].device.history
   claim identical(@links[name].device.filters, (old @links)[name].device.filters)
+
+  // Nor does a crash change which edits can be undone.
+  claim @links[name].device.undoable.size == was.device.undoable.size
 
   edit link = @links[name]
   if link.on_disk.take() is some(saved) { link.device = saved }

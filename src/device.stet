@@ -6,8 +6,8 @@ import ./database { Outcome, Refusal }
 import ./filters { Filter, Filters }
 import ./messages { Departure, Reply, Request }
 import ./records {
-  Assignment, Change, Edit, Fields, Id, Origin, Record, Records, Snapshot, assign, fields_in,
-  seen_in, touched_values, touches,
+  Assignment, Change, Edit, Fields, Id, Origin, Record, Records, Snapshot, assign, assigned,
+  fields_in, seen_in, touched_values, touches,
 }
 
 // A record as it looks with its unsent edits. An edit is "unsent" until it's acknowledged.
@@ -61,6 +61,18 @@ pub type Device {
     is_draft_of(draft, beneath(draft, id, @confirmed), @outbox, id)
   }
   claim every unsent in @outbox { @drafts.get(unsent.id)?.record.origin == unsent.origin }
+
+  // No edit of a record comes before its create, or after its delete.
+  claim every at in 0..@outbox.size {
+    every earlier in 0..at {
+      if @outbox[earlier].id == @outbox[at].id {
+        @outbox[earlier].change is not :delete and @outbox[at].change is not :create(_)
+      }
+    }
+  }
+
+  claim are_covers(@undoable, @outbox, @drafts, @confirmed)
+  claim every id, _ in @departing { @drafts.has(id) }
 
 // The last thing that these edits write in one field of one record.
 pub spec fn last_write(edits: [Edit], id: Id, field: Text) -> Assignment? {
@@ -212,6 +224,7 @@ pub spec fn adds_one_edit(before: Device, after: Device, id: Id, change: Change)
     and has_what_was_seen(made, before)
     and after.outbox == before.outbox + [made]
     and after.history == before.history + [made]
+    and after.undoable.size == before.undoable.size + 1
     and identical(after, Device {
       ..before,
       outbox: after.outbox,
@@ -315,6 +328,7 @@ spec fn remakes(before: Device, after: Device, id: Id, conflicts: [Conflict]) ->
       other == id or identical(after.record(other), before.record(other))
     })
     and after.history == before.history + made
+    and after.undoable.size == before.undoable.size + made.size
     and identical(after, Device {
       ..before,
       outbox: after.outbox,
@@ -460,6 +474,13 @@ pub fn Device.receive(edit self, reply: Reply) -> News? {
   claim (result is none) == (reply.round != old @round)
   claim if result is none { identical(self, old self) }
   claim @name == old @name and identical(@filters, old @filters) and @history == old @history
+  claim @undoable.size == (old @undoable).size
+  claim if result is not none {
+    every id: Id {
+      @departing.get(id) == if @drafts.has(id) { reply.departures.get(id) } else { none }
+    }
+  }
+
   claim if result is some(news) {
     @round == old @round + 1
       and @version == reply.version
@@ -519,6 +540,22 @@ pub fn Device.receive(edit self, reply: Reply) -> News? {
   @acknowledged += reply.outcomes.size
   @outbox.remove_range(0, reply.outcomes.size)
   @drafts = rebase(remnants, @outbox, @confirmed, edit @undoable)
+  @departing = leaving.filter((id, _) => @drafts.has(id))
+
+  prove every id: Id {
+    leaving.get(id) == if (old self).holds(id) { reply.departures.get(id) } else { none }
+  }
+
+  prove every id, _ in @drafts { (old self).holds(id) }
+  prove every id: Id {
+    @departing.get(id) == if @drafts.has(id) { leaving.get(id) } else { none }
+  }
+
+  prove every id: Id {
+    arrived.has(id) == (reply.arrivals.has(id) and not (old self).holds(id))
+  }
+
+  prove every unsent in @outbox { @drafts.get(unsent.id)?.record.origin == unsent.origin }
 
   prove every id, draft in @drafts {
     has_clashed(old @outbox, reply.outcomes, id)
@@ -533,12 +570,7 @@ pub fn Device.receive(edit self, reply: Reply) -> News? {
     }
   }
 
-  updated = seen.keys().filter(id => @record(id) is some(record) and record.fields != seen[id])
-  prove every id: Id {
-    updated.has(id) == (seen.has(id) and @record(id) is some(record) and record.fields != seen[id])
-  }
-
-  @departing = leaving.filter((id, _) => @drafts.has(id))
+  updated = @changed_from(seen)
   @told_changed = Set.of(updated.filter(id => @drafts.has(id)))
   News { refused, arrived, updated, departed: leaving.filter((id, _) => not @holds(id)) }
 }
@@ -555,6 +587,15 @@ fn Device.fields_at_stake(self, reply: Reply) -> Map<Id, Fields> {
 
   ids = reply.arrivals.keys().filter(id => @confirmed.has(id)) + @drafts.keys()
   Map.of(ids, id => (id, copy (@record(id) else panic("the device holds it")).fields))
+}
+
+// Returns the records that no longer have the fields that the user has `seen`.
+fn Device.changed_from(self, seen: Map<Id, Fields>) -> List<Id> {
+  claim every id: Id {
+    result.has(id) == (seen.has(id) and @record(id) is some(record) and record.fields != seen[id])
+  }
+
+  seen.keys().filter(id => @record(id) is some(record) and record.fields != seen[id])
 }
 
 // Returns each record that these outcomes leave with unsent edits, as it would look without those
@@ -638,6 +679,8 @@ fn rebase(
   edit covers: List<Cover>,
 ) -> Map<Id, Draft> {
   proved require every unsent in outbox { remnants.has(unsent.id) }
+  proved require covers.size <= outbox.size
+  claim covers.size == (old covers).size and are_covers(covers, outbox, result, confirmed)
   claim every id: Id {
     result.has(id) == any unsent in outbox { unsent.id == id }
   }
@@ -659,6 +702,16 @@ fn rebase(
       remnants.get(id) is some(kept)
         and rests_on(draft, kept, id, confirmed)
         and is_draft_of(draft, beneath(draft, id, confirmed), outbox[..at], id)
+    }
+
+    invariant covers.size == (old covers).size and every done in carried..at {
+      rebased.get(outbox[done].id) is some(draft)
+        and is_cover_of(
+          covers[done - carried],
+          beneath(draft, outbox[done].id, confirmed),
+          outbox,
+          done,
+        )
     }
 
     is_first = not rebased.has(unsent.id)

@@ -57,8 +57,10 @@ pub spec fn seen_in(made: Edit, field: Text) -> Value? { assigned(none, made.see
 
 // Returns the values of the fields that the change touches, leaving out those that are absent.
 pub fn touched_values(fields: Fields, change: Change) -> Snapshot {
+  claim every one in result.value { touches(change, one.field) }
   claim every field: Text {
-    if touches(change, field) { assigned(none, result.value, field) == fields.get(field) }
+    assigned(none, result.value, field)
+      == if touches(change, field) { fields.get(field) } else { none }
   }
 
   :create(assignments) | :update(assignments) = change else return snapshot(fields, fields.keys())
@@ -67,6 +69,8 @@ pub fn touched_values(fields: Fields, change: Change) -> Snapshot {
     invariant every done in assignments[..at] {
       names.has(done.field) or not fields.has(done.field)
     }
+
+    invariant every name in names { touches(change, name) }
 
     if fields.has(one.field) { names.add(one.field) }
   }

@@ -2,7 +2,7 @@
 import random
 import ./cluster { Cluster, Direction, keeps_edits_and_filters, leaves_others_alone }
 import ./database { Database, Outcome, edits_by, only_protects }
-import ./device { News, Obstacle, adds_one_edit, discards, retries, sets_one_filter }
+import ./device { News, Obstacle, adds_one_edit, discards, retries, sets_one_filter, undoes }
 import ./filters { Filter }
 import ./records { Change, Id, Node }
 import ./server { is_office_edit }
@@ -137,6 +137,18 @@ pub fn Simulation.edit_on_device(edit self, name: Text, id: Id, change: Change) 
 }
 
 pub fn Simulation.undo(edit self, name: Text) {
+  claim succeeds
+    == ((old @statuses)[name].process is :up
+      and not (old @cluster.links)[name].device.undoable.is_empty())
+  claim if succeeds {
+    leaves_others_alone(old @cluster, @cluster, name)
+      and undoes((old @cluster.links)[name].device, @cluster.links[name].device)
+  } else {
+    identical(@cluster, old @cluster)
+  }
+
+  claim identical(@statuses, old @statuses)  // So the next request comes when it would have.
+
   @check_running(:device(name))
   if @cluster.links[name].device.undoable.is_empty() { fail NothingToUndo {} }
   news = @cluster.undo(name)

@@ -11,9 +11,96 @@ pub data Cover {
   hidden: Snapshot,
 }
 
+// Says that this is what the edit at this position hides, if the edits go on top of `base`.
+spec fn is_cover_of(cover: Cover, base: Record, edits: [Edit], at: Int) -> Bool {
+  made = edits.get(at) else return false
+  cover.is_first == (every earlier in 0..at { edits[earlier].id != made.id })
+    and (every one in cover.hidden.value { touches(made.change, one.field) })
+    and every field: Text {
+      assigned(none, cover.hidden.value, field)
+        == if not touches(made.change, field) {
+          none
+        } else if last_write(edits[..at], made.id, field) is some(written) {
+          written.value
+        } else {
+          base.fields.get(field)
+        }
+    }
+}
+
+// Says that these are the covers of the last edits.
+spec fn are_covers(
+  covers: [Cover],
+  edits: [Edit],
+  drafts: Map<Id, Draft>,
+  confirmed: Records,
+) -> Bool {
+  carried = edits.size - covers.size
+  carried >= 0 and every at in carried..edits.size {
+    drafts.get(edits[at].id) is some(draft)
+      and is_cover_of(covers[at - carried], beneath(draft, edits[at].id, confirmed), edits, at)
+  }
+}
+
+// Says that the newest edit has gone, and that its record shows just the edits that are left, or
+// the server's copy if none are. The other edits, records, conflicts and filters stay.
+pub spec fn undoes(before: Device, after: Device) -> Bool {
+  made = before.outbox.last() else return false
+  before.outbox == after.outbox + [made]
+    and before.history == after.history + [made]
+    and after.undoable.size == before.undoable.size - 1
+    and (if any unsent in after.outbox { unsent.id == made.id } {
+      before.drafts.get(made.id) is some(was)
+        and after.record(made.id) is some(shown)
+        and is_overlaid(shown, beneath(was, made.id, before.confirmed), after.outbox, made.id)
+    } else {
+      identical(after.record(made.id), before.confirmed.get(made.id))
+    })
+    and (every other: Id {
+      other == made.id or identical(after.record(other), before.record(other))
+    })
+    and (every id: Id {
+      after.departing.get(id) == if after.drafts.has(id) { before.departing.get(id) } else { none }
+    })
+    and identical(after, Device {
+      ..before,
+      outbox: after.outbox,
+      drafts: after.drafts,
+      undoable: after.undoable,
+      departing: after.departing,
+      told_changed: after.told_changed,
+      history: after.history,
+    })
+}
+
+// Says that the news is only of the undone edit's record. If that goes, the user hears why, unless
+// it's their own create that's undone. If that uncovers another record, it has arrived.
+pub spec fn tells_what_is_uncovered(news: News, before: Device, after: Device) -> Bool {
+  made = before.outbox.last() else return false
+  is_create = made.change is :create(_)
+  news.refused.is_empty() and every id: Id {
+    has_gone = before.holds(id) and not after.holds(id) and not is_create
+    news.departed.has(id) == has_gone
+      and (if has_gone { news.departed.get(id) == before.departing.get(id) })
+      and news.arrived.has(id) == (id == made.id and is_create and after.holds(id))
+      and if news.updated.has(id) { id == made.id and after.holds(id) }
+  }
+}
+
+// Says that each edited record is in the slice, was created here, or has its reason for going.
+pub spec fn knows_why_drafts_stay(device: Device) -> Bool {
+  every unsent in device.outbox {
+    device.confirmed.has(unsent.id)
+      or device.departing.has(unsent.id)
+      or any made in device.outbox { made.id == unsent.id and made.change is :create(_) }
+  }
+}
+
 // Takes back the newest edit. There's news only if the edit hid what a reply did to its record.
 pub fn Device.undo(edit self) -> News {
   require not @undoable.is_empty()
+  proved require knows_why_drafts_stay(self)
+  claim undoes(old self, self) and tells_what_is_uncovered(result, old self, self)
 
   cover = @undoable.remove(@undoable.size - 1)
   made = @outbox.remove(@outbox.size - 1)
@@ -33,6 +120,7 @@ pub fn Device.undo(edit self) -> News {
     }
   } else {
     @drafts[made.id].take_back(made.change, cover.hidden)
+    proof cover_restores_draft(old self, @drafts[made.id])
     is_changed = made.change is not :delete and fields_in(cover.hidden) != fields_in(made.seen)
   }
 
@@ -42,6 +130,19 @@ pub fn Device.undo(edit self) -> News {
 
 // Reverses the draft's last change, and leaves these values in the fields that it wrote.
 fn Draft.take_back(edit self, change: Change, values: Snapshot) {
+  claim @record.origin == old @record.origin and identical(@remnant, old @remnant)
+  claim @is_deleted == (old @is_deleted and change is not :delete)
+  claim every field: Text {
+    kept = if change is not :delete and touches(change, field) {
+      none
+    } else {
+      (old @record.fields).get(field)
+    }
+
+    @record.fields.get(field)
+      == if change is :delete { kept } else { assigned(kept, values.value, field) }
+  }
+
   match change {
     :create(assignments) | :update(assignments) => {
       for one in assignments { @record.fields.swap_remove(one.field) }

@@ -29,9 +29,14 @@ spec fn names_real_records(edits: [Edit], handled: Int, database: Database) -> B
   }
 }
 
+// How many of the device's edits have been in a request.
+spec fn carried(device: Device) -> Int { device.history.size - device.undoable.size }
+
 spec fn is_sound_device(device: Device, server: Server) -> Bool {
   database = server.database
-  device.acknowledged <= server.handled(device.name) <= device.history.size
+  device.acknowledged <= server.handled(device.name) <= carried(device)
+    and knows_why_drafts_stay(device)
+    and are_true_departures(device.departing, device.version else 0, database)
     and names_real_records(device.history, server.handled(device.name), database)
     and are_true_copies(device.confirmed, database)
     and if device.version is some(version) {
@@ -50,10 +55,12 @@ spec fn is_sound_request(request: Request, device: Device, server: Server) -> Bo
   request.device == device.name
     and request.round <= device.round
     and request.acknowledged <= server.handled(device.name)
-    and end <= device.history.size
+    and end <= carried(device)
     and device.history[request.acknowledged..end] == request.edits
     and if request.round == device.round {
-      request.acknowledged == device.acknowledged and describes(request, device)
+      request.acknowledged == device.acknowledged
+        and describes(request, device)
+        and every id, _ in device.departing { is_named_by(request, id) }
     }
 }
 
@@ -76,6 +83,9 @@ spec fn is_sound_reply(reply: Reply, device: Device, server: Server) -> Bool {
         and are_true_departures(reply.departures, reply.version, database)
         and (every at in 0..reply.outcomes.size {
           id = device.outbox[at].id
+          reply.departures.has(id) or patched(device.confirmed, reply, id) is not none
+        })
+        and (every id, _ in device.departing {
           reply.departures.has(id) or patched(device.confirmed, reply, id) is not none
         })
         and reply.version <= database.version
@@ -103,6 +113,7 @@ spec fn is_sound(link: Link, server: Server) -> Bool {
       is_sound_state(saved, link, server)
         and saved.name == link.device.name
         and saved.history == link.device.history
+        and saved.undoable.size == link.device.undoable.size
         and identical(saved.filters, link.device.filters)
     }
 }
@@ -111,7 +122,7 @@ proof fn server_moves_on(link: Link, before: Server, after: Server) {
   require is_sound(link, before) and follows(before.database, after.database)
   require before.handled(link.device.name)
     <= after.handled(link.device.name)
-    <= link.device.history.size
+    <= carried(link.device)
   require outcomes_of(link.device, before).is_prefix_of(outcomes_of(link.device, after))
   require every at in before.handled(link.device.name)..after.handled(link.device.name) {
     made = link.device.history[at]
@@ -130,8 +141,22 @@ proof fn outbox_grows(link: Link, after: Device, server: Server) {
   require identical(after.filters, before.filters) and identical(after.confirmed, before.confirmed)
   require before.outbox.is_prefix_of(after.outbox) and before.history.is_prefix_of(after.history)
   require names_real_records(after.history, server.handled(after.name), server.database)
+  require carried(after) == carried(before) and identical(after.departing, before.departing)
+  require knows_why_drafts_stay(after)
 
   claim is_sound_state(after, link, server)
+}
+
+// No message has an edit that can be undone, so they're all as good without it.
+proof fn outbox_shrinks(link: Link, after: Device, server: Server) {
+  require is_sound_state(link.device, link, server)
+  require not link.device.undoable.is_empty() and undoes(link.device, after)
+
+  claim is_sound_state(after, link, server)
+
+  prove knows_why_drafts_stay(after)
+  prove is_sound_device(after, server)
+  prove every request in link.requests { is_sound_request(request, after, server) }
 }
 
 proof fn reply_is_taken_in(reply: Reply, link: Link, after: Device, server: Server) {
@@ -142,8 +167,13 @@ proof fn reply_is_taken_in(reply: Reply, link: Link, after: Device, server: Serv
   require after.name == before.name and after.history == before.history
   require after.version == reply.version and identical(after.filters, before.filters)
   require after.acknowledged == before.acknowledged + reply.outcomes.size
+  require after.undoable.size == before.undoable.size
   require every id: Id {
     identical(after.confirmed.get(id), patched(before.confirmed, reply, id))
+  }
+
+  require every id: Id {
+    after.departing.get(id) == if after.drafts.has(id) { reply.departures.get(id) } else { none }
   }
 
   claim is_sound_state(after, link, server)

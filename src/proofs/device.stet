@@ -57,3 +57,32 @@ proof fn only_a_clash_takes_back(
     }
   }
 }
+
+// Putting back what the last edit hides leaves the draft of the edits before it.
+proof fn cover_restores_draft(before: Device, draft: Draft) {
+  require not before.undoable.is_empty()
+
+  spec made = before.outbox[before.outbox.size - 1]
+  spec hidden = before.undoable[before.undoable.size - 1].hidden
+  spec was = before.drafts[made.id]
+
+  require draft.record.origin == was.record.origin and identical(draft.remnant, was.remnant)
+  require draft.is_deleted == (was.is_deleted and made.change is not :delete)
+  require every field: Text {
+    kept = if made.change is not :delete and touches(made.change, field) {
+      none
+    } else {
+      was.record.fields.get(field)
+    }
+
+    draft.record.fields.get(field)
+      == if made.change is :delete { kept } else { assigned(kept, hidden.value, field) }
+  }
+
+  claim is_draft_of(
+    draft,
+    beneath(draft, made.id, before.confirmed),
+    before.outbox[..before.outbox.size - 1],
+    made.id,
+  )
+}
