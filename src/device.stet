@@ -1,7 +1,9 @@
 // The rules that a device follows.
 part undo, proofs/device
 
-import ./conflicts { Conflict, Conflicts, adds_clashed, conflicts_for, drops_oldest, keep_clashed }
+import ./conflicts {
+  Conflict, Conflicts, adds_clashed, clashed_among, conflicts_for, drops_oldest, keep_clashed,
+}
 import ./database { Outcome, Refusal }
 import ./filters { Filter, Filters }
 import ./messages { Departure, Reply, Request }
@@ -71,7 +73,11 @@ pub type Device {
     }
   }
 
+  // An undo has what it needs.
   claim are_covers(@undoable, @outbox, @drafts, @confirmed)
+  claim every unsent in @outbox {
+    every one in unsent.seen.value { touches(unsent.change, one.field) }
+  }
   claim every id, _ in @departing { @drafts.has(id) }
 
 // The last thing that these edits write in one field of one record.
@@ -253,6 +259,12 @@ pub fn Device.edit_record(edit self, id: Id, change: Change) {
 
   claim every other: Id {
     other == id or identical(@record(other), (old self).record(other))
+  }
+
+  // It leaves what's beneath each draft alone, for an undo to go back to.
+  claim every other, was in old @drafts {
+    @drafts.get(other) is some(draft)
+      and identical(beneath(draft, other, @confirmed), beneath(was, other, @confirmed))
   }
 
   if @obstacle(id, change) is some(obstacle) { fail obstacle }

@@ -73,8 +73,22 @@ pub spec fn undoes(before: Device, after: Device) -> Bool {
     })
 }
 
+// Says that an undo has put back what its user saw in the fields that the edit wrote, and has left
+// the record's other fields as they looked.
+spec fn is_as_expected(made: Edit, before: Device, after: Device) -> Bool {
+  every field: Text {
+    after.record(made.id)?.fields.get(field)
+      == if made.change is not :delete and touches(made.change, field) {
+        seen_in(made, field)
+      } else {
+        before.record(made.id)?.fields.get(field)
+      }
+  }
+}
+
 // Says that the news is only of the undone edit's record. If that goes, the user hears why, unless
-// it's their own create that's undone. If that uncovers another record, it has arrived.
+// it's their own create that's undone. If that uncovers another record, it has arrived. If it
+// isn't as they expect, it has changed, which they're told once.
 pub spec fn tells_what_is_uncovered(news: News, before: Device, after: Device) -> Bool {
   made = before.outbox.last() else return false
   is_create = made.change is :create(_)
@@ -83,7 +97,12 @@ pub spec fn tells_what_is_uncovered(news: News, before: Device, after: Device) -
     news.departed.has(id) == has_gone
       and (if has_gone { news.departed.get(id) == before.departing.get(id) })
       and news.arrived.has(id) == (id == made.id and is_create and after.holds(id))
-      and if news.updated.has(id) { id == made.id and after.holds(id) }
+      and news.updated.has(id)
+        == (id == made.id
+          and not is_create
+          and after.holds(id)
+          and not before.told_changed.has(id)
+          and not is_as_expected(made, before, after))
   }
 }
 

@@ -86,3 +86,211 @@ proof fn cover_restores_draft(before: Device, draft: Draft) {
     made.id,
   )
 }
+
+// Says that the reply has, or says what became of, each record that it may stop the device keeping.
+spec fn accounts_for_drafts(reply: Reply, device: Device) -> Bool {
+  reply.outcomes.size <= device.outbox.size and every id: Id {
+    if device.departing.has(id) or any at in 0..reply.outcomes.size { device.outbox[at].id == id } {
+      reply.departures.has(id) or patched(device.confirmed, reply, id) is not none
+    }
+  }
+}
+
+proof fn reply_accounts_for_drafts(before: Device, after: Device, reply: Reply) {
+  require knows_why_drafts_stay(before) and accounts_for_drafts(reply, before)
+  require after.outbox == before.outbox[reply.outcomes.size..]
+  require every id: Id {
+    identical(after.confirmed.get(id), patched(before.confirmed, reply, id))
+  }
+
+  require every id: Id {
+    after.departing.get(id) == if after.drafts.has(id) { reply.departures.get(id) } else { none }
+  }
+
+  claim knows_why_drafts_stay(after)
+}
+
+proof fn later_edits_have_no_outcome(
+  edits: [Edit],
+  more: [Edit],
+  outcomes: [Outcome],
+  first: Int,
+  id: Id,
+) {
+  require outcomes.size <= edits.size and edits.is_prefix_of(more)
+
+  claim unclashed(more, outcomes) == unclashed(edits, outcomes)
+    and clashed_among(more, outcomes, first, id) == clashed_among(edits, outcomes, first, id)
+
+  if outcomes.size > 0 {
+    later_edits_have_no_outcome(edits, more, outcomes[..outcomes.size - 1], first, id)
+  }
+}
+
+// Says that two devices have the same edits, conflicts and filters, and show the same records.
+spec fn look_alike(one: Device, other: Device) -> Bool {
+  one.outbox == other.outbox
+    and identical(one.filters, other.filters)
+    and one.version == other.version
+    and every id: Id {
+      conflicts_for(one.conflicts, id) == conflicts_for(other.conflicts, id)
+        and one.record(id)?.origin == other.record(id)?.origin
+        and every field: Text {
+          one.record(id)?.fields.get(field) == other.record(id)?.fields.get(field)
+        }
+    }
+}
+
+// Says that `edited` is `device` with one more edit on top.
+spec fn is_one_edit_ahead(edited: Device, device: Device) -> Bool {
+  edited.outbox.size == device.outbox.size + 1
+    and device.outbox.is_prefix_of(edited.outbox)
+    and edited.acknowledged == device.acknowledged
+    and identical(edited.filters, device.filters)
+    and edited.version == device.version
+    and (every id: Id {
+      identical(edited.confirmed.get(id), device.confirmed.get(id))
+        and conflicts_for(edited.conflicts, id) == conflicts_for(device.conflicts, id)
+    })
+    and every id, draft in device.drafts {
+      edited.drafts.get(id) is some(same)
+        and is_overlaid(
+          beneath(same, id, edited.confirmed),
+          beneath(draft, id, device.confirmed),
+          [],
+          id,
+        )
+    }
+}
+
+// The part of `receive`'s claims that decides what a device shows.
+spec fn takes_in(before: Device, after: Device, reply: Reply) -> Bool {
+  reply.outcomes.size <= before.outbox.size
+    and after.outbox == before.outbox[reply.outcomes.size..]
+    and after.acknowledged == before.acknowledged + reply.outcomes.size
+    and identical(after.filters, before.filters)
+    and after.version == reply.version
+    and (every id: Id {
+      identical(after.confirmed.get(id), patched(before.confirmed, reply, id))
+    })
+    and adds_clashed(
+      before.conflicts, after.conflicts, before.outbox, reply.outcomes, before.acknowledged,
+    )
+    and every id, draft in after.drafts {
+      before.drafts.get(id) is some(was)
+        and draft.record.origin == was.record.origin
+        and if after.confirmed.get(id)?.origin != draft.record.origin {
+          is_overlaid(
+            beneath(draft, id, after.confirmed),
+            beneath(was, id, before.confirmed),
+            unclashed(before.outbox, reply.outcomes),
+            id,
+          )
+        }
+    }
+}
+
+proof fn reply_keeps_it_ahead(
+  device: Device,
+  edited: Device,
+  careful: Device,
+  replied: Device,
+  reply: Reply,
+) {
+  require is_one_edit_ahead(edited, device)
+  require takes_in(device, careful, reply) and takes_in(edited, replied, reply)
+
+  claim is_one_edit_ahead(replied, careful)
+
+  prove careful.outbox.is_prefix_of(replied.outbox)
+  prove every id: Id {
+    conflicts_for(replied.conflicts, id) == conflicts_for(careful.conflicts, id)
+  } by {
+    later_edits_have_no_outcome(
+      device.outbox, edited.outbox, reply.outcomes, device.acknowledged, id,
+    )
+  }
+
+  prove every id, _ in careful.drafts { replied.drafts.has(id) }
+  prove every id, draft in careful.drafts {
+    is_overlaid(
+      beneath(replied.drafts[id], id, replied.confirmed),
+      beneath(draft, id, careful.confirmed),
+      [],
+      id,
+    )
+  } by {
+    later_edits_have_no_outcome(
+      device.outbox, edited.outbox, reply.outcomes, device.acknowledged, id,
+    )
+  }
+}
+
+proof fn undo_makes_them_alike(device: Device, edited: Device, undone: Device) {
+  require is_one_edit_ahead(edited, device) and undoes(edited, undone)
+
+  claim look_alike(undone, device)
+
+  prove undone.outbox == device.outbox
+  prove every id, draft in device.drafts {
+    undone.record(id) is some(shown)
+      and is_overlaid(shown, beneath(draft, id, device.confirmed), device.outbox, id)
+  }
+}
+
+// Makes an edit and undoes it, which brings no news and leaves no trace.
+pub fn slip_leaves_no_trace(device: Device, id: Id, change: Change) -> ProofOnly<Bool> {
+  proved require knows_why_drafts_stay(device)
+  claim if succeeds { result }
+
+  var slipped = copy device
+  slipped.edit_record(id, change)
+  spec edited = slipped
+  news = slipped.undo()
+
+  prove slipped.outbox == device.outbox
+  prove every field: Text {
+    slipped.record(id)?.fields.get(field) == device.record(id)?.fields.get(field)
+  }
+
+  prove is_as_expected(edited.outbox[device.outbox.size], edited, slipped)
+  prove look_alike(slipped, device)
+  prove every other: Id {
+    not news.updated.has(other) and not news.arrived.has(other) and not news.departed.has(other)
+  }
+
+  prove news.is_empty()
+  proof_only(news.is_empty() and look_alike(slipped, device))
+}
+
+// The same, for a reply that comes between the edit and its undo. A second reply can't, since it
+// would answer a request that carried the edit.
+pub fn slip_outlasting_a_reply_leaves_no_trace(
+  device: Device,
+  id: Id,
+  change: Change,
+  reply: Reply,
+) -> ProofOnly<Bool> {
+  proved require knows_why_drafts_stay(device) and device.is_current(reply)
+  proved require reply.outcomes.size <= device.outbox.size - device.undoable.size
+  proved require accounts_for_drafts(reply, device)
+  claim if succeeds { result }
+
+  var slipped = copy device, careful = copy device
+  slipped.edit_record(id, change)
+  spec edited = slipped
+  prove knows_why_drafts_stay(edited)
+  _ = slipped.receive(reply)
+  proof reply_accounts_for_drafts(edited, slipped, reply)
+  spec replied = slipped
+  _ = slipped.undo()
+  _ = careful.receive(reply)
+
+  prove edited.outbox.size == device.outbox.size + 1 and device.outbox.is_prefix_of(edited.outbox)
+  prove is_one_edit_ahead(edited, device)
+  prove takes_in(edited, replied, reply)
+  prove takes_in(device, careful, reply)
+  proof reply_keeps_it_ahead(device, edited, careful, replied, reply)
+  proof undo_makes_them_alike(careful, replied, slipped)
+  proof_only(look_alike(slipped, careful))
+}
