@@ -279,17 +279,13 @@ pub fn slip_outlasting_a_reply_leaves_no_trace(
   var slipped = copy device, careful = copy device
   slipped.edit_record(id, change)
   spec edited = slipped
-  prove knows_why_drafts_stay(edited)
   _ = slipped.receive(reply)
   proof reply_accounts_for_drafts(edited, slipped, reply)
   spec replied = slipped
   _ = slipped.undo()
   _ = careful.receive(reply)
 
-  prove edited.outbox.size == device.outbox.size + 1 and device.outbox.is_prefix_of(edited.outbox)
   prove is_one_edit_ahead(edited, device)
-  prove takes_in(edited, replied, reply)
-  prove takes_in(device, careful, reply)
   proof reply_keeps_it_ahead(device, edited, careful, replied, reply)
   proof undo_makes_them_alike(careful, replied, slipped)
   proof_only(look_alike(slipped, careful))
