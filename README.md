@@ -35,6 +35,7 @@ device or `server`.
 | `WHO create job/1 status=open customer=@customer/ada` | Creates a record. `@` makes a reference |
 | `WHO set job/1 note="side gate" crew=` | Changes fields. No value removes one. Inside quotes, `""` is a quote |
 | `WHO delete job/1` | Deletes a record for everyone |
+| `ann undo` | Takes back her newest edit, unless a request has carried it |
 | `server protect job status crew` | Protects these fields of every job, present or future, or all of their fields if none is named |
 | `ann retry job/1` | Turns her conflicts for this record into new edits, oldest first, as far as the first that can't be made |
 | `ann discard job/1` | Drops her conflicts for this record |
@@ -68,18 +69,31 @@ or discards it. Both work offline, and a retried edit can clash again.
         job/1  crew=bob status=open  [all]
         conflict: set job/1 crew=ann note=gate
 
+## Undo
+`ann undo` takes back her newest edit, which then counts as never made, and another takes back the one
+before. It works offline and after a restart. It never takes back a change of filters or a discard, and
+a retried edit that's undone doesn't become a conflict again.
+
+An edit can be undone only until the device sends it in a request. From then on the server may have
+applied it, so the undo is skipped with `there's nothing to undo`, even while `show` still counts the
+edit as unsent.
+
+An undo prints nothing, unless a reply came after the edit and the edit hid its news. The user then
+hears that news, such as `job/1 was deleted`, as the undo uncovers it.
+
 ## How it works
 A device (src/device.stet) sends its filters, its unsent edits and the version of each record that
 it has. The server (src/server.stet) applies the edits that it hasn't seen, works out the slice, and
 replies with acknowledgements, arrivals and departures. The device accepts a reply only in the state
 that asked for it, and keeps its edited records as drafts beside the server's copies. Each edit
 carries what its user saw in the fields that it touches, for src/protection.stet to judge it by.
+Until an edit is sent, the device also keeps what it hides, for src/undo.stet to put back.
 src/cluster.stet joins the nodes, and src/simulation.stet chooses the faults.
 
 Disks are simulated too, and a save is taken to be atomic. The server saves before it replies. A
 device saves each of its user's changes at once, and a reply before it reports any of it. A reply with
-no news is saved at the device's next tick, request, listing, change of filters, discard or attempt at
-an edit, so a crash can undo only a reply that nobody has seen.
+no news is saved at the device's next tick, request, listing, change of filters, discard, undo or
+attempt at an edit, so a crash can undo only a reply that nobody has seen.
 
 Each request makes the server scan the whole database: a random day with 50,000 jobs and 8 devices
 runs in about 4 seconds, and one with 500,000 in about 70 seconds and 2 GB.
@@ -88,8 +102,8 @@ A simulation's size has no cap, and memory is the limit. A huge `random --jobs` 
 out of it, and so can a long wait at `delay=100`, where every request stays on its way.
 
 ## What's proved
-These hold for any number of devices, and any order of edits, filter changes, protections, retries,
-discards, losses, repeats, deliveries and crashes.
+These hold for any number of devices, and any order of edits, undos, filter changes, protections,
+retries, discards, losses, repeats, deliveries and crashes. An undone edit counts as never made.
 - A settled device holds exactly the records that its filters match and those they refer to, each as
   the server has it. One exchange with nothing in between always leaves a device settled.
 - The database changes only by edits that someone made, and loses a record only to a delete of that
@@ -118,12 +132,22 @@ discards, losses, repeats, deliveries and crashes.
 - A discard drops one record's conflicts, and makes no edit. A retry turns them into edits, oldest
   first, and stops only at one that can't be made, which stays with the later ones. Both are saved at
   once, and work on any running device that has such a conflict.
+- An undo takes back the newest edit, and leaves the other edits and records, the conflicts and the
+  filters alone. Its record then shows only the edits that are left. It's saved at once, doesn't move
+  the next request, and works on any running device that has an edit that no request has carried. The
+  server never gets an undone edit.
+- A device that makes an edit and undoes it has the same records, edits, conflicts and filters as one
+  that never made it, even if a reply comes in between. With nothing in between, there's no news.
+- An undo reports only on its own record: why it goes, unless its create was undone; that it arrived, if
+  an undone create hid it; or that it changed, if it isn't back to what its user saw before the edit
+  and isn't marked as reported. That this mark has each change told just once is only tested.
 - When a device takes in a reply, it reports just the records that arrived, those whose fields now
   look different, and those that went.
 - A reply that has news is saved whole before the news is handed on, and `show` leaves a device that
   it lists with nothing unsaved.
-- Only a reply or the user's own edit adds a record to a device, removes one or changes its fields. A
-  crash does none of those, and never makes an edit unsent again once its refusal has been reported.
+- Only a reply or the user's own edit or undo adds a record to a device, removes one or changes its
+  fields. A crash does none of those, and never makes an edit unsent again once its refusal has been
+  reported.
 - "Was deleted" means that the server accepted a delete of the record with that name, which the
   office or a device's user made. "Left the slice" means that the server still had it when it
   replied, though it may have been deleted since.
@@ -147,8 +171,9 @@ the simulated disks as they are, and say nothing about a call that panics or run
 - Reading scripts, carrying out their commands, and putting events and listings into words. That
   includes a listing's counts of unsent edits and conflicts, when it says `awaiting sync`, that it
   gives each value exactly, and that it has each conflict once, oldest first.
-- Which reason is given for an edit or a retry that's skipped.
-- That large records, and many references, filters or conflicts, stay quick (test/growth.sh).
+- Which reason is given for an edit, an undo or a retry that's skipped.
+- That a device that's offline sends no request, so that its edits can still be undone.
+- That large records, and many references, filters, conflicts or undos, stay quick (test/growth.sh).
 
 Three random tests compare the program with plain versions that share none of its logic
 (src/plain.tests and src/plain_cluster.tests).
@@ -160,5 +185,6 @@ Three random tests compare the program with plain versions that share none of it
 | src/sessions.tests | Scripts that let no time pass | All that they print |
 
 ## What's checked at run time
-That a step of the cluster names a device that exists and a message that's on its way, and that no
-device is added twice. Only a bug could break these, and the program would then panic.
+That a step of the cluster names a device that exists and a message that's on its way, that no
+device is added twice, and that an undo has an edit to take back and a reason for a record that goes.
+Only a bug could break these, and the program would then panic.
