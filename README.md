@@ -104,10 +104,15 @@ out of it, and so can a long wait at `delay=100`, where every request stays on i
 ## What's proved
 These hold for any number of devices, and any order of edits, undos, filter changes, protections,
 retries, discards, losses, repeats, deliveries and crashes. An undone edit counts as never made.
+
+Slices
 - A settled device holds exactly the records that its filters match and those they refer to, each as
   the server has it. One exchange with nothing in between always leaves a device settled.
 - The database changes only by edits that someone made, and loses a record only to a delete of that
   record. A delete is final. Evicting a record or changing a filter makes no edit.
+- The reasons that are worked out for a listing are all the true ones, and no others.
+
+Edits
 - A device that's running can set or delete any record that it holds and isn't deleting, and create
   any that it doesn't hold, even if it's offline or the server is down. While the server is running,
   the office can create any name that's never been used, and set or delete any record.
@@ -115,56 +120,67 @@ retries, discards, losses, repeats, deliveries and crashes. An undone edit count
   that has the same name.
 - A device holds each record that has an unsent edit, and an edit counts as unsent at least until the
   server has handled it.
-- Each field of such a record has the last value that an unsent edit gave it. Any other field is as
-  in the device's copy from the server or, if it has no copy of that record, as the user last saw it.
-  But once an edit is reported to have clashed, what it wrote is taken back.
+- Such a record shows its unsent edits on top of the device's copy from the server. If there's no such
+  copy, they go on top of what the user last saw. An edit stops showing once it's reported to have
+  clashed.
 - The server handles a device's edits in order, and none twice. Once the device is settled, it has
   handled them all.
-- A reply gives each edit the outcome that it had when it was applied, even on a repeat. The user is
-  told of just the acknowledged edits that were refused, each with a reason that was true then.
+
+Protected fields
 - No device changes a protected field, or deletes its record, unless the value being lost is the one
-  that it showed just before the edit. An edit is refused for a clash just if it has one and there's
-  no other reason to refuse it. It then changes nothing, and the refusal has just the clashing fields,
-  with the server's values.
-- Protections add up, and change no record, device or version. No crash or other step undoes one.
-- An edit that clashed becomes one conflict, whole, when its refusal is taken in. Nothing else adds a
-  conflict, and only its user's retry or discard of that record removes one.
+  that it showed just before the edit.
+- An edit that clashes is refused and changes nothing. Unless there's another reason to refuse it, the
+  refusal gives just the clashing fields, with the server's values. No other edit is said to clash.
+- Protections add up, survive crashes, and change no record or device.
+- An edit that clashed becomes one conflict, whole, when its device hears of it. Nothing else adds a
+  conflict, and only a retry or a discard of that record removes one.
 - A discard drops one record's conflicts, and makes no edit. A retry turns them into edits, oldest
   first, and stops only at one that can't be made, which stays with the later ones. Both are saved at
   once, and work on any running device that has such a conflict.
+
+Undo
 - An undo takes back the newest edit, and leaves the other edits and records, the conflicts and the
-  filters alone. Its record then shows only the edits that are left. It's saved at once, doesn't move
-  the next request, and works on any running device that has an edit that no request has carried. The
-  server never gets an undone edit.
-- A device that makes an edit and undoes it has the same records, edits, conflicts and filters as one
-  that never made it, even if a reply comes in between. With nothing in between, there's no news.
-- An undo reports only on its own record: why it goes, unless its create was undone; that it arrived, if
-  an undone create hid it; or that it changed, if it isn't back to what its user saw before the edit
-  and isn't marked as reported. That this mark has each change told just once is only tested.
+  filters alone. Its record then shows only the edits that are left. The server never gets an undone
+  edit.
+- It works on any running device that has an edit that no request has carried. It's saved at once, and
+  doesn't move the next request.
+- If a user types an edit and undoes it straight away, there's no news, and the device has the same
+  records, edits, conflicts and filters as if she'd never made it. It also ends up the same if a reply
+  comes in between. This doesn't cover a retry: undoing one doesn't bring its conflict back.
+- An undo's news is only about its own record. If the record goes, the user hears why, unless she undid
+  its create. If her create hid someone else's record, she hears that it arrived. She hears that it
+  changed only if it isn't back to what she saw before the edit. That she hears of each such change
+  exactly once is only tested.
+
+News
 - When a device takes in a reply, it reports just the records that arrived, those whose fields now
   look different, and those that went.
-- A reply that has news is saved whole before the news is handed on, and `show` leaves a device that
-  it lists with nothing unsaved.
-- Only a reply or the user's own edit or undo adds a record to a device, removes one or changes its
-  fields. A crash does none of those, and never makes an edit unsent again once its refusal has been
-  reported.
+- It also reports just those of the reply's edits that were refused, each with a reason that was true
+  when the server first handled it. A repeated request gets the same outcomes.
 - "Was deleted" means that the server accepted a delete of the record with that name, which the
   office or a device's user made. "Left the slice" means that the server still had it when it
   replied, though it may have been deleted since.
-- No step of one device changes another device, its disk or its messages. Losing or repeating a
-  message changes only the messages. A device's edits and filters are changed by its user alone, and
-  never by a crash, an outage or the passing of time. A crash leaves a device with just what its
-  disk held.
-- The reasons that are worked out for a listing are all the true ones, and no others.
 
-The proofs stop at the values that the simulation hands to src/runner.stet and src/listing.stet. Of
-the simulation's events, they only say that a record that's reported as deleted really is. They take
-the simulated disks as they are, and say nothing about a call that panics or runs out of memory.
+Crashes and other faults
+- A reply that has news is saved whole before the news is handed on, and `show` leaves a device that
+  it lists with nothing unsaved. A crash leaves a device with just what its disk held.
+- Only a reply or the user's own edit or undo adds a record to a device, removes one or changes its
+  fields. A crash does none of those, and never makes an edit unsent again once its refusal has been
+  reported.
+- A device's edits and filters are changed by its user alone, and never by a crash, an outage or the
+  passing of time.
+- No step of one device changes another device, its disk or its messages. Losing or repeating a
+  message changes only the messages.
+
+The proofs cover each step that the server, a device or a message can take. They say less about the
+simulation that picks those steps, and next to nothing about reading scripts or printing: see the next
+list. They trust the simulated disks, and say nothing about a run that panics or runs out of memory.
 
 ## What's only tested
 - That the simulation passes on all of a device's news as events, once each, and that nothing is
   listed twice in one piece of news. src/workload.tests follows the printed news of 500 random days,
   and checks that it adds up to what each device holds.
+- That the simulation never discards a conflict or protects a field unless the script says so.
 - That `-q` changes no listing.
 - That the simulation really causes each kind of fault, that messages get through once faults stop,
   and that `settle` ends, and brings back the devices that were down by chance.
