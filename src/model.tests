@@ -4,7 +4,7 @@ import random
 import ./device { Device, Obstacle }
 import ./listing
 import ./plain { PlainDatabase, PlainEdit, PlainFilters, PlainRecord, people, squeezed }
-import ./records { Node }
+import ./records { Node, Origin }
 import ./runner
 import ./samples { assignments, id, names }
 import ./script { Line }
@@ -36,6 +36,13 @@ fn shown_on(device: Device, name: Text) -> PlainRecord? {
   PlainRecord { identity: record.origin, fields: Map.of_pairs(fields) }
 }
 
+fn own_records(device: Device) -> Map<Text, Origin> {
+  Map.of_pairs(plain.record_names.filter_map(name => {
+    origin = try device.record(id(name))?.origin
+    if origin is :device(creator, _) and creator == device.name { (name, origin) } else { none }
+  }))
+}
+
 data Model { database: PlainDatabase = PlainDatabase {}, people: Map<Text, Person> = Map() }
 data Trial { world: Simulation, model: Model, rng: random.Rng }
 
@@ -48,12 +55,14 @@ fn Trial.make_edit(edit self, author: Node) {
     }
     :device(person) => {
       shown = shown_on(@world.cluster.links[person].device, made.name)
+      own = own_records(@world.cluster.links[person].device)
       @world.edit_on_device(person, id(made.name), made.change()) catch Obstacle(_) { return }
       edit edits = @model.people[person].edits
       edits.push(PlainEdit {
         ..made,
         identity: shown?.identity else :device(person, edits.size),
         shown,
+        own,
       })
     }
   }
@@ -90,12 +99,13 @@ fn Trial.decide(edit self, person: Text) {
 
   _ = @world.retry(person, id(name))
   var shown = shown_on(device, name) else return
+  own = own_records(device)
   for number in numbers {
     if state.edits[device.acknowledged..].any(one => one.name == name and one.verb is :delete) {
       return
     }
 
-    state.edits.push(PlainEdit { ..state.edits[number], identity: shown.identity, shown })
+    state.edits.push(PlainEdit { ..state.edits[number], identity: shown.identity, shown, own })
     shown.write(state.edits[number])
     state.decided.add(number)
   }
@@ -143,7 +153,26 @@ fn Trial.catch_up(edit self) {
   }
 }
 
+// No accepted reference to a record that its author created means another record, then or later.
+// This goes by the real server, so it holds the models' rule for refusing an edit to account too.
+fn Trial.check_references(self) {
+  server = @world.cluster.server
+  for person, outcomes in server.outcomes {
+    for number, outcome in outcomes {
+      if outcome is :refused(_) { continue }
+      made = @model.people[person].edits[number]
+      for name in made.targets() {
+        if made.own.get(name) is some(meant)
+            and server.database.records.get(id(name)) is some(record) {
+          expect record.origin == meant
+        }
+      }
+    }
+  }
+}
+
 fn Trial.check_rules(edit self) {
+  @check_references()
   @catch_up()
   expect squeezed(listing.of_server(@world.cluster.server.database)) == @model.database.listing()
 

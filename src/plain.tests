@@ -26,6 +26,7 @@ pub data PlainEdit {
   identity: Origin = :server,
   writes: List<(Text, Text)>,  // Fields and their values, as they were typed.
   shown: PlainRecord? = none,  // The whole record as a device showed it. The office has none.
+  own: Map<Text, Origin> = Map(),  // All the records that it showed from creates of its own.
 }
 
 pub data PlainRecord { identity: Origin, fields: Map<Text, Text> = Map() }
@@ -82,6 +83,11 @@ pub fn PlainEdit.typed(self) -> Text {
 // The last value that the edit gives this field.
 pub fn PlainEdit.written(self, field: Text) -> Text? {
   (try @writes.last_where(write => write.0 == field)).1
+}
+
+// The names that the edit leaves references to, in the order of their fields.
+pub fn PlainEdit.targets(self) -> List<Text> {
+  field_names.filter_map(field => copy try (try @written(field)).strip_prefix("@"))
 }
 
 pub fn PlainEdit.change(self) -> Change {
