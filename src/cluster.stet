@@ -15,7 +15,7 @@ import ./device {
 import ./filters { Filter, Filters, is_in_slice }
 import ./messages { Departure, Reply, Request }
 import ./records { Change, Edit, Id, Record, Records }
-import ./server { Server, answers, is_named_by, is_office_edit }
+import ./server { Server, answers, is_named_by, is_office_edit, is_why_outside }
 
 // One device, and the messages that are on their way from it and to it.
 pub data Link {
@@ -183,8 +183,6 @@ pub fn Cluster.edit_on_device(edit self, name: Text, id: Id, change: Change) {
   spec before = @links[name]
   @links[name].device.edit_record(id, change)
 
-  proof edit_names_a_real_record(before.device, @links[name].device, id, change, @server)
-
   // A longer outbox leaves the messages that are on their way as good as they were.
   proof outbox_grows(before, @links[name].device, @server)
 }
@@ -231,7 +229,6 @@ pub fn Cluster.retry(edit self, name: Text, id: Id) -> Obstacle? {
   spec before = @links[name]
   obstacle = @links[name].device.retry(id)
 
-  proof retry_names_a_real_record(before.device, @links[name].device, id, obstacle, @server)
   proof outbox_grows(before, @links[name].device, @server)
   obstacle
 }
@@ -328,8 +325,8 @@ pub spec fn is_true_news(news: News, was: Device, cluster: Cluster) -> Bool {
     and tells_refusals(news, was, now, cluster.server.database)
 }
 
-// Says that a record that's called deleted is, and that one that's called evicted was still there
-// at this version of the database. It may have been deleted since.
+// Says that a record that's called deleted is, and that the others were as they're called at this
+// version of the database. One may have been deleted since, or created.
 pub spec fn are_true_departures(
   departures: Map<Id, Departure>,
   version: Int,
@@ -340,6 +337,7 @@ pub spec fn are_true_departures(
       :deleted => database.deleted.has(id)
       :evicted =>
         database.records.has(id) or (version < database.version and database.deleted.has(id))
+      :never_created => not has_known(database, id) or version < database.version
     }
   }
 }

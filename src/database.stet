@@ -72,7 +72,9 @@ pub spec fn follows(earlier: Database, later: Database) -> Bool {
   later.version >= earlier.version
     and (every id in earlier.deleted { later.deleted.has(id) })
     and (every id, _ in earlier.records { has_known(later, id) })
-    and (if later.version == earlier.version { identical(later.records, earlier.records) })
+    and (if later.version == earlier.version {
+      identical(later.records, earlier.records) and identical(later.deleted, earlier.deleted)
+    })
     and every id, record in later.records {
       record.version > earlier.version or identical(earlier.records.get(id), later.records.get(id))
     }
@@ -175,7 +177,6 @@ pub fn Database.apply(edit self, author: Node, asked: Edit) -> Outcome {
   }
 
   claim changes_only_as_asked(old self, self, [asked])
-  claim if asked.change is :create(_) { has_known(self, asked.id) }
   claim follows(old self, self)
   claim @history == old @history + [Ruling { author, made: asked, outcome: result }]
   claim is_given(old self, self, author, [asked])

@@ -15,8 +15,9 @@ pub data Request {
   edits: List<Edit>,
 }
 
-// An evicted record is still on the server, outside the device's slice. A deleted one is gone.
-pub type Departure = evicted | deleted
+// An evicted record is still on the server, outside the device's slice. A deleted one is gone. One
+// that was never created has a name that the server has never had.
+pub type Departure = evicted | deleted | never_created
 
 pub data Reply {
   round: Size,

@@ -24,8 +24,8 @@ pub data PlainEdit {
   verb: Verb,
   name: Text,
   identity: Origin = :server,
-  writes: List<(Text, Text)>,  // Fields and their values, as they were typed.
-  shown: PlainRecord? = none,  // The whole record as a device showed it. The office has none.
+  writes: List<(Text, Text)>,      // Fields and their values, as they were typed.
+  shown: PlainRecord? = none,      // The whole record as a device showed it. The office has none.
   own: Map<Text, Origin> = Map(),  // All the records that it showed from creates of its own.
 }
 

@@ -132,6 +132,7 @@ pub fn news_phrases(news: News) -> List<Text> {
   departed = news.departed.keys().sorted().map(id => match news.departed[id] {
     :evicted => "{id} left the slice"
     :deleted => "{id} was deleted"
+    :never_created => "{id} was never created"
   })
 
   refused

@@ -46,6 +46,15 @@ pub spec fn answers(reply: Reply, request: Request, records: Records) -> Bool {
   }
 }
 
+// Says that this is the truth about a record that a slice leaves out.
+pub spec fn is_why_outside(departure: Departure, id: Id, database: Database) -> Bool {
+  match departure {
+    :evicted => database.records.has(id)
+    :deleted => database.deleted.has(id)
+    :never_created => not has_known(database, id)
+  }
+}
+
 // The edits of a request that the server hasn't seen, if it has handled this many of the device's.
 pub spec fn fresh_edits(request: Request, handled: Int) -> [Edit] {
   request.edits[(handled - request.acknowledged).clamp(0, request.edits.size)..]
@@ -60,9 +69,6 @@ pub fn Server.handle(edit self, request: Request) -> Reply {
   claim is_given(old @database, @database, :device(request.device), fresh)
   claim changes_only_as_asked(old @database, @database, fresh)
   claim follows(old @database, @database)
-  claim every asked in fresh {
-    if asked.change is :create(_) { has_known(@database, asked.id) }
-  }
 
   claim @handled(request.device) == (old self).handled(request.device) + fresh.size
   claim outcomes_for(old @database.history, :device(request.device))
@@ -81,9 +87,7 @@ pub fn Server.handle(edit self, request: Request) -> Reply {
     ]
 
   claim answers(result, request, @database.records)
-  claim every id, departure in result.departures {
-    (departure is :evicted) == @database.records.has(id)
-  }
+  claim every id, departure in result.departures { is_why_outside(departure, id, @database) }
 
   edit outcomes = @outcomes.get_or_insert(request.device, [])
   repeats = min(outcomes.size - request.acknowledged, request.edits.size)
@@ -95,7 +99,7 @@ pub fn Server.handle(edit self, request: Request) -> Reply {
     version: @database.version,
     outcomes: outcomes[request.acknowledged..request.acknowledged + request.edits.size],
     arrivals: arrivals(request, slice, @database.records),
-    departures: departures(request, slice, @database.records),
+    departures: departures(request, slice, @database),
   }
 }
 
@@ -104,9 +108,6 @@ fn apply_all(edit database: Database, author: Node, edits: [Edit]) -> List<Outco
   claim outcomes_for(database.history, author)
     == outcomes_for(old database.history, author) + result
   claim changes_only_as_asked(old database, database, edits) and follows(old database, database)
-  claim every asked in edits {
-    if asked.change is :create(_) { has_known(database, asked.id) }
-  }
 
   var outcomes = List<Outcome>()
   for asked in edits { outcomes.push(database.apply(author, asked)) }
@@ -118,17 +119,22 @@ fn arrivals(request: Request, slice: Set<Id>, records: Records) -> Records {
   records.filter((id, record) => slice.has(id) and request.versions.get(id) != record.version)
 }
 
-fn departures(request: Request, slice: Set<Id>, records: Records) -> Map<Id, Departure> {
+fn departures(request: Request, slice: Set<Id>, database: Database) -> Map<Id, Departure> {
   claim every id: Id {
     result.has(id) == (is_named_by(request, id) and not slice.has(id))
   }
 
-  claim every id, departure in result { (departure is :evicted) == records.has(id) }
+  claim every id, departure in result { is_why_outside(departure, id, database) }
 
   // The edits count too, since a device holds a record that it created before it has a version.
   named = request.versions.keys() + request.edits.map(asked => asked.id)
   outside = named.filter(id => not slice.has(id))
-  Map.of(outside, id => (id, if records.has(id) { Departure.evicted } else { Departure.deleted }))
+  Map.of(outside, id => (id, departure_of(id, database)))
+}
+
+fn departure_of(id: Id, database: Database) -> Departure {
+  if database.records.has(id) { return :evicted }
+  if database.deleted.has(id) { :deleted } else { :never_created }
 }
 
 // Says that the database has been given just this edit, by the office, and with this outcome. The

@@ -52,6 +52,12 @@ test "a record that left the filter is told from one that was deleted" {
   expect names(server.database.records.keys()) == "customer/ada job/1 job/3"
 }
 
+test "a name that the server has never had isn't called deleted" {
+  var server = office()
+  expect server.handle(request(edits: [update("job/9", "crew=ann")])).departures[id("job/9")]
+    == :never_created
+}
+
 test "a late repeat gets its first answer, and doesn't undo a later edit" {
   var server = office()
   first = request(edits: [update("job/1", "crew=ann")])

@@ -17,18 +17,6 @@ spec fn are_true_copies(copies: Records, database: Database) -> Bool {
   }
 }
 
-// The server has known the record that an edit names, or will have by the time it's handled that
-// edit. So a record that a request names can only be missing because it was deleted.
-spec fn names_real_records(edits: [Edit], handled: Int, database: Database) -> Bool {
-  every at in 0..edits.size {
-    has_known(database, edits[at].id) or any earlier in 0..=at {
-      earlier >= handled
-        and edits[earlier].id == edits[at].id
-        and edits[earlier].change is :create(_)
-    }
-  }
-}
-
 // How many of the device's edits have been in a request.
 spec fn carried(device: Device) -> Int { device.history.size - device.undoable.size }
 
@@ -37,7 +25,6 @@ spec fn is_sound_device(device: Device, server: Server) -> Bool {
   device.acknowledged <= server.handled(device.name) <= carried(device)
     and knows_why_drafts_stay(device)
     and are_true_departures(device.departing, device.version else 0, database)
-    and names_real_records(device.history, server.handled(device.name), database)
     and are_true_copies(device.confirmed, database)
     and if device.version is some(version) {
       version <= database.version
@@ -124,10 +111,6 @@ proof fn server_moves_on(link: Link, before: Server, after: Server) {
     <= after.handled(link.device.name)
     <= carried(link.device)
   require outcomes_of(link.device, before).is_prefix_of(outcomes_of(link.device, after))
-  require every at in before.handled(link.device.name)..after.handled(link.device.name) {
-    made = link.device.history[at]
-    if made.change is :create(_) { has_known(after.database, made.id) }
-  }
 
   claim is_sound(link, after)
 }
@@ -140,7 +123,6 @@ proof fn outbox_grows(link: Link, after: Device, server: Server) {
   require after.version == before.version and after.acknowledged == before.acknowledged
   require identical(after.filters, before.filters) and identical(after.confirmed, before.confirmed)
   require before.outbox.is_prefix_of(after.outbox) and before.history.is_prefix_of(after.history)
-  require names_real_records(after.history, server.handled(after.name), server.database)
   require carried(after) == carried(before) and identical(after.departing, before.departing)
   require knows_why_drafts_stay(after)
 
@@ -217,41 +199,9 @@ proof fn reply_is_sound(reply: Reply, request: Request, device: Device, server: 
   require request.acknowledged + request.edits.size <= server.handled(device.name)
   require reply.outcomes
     == outcomes_of(device, server)[request.acknowledged..request.acknowledged + request.edits.size]
-  require every id, departure in reply.departures {
-    (departure is :evicted) == server.database.records.has(id)
-  }
+  require every id, departure in reply.departures { is_why_outside(departure, id, server.database) }
 
   claim is_sound_reply(reply, device, server)
-}
-
-// A device only sets or deletes what it has from the server, or what an earlier edit named.
-proof fn edit_names_a_real_record(
-  before: Device,
-  after: Device,
-  id: Id,
-  change: Change,
-  server: Server,
-) {
-  spec handled = server.handled(before.name)
-
-  require is_sound_device(before, server) and adds_one_edit(before, after, id, change)
-  require change is :create(_)
-    or before.confirmed.has(id)
-    or any unsent in before.outbox { unsent.id == id }
-
-  claim names_real_records(after.history, handled, server.database)
-}
-
-proof fn retry_names_a_real_record(
-  before: Device,
-  after: Device,
-  id: Id,
-  obstacle: Obstacle?,
-  server: Server,
-) {
-  require is_sound_device(before, server) and retries(before, after, id, obstacle)
-
-  claim names_real_records(after.history, server.handled(before.name), server.database)
 }
 
 proof fn only_people_delete(cluster: Cluster, id: Id) {
