@@ -16,7 +16,7 @@
 3. Once syncing settles, my device holds exactly the records that my filters match and those they
    refer to, each as the server has it.
 4. Whoever crashes and whenever, a record never goes from my device unless I'm told truthfully
-   whether it left my slice or was deleted, or I undo my own create of it.
+   whether it left my slice, was deleted or was never created, or I undo my own create of it.
 5. The server handles each of my edits once and in order, whatever is lost or repeated, and whoever
    crashes. An edit that I've undone counts as never made.
 6. The listing gives every filter that justifies a record, and no other.
@@ -26,10 +26,11 @@
 9. Nobody but me changes my device's edits or filters.
 10. No device changes a protected field, or deletes its record, unless the value being lost is the one
     its user saw. An edit that clashes changes nothing.
-11. An edit of mine that clashed stays on my device, whole and listed once, until I retry or discard
-    it, whatever is lost or repeated and whoever crashes.
+11. An edit of mine that clashed, or referred to a record whose create was refused, stays on my device,
+    whole and listed once, until I retry or discard it, whatever is lost or repeated and whoever crashes.
 12. After an undo, my device shows what it would if I had never made that edit.
 13. An undo takes back one edit, and leaves my other edits, my conflicts and my filters alone.
+14. A reference that I write to a record that I created never ends up meaning someone else's record.
 
 ## Other rules
 - References are followed one step: a job brings its customer, but not what the customer refers to.
@@ -44,6 +45,11 @@
   clash, and any other refusal comes first.
 - An edit that clashes is refused whole, and later edits are each judged by themselves. The news has
   the server's values from when it refused.
+- An edit that refers to a record whose create was refused is refused after any other reason, but
+  before a clash. Only a field's last value counts, and the first such field by name is reported. In all
+  else it's like an edit that clashed, even if it's a create.
+- A device still shows a record from its own create while it's deleting it, or keeps it for a later edit
+  after the create's refusal. A reference written then means that record.
 - If an edit clashes when its record has left the slice and stays only for a later unsent edit, the
   record shows the device's last copy with the user's other edits on top, and not the values that the
   clash reported. So a retry at that point can clash again.
@@ -64,7 +70,7 @@
   edits clash in a company of any size. A van retries only if none of it would be skipped.
 - A refusal is an acknowledgement: the device reports the refused edit, and stops keeping the record
   for it.
-- A record's name is never used again, even after a delete.
+- A record's name is never used again, even after a delete. A create that's refused uses up no name.
 - If two nodes create the same name, the first to reach the server has it. The other's create is
   refused, and so are its edits to what it created.
 - News goes by name, also for the loser of a name. After the refusal, it hears what's true of the

@@ -69,6 +69,23 @@ or discards it. Both work offline, and a retried edit can clash again.
         job/1  crew=bob status=open  [all]
         conflict: set job/1 crew=ann note=gate
 
+## References to a record that you created
+Two devices can create the same name, and only the first to reach the server has it. So if an edit
+refers to a record that its device showed from a create of its own, and that create is refused, the
+edit is refused whole too. It's kept as a conflict, like one that clashed.
+
+    [0] ann: create customer/7 was refused: the name is taken
+    [0] ann: create job/1 was refused: it refers to customer/7, whose create was refused
+    [0] ann: customer/7 left the slice
+    [0] ann: job/1 was never created
+
+The name job/1 stays free, and Ann's later edits are each judged by themselves.
+
+**Any other reference goes by name,** and so can mean someone else's record. That includes one written
+before her create, or after her record has gone from her device. A retry is judged anew, so if Ann just
+retries job/1, it gets the winner's customer/7. She should create her customer under another name, retry,
+and set the job's customer to that.
+
 ## Undo
 `ann undo` takes back her newest edit, which then counts as never made, and another takes back the one
 before. It works offline and after a restart. It never takes back a change of filters or a discard, and
@@ -86,7 +103,8 @@ A device (src/device.stet) sends its filters, its unsent edits and the version o
 it has. The server (src/server.stet) applies the edits that it hasn't seen, works out the slice, and
 replies with acknowledgements, arrivals and departures. The device accepts a reply only in the state
 that asked for it, and keeps its edited records as drafts beside the server's copies. Each edit
-carries what its user saw in the fields that it touches, for src/protection.stet to judge it by.
+carries what its user saw in the fields that it touches, for src/protection.stet to judge it by, and
+which of the device's own records it refers to.
 Until an edit is sent, the device also keeps what it hides, for src/undo.stet to put back.
 src/cluster.stet joins the nodes, and src/simulation.stet chooses the faults.
 

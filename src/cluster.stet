@@ -46,7 +46,7 @@ pub type Cluster {
 
   // A delete is final.
   claim every method {
-    every id in old @server.database.deleted { @server.database.deleted.has(id) }
+    every id, _ in old @server.database.deleted { @server.database.deleted.has(id) }
   }
 
   // No crash or other step undoes a protection, or adds one.
@@ -212,7 +212,7 @@ pub fn Cluster.undo(edit self, name: Text) -> News {
   news = @links[name].device.undo()
 
   proof outbox_shrinks(before, @links[name].device, @server)
-  prove every id in @server.database.deleted { was_deleted_by_someone(id, self) } by {
+  prove every id, _ in @server.database.deleted { was_deleted_by_someone(id, self) } by {
     only_people_delete(self, id)
   }
 
@@ -407,7 +407,7 @@ pub fn Cluster.deliver_reply(edit self, name: Text, at: Size) -> News? {
     no_news_adds_up(before.on_disk else before.device, before.device, link.device, @server.database)
   }
 
-  prove every id in @server.database.deleted { was_deleted_by_someone(id, self) } by {
+  prove every id, _ in @server.database.deleted { was_deleted_by_someone(id, self) } by {
     only_people_delete(self, id)
   }
 

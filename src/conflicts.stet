@@ -1,4 +1,5 @@
-// The edits that clashed, which a device keeps until its user decides on them.
+// The edits that clashed, which a device keeps until its user decides on them. Here and in the
+// device's rules, an edit that refers to a record whose create was refused counts as one of them.
 import ./database { Outcome }
 import ./records { Change, Edit, Id }
 
@@ -27,7 +28,7 @@ pub spec fn clashed_among(edits: [Edit], outcomes: [Outcome], first: Int, id: Id
   outcome = outcomes.last() else return []
   at = outcomes.size - 1
   earlier = clashed_among(edits, outcomes[..at], first, id)
-  if outcome is :refused(:clash(_))
+  if outcome.is_conflict()
       and edits.get(at) is some(made)
       and made.id == id
       and Size.of(first + at) is some(edit_number) {
@@ -55,7 +56,7 @@ pub fn keep_clashed(edit conflicts: Conflicts, edits: [Edit], outcomes: [Outcome
   claim adds_clashed(old conflicts, conflicts, edits, outcomes, first)
 
   for at, outcome in outcomes {
-    if outcome is not :refused(:clash(_)) { continue }
+    if not outcome.is_conflict() { continue }
     conflict = Conflict { edit_number: first + at, change: edits[at].change }
     conflicts.get_or_insert(edits[at].id, []).push(conflict)
   }

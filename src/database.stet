@@ -3,7 +3,8 @@ import ./protection {
   Protection, Protections, adds_protection, are_clashes, clashes, clashes_on, is_protected,
 }
 import ./records {
-  Change, Edit, Id, Node, Record, Records, Snapshot, assign, assigned, seen_in, snapshot, touches,
+  Change, Edit, Id, Node, Origin, OwnReference, Record, Records, Snapshot, assign, assigned,
+  seen_in, snapshot, touches,
 }
 
 pub type Refusal =
@@ -11,16 +12,23 @@ pub type Refusal =
   | was_deleted
   | no_record
   | other_record
-  | clash(Snapshot)  // What the server had in each field that the edit clashed on.
+  | lost_target(Frozen<Id>)  // The edit refers to this record, whose create was refused.
+  | clash(Snapshot)          // What the server had in each field that the edit clashed on.
 
 pub type Outcome = accepted | refused(Refusal)
+
+// Says whether a device keeps the edit as a conflict, for its user to decide on.
+pub fn Outcome.is_conflict(self) -> Bool { self is :refused(:lost_target(_) | :clash(_)) }
 
 // An edit that the database was given, who it came from, and what became of it.
 pub data Ruling { author: Node, made: Edit, outcome: Outcome }
 
 pub type Database {
   pub readonly records: Records = Map(),
-  pub readonly deleted: Set<Id> = Set(),  // Kept so that an old reference never finds a new record.
+
+  // Kept so that an old reference never finds a new record, and with the origin that each had.
+  pub readonly deleted: Map<Id, Origin> = Map(),
+
   pub readonly protections: Protections = Map(),
   pub readonly version: Size = 0,  // The number of edits that have been accepted.
   pub readonly history: ProofOnly<List<Ruling>> = proof_only([]),  // Every call of `apply`.
@@ -41,6 +49,32 @@ pub fn Database.new() -> Database { Database {} }
 // Says whether any record has ever had this name.
 pub spec fn has_known(database: Database, id: Id) -> Bool {
   database.records.has(id) or database.deleted.has(id)
+}
+
+// Returns the origin of the one record that has ever had this name.
+pub fn Database.origin_of(self, id: Id) -> Origin? {
+  if @records.get(id) is some(record) { record.origin } else { @deleted.get(id) }
+}
+
+// Says that the reference's name isn't that of the record which it was meant for. A device's edits
+// come in order, so that record's create has been refused.
+pub spec fn is_lost(reference: OwnReference, database: Database) -> Bool {
+  database.origin_of(reference.target) != reference.origin
+}
+
+pub spec fn keeps_its_targets(asked: Edit, database: Database) -> Bool {
+  every reference in asked.own_references.value { not is_lost(reference, database) }
+}
+
+// Says that this is the target of the edit's first lost reference, by the names of their fields.
+spec fn is_first_lost(target: Id, asked: Edit, database: Database) -> Bool {
+  any first in asked.own_references.value {
+    first.target == target
+      and is_lost(first, database)
+      and every other in asked.own_references.value {
+        if is_lost(other, database) { first.field <= other.field }
+      }
+  }
 }
 
 // The edits that the database has had from one author, in order.
@@ -70,7 +104,7 @@ pub spec fn is_given(earlier: Database, later: Database, author: Node, edits: [E
 // no name is forgotten, and no deleted record comes back.
 pub spec fn follows(earlier: Database, later: Database) -> Bool {
   later.version >= earlier.version
-    and (every id in earlier.deleted { later.deleted.has(id) })
+    and (every id, _ in earlier.deleted { later.deleted.has(id) })
     and (every id, _ in earlier.records { has_known(later, id) })
     and (if later.version == earlier.version {
       identical(later.records, earlier.records) and identical(later.deleted, earlier.deleted)
@@ -111,29 +145,42 @@ fn Database.refusal(self, author: Node, asked: Edit) -> Refusal? {
   }
 
   if asked.change is :create(_) {
-    return if @records.has(asked.id) { :name_taken } else { none }
+    return if @records.has(asked.id) { :name_taken } else { @lost_target(asked) }
   }
 
   record = @records.get(asked.id) else return :no_record
   if record.origin != asked.origin { return :other_record }
+  if @lost_target(asked) is some(reason) { return reason }
   if author is :server { return none }
 
   found = clashes(@protections, asked, record.fields)
   if found.is_empty() { none } else { :clash(snapshot(record.fields, found)) }
 }
 
+fn Database.lost_target(self, asked: Edit) -> Refusal? {
+  claim match result {
+    none => keeps_its_targets(asked, self)
+    some(reason) => reason is :lost_target(target) and is_first_lost(target.value, asked, self)
+  }
+
+  lost = asked.own_references.filter(reference => @origin_of(reference.target) != reference.origin)
+  first = try lost.min_by(reference => reference.field[..])
+  :lost_target(Frozen.of(first.target))
+}
+
 pub fn Database.apply(edit self, author: Node, asked: Edit) -> Outcome {
   // A create needs a name that's never been used. Other edits need the record they were meant for,
-  // and a device's mustn't clash.
+  // and a device's mustn't clash. None may refer to a record whose create was refused.
   claim (result is :accepted)
-    == if asked.change is :create(_) {
-      not (old @records).has(asked.id) and not (old @deleted).has(asked.id)
-    } else {
-      (old @records).get(asked.id) is some(record)
-        and record.origin == asked.origin
-        and (author is :server
-          or every field: Text { not clashes_on(@protections, asked, record.fields, field) })
-    }
+    == (keeps_its_targets(asked, old self)
+      and if asked.change is :create(_) {
+        not (old @records).has(asked.id) and not (old @deleted).has(asked.id)
+      } else {
+        (old @records).get(asked.id) is some(record)
+          and record.origin == asked.origin
+          and (author is :server
+            or every field: Text { not clashes_on(@protections, asked, record.fields, field) })
+      })
 
   // No device changes a protected field, or deletes its record, unless its user saw what's lost.
   claim every id, record in old @records {
@@ -152,14 +199,17 @@ pub fn Database.apply(edit self, author: Node, asked: Edit) -> Outcome {
     identical(@records, old @records)
       and identical(@deleted, old @deleted)
       and @version == old @version
-      and (asked.change is :create(_)) == (reason is :name_taken)
+      and (asked.change is :create(_) and has_known(self, asked.id)) == (reason is :name_taken)
       and match reason {
         :name_taken => has_known(self, asked.id)
         :was_deleted => @deleted.has(asked.id)
-        :no_record => not has_known(self, asked.id)
+        :no_record => asked.change is not :create(_) and not has_known(self, asked.id)
         :other_record => @records.get(asked.id) is some(record) and record.origin != asked.origin
+        :lost_target(target) => is_first_lost(target.value, asked, self)
+          and (asked.change is :create(_) or @records.get(asked.id)?.origin == asked.origin)
         :clash(found) => @records.get(asked.id) is some(record)
           and record.origin == asked.origin
+          and keeps_its_targets(asked, self)
           and are_clashes(found.value, @protections, asked, record.fields)
       }
   }
@@ -201,7 +251,7 @@ pub fn Database.apply(edit self, author: Node, asked: Edit) -> Outcome {
     }
     :delete => {
       @records.swap_remove(asked.id)
-      @deleted.add(asked.id)
+      @deleted[asked.id] = asked.origin
     }
   }
 

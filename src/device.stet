@@ -8,8 +8,8 @@ import ./database { Outcome, Refusal }
 import ./filters { Filter, Filters }
 import ./messages { Departure, Reply, Request }
 import ./records {
-  Assignment, Change, Edit, Fields, Id, Origin, Record, Records, Snapshot, assign, assigned,
-  fields_in, seen_in, touched_values, touches,
+  Assignment, Change, Edit, Fields, Id, Origin, OwnReference, Record, Records, Snapshot, assign,
+  assigned, fields_in, last_values, seen_in, touched_values, touches,
 }
 
 // A record as it looks with its unsent edits. An edit is "unsent" until it's acknowledged.
@@ -221,6 +221,36 @@ spec fn has_what_was_seen(made: Edit, device: Device) -> Bool {
   }
 }
 
+// Says that the change leaves this reference, to a record that the device shows from its own
+// create.
+spec fn is_own_reference(reference: OwnReference, change: Change, device: Device) -> Bool {
+  change is :create(assignments) | :update(assignments)
+    and assigned(none, assignments, reference.field) is some(:reference(target))
+    and target == reference.target
+    and device.record(target)?.origin == reference.origin
+    and reference.origin is :device(creator, _)
+    and creator == device.name
+}
+
+fn Device.own_references(self, change: Change) -> List<OwnReference> {
+  claim every reference: OwnReference {
+    result.has(reference) == is_own_reference(reference, change, self)
+  }
+
+  :create(assignments) | :update(assignments) = change else return []
+  var found = List<OwnReference>()
+  for field, value in last_values(assignments) {
+    if value is some(:reference(target))
+        and @record(target) is some(shown)
+        and shown.origin is :device(creator, _)
+        and creator == @name {
+      found.push(OwnReference { field, target, origin: shown.origin })
+    }
+  }
+
+  found
+}
+
 // Says that this edit has gone after the earlier ones. The filters and the server's copies stay.
 pub spec fn adds_one_edit(before: Device, after: Device, id: Id, change: Change) -> Bool {
   after.outbox.last() is some(made)
@@ -269,6 +299,7 @@ pub fn Device.edit_record(edit self, id: Id, change: Change) {
 
   if @obstacle(id, change) is some(obstacle) { fail obstacle }
 
+  own_references = Frozen.of(@own_references(change))
   is_first = not @drafts.has(id)
   if is_first {
     origin: Origin = :device(@name, @acknowledged + @outbox.size)
@@ -278,7 +309,7 @@ pub fn Device.edit_record(edit self, id: Id, change: Change) {
 
   edit draft = @drafts[id]
   seen = touched_values(draft.record.fields, change)
-  made = Edit { id, origin: draft.record.origin, change, seen }
+  made = Edit { id, origin: draft.record.origin, change, seen, own_references }
   draft.apply(change)
   @history = proof_only(@history + [made])
   @outbox.push(made)
@@ -454,16 +485,14 @@ pub spec fn refused_among(edits: [Edit], outcomes: [Outcome]) -> [(Edit, Refusal
 
 // Says that an edit of this record clashed, if these are the edits' outcomes.
 spec fn has_clashed(edits: [Edit], outcomes: [Outcome], id: Id) -> Bool {
-  any at in 0..outcomes.size {
-    outcomes[at] is :refused(:clash(_)) and edits.get(at)?.id == id
-  }
+  any at in 0..outcomes.size { outcomes[at].is_conflict() and edits.get(at)?.id == id }
 }
 
 // The edits that have one of these outcomes, apart from those that clashed.
 spec fn unclashed(edits: [Edit], outcomes: [Outcome]) -> [Edit] {
   outcome = outcomes.last() else return []
   earlier = unclashed(edits, outcomes[..outcomes.size - 1])
-  if outcome is not :refused(:clash(_)) and edits.get(outcomes.size - 1) is some(made) {
+  if not outcome.is_conflict() and edits.get(outcomes.size - 1) is some(made) {
     earlier + [made]
   } else {
     earlier
@@ -636,7 +665,7 @@ fn Device.remnants(self, outcomes: [Outcome]) -> Records {
         )
     }
 
-    if outcome is not :refused(:clash(_))
+    if not outcome.is_conflict()
         and @outbox[at].change is :create(assignments) | :update(assignments)
         and edit remnants.get(@outbox[at].id) is some(remnant) {
       assign(edit remnant.fields, assignments)

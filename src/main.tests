@@ -1129,3 +1129,70 @@ test "a refused create comes before a clash and after other refusals, by the fir
     ],
   )
 }
+
+test "a refused create stops showing beneath a later edit, and leaves its name free"
+    with scenarios {
+  expect_output(
+    [
+      "device ann",
+      "server create customer/7 name=Bo",
+      "ann create customer/7 name=Ada",
+      "ann create job/1 customer=@customer/7",
+      "tick 2  # The reply is on its way.",
+      "ann set job/1 note=gate",
+      "ann offline",
+      "faults delay=100",
+      "tick  # Ann misses her turn to ask.",
+      "faults",
+      "ann online",
+      "tick",
+      "show",
+      "ann undo",
+      "server create job/1 by=office",
+      "ann subscribe all job",
+      "ann sync",
+      "ann retry job/1",
+      "show",
+    ],
+    [
+      "[2] ann: went offline",
+      "[3] ann: came online",
+      "[4] ann: create customer/7 was refused: the name is taken",
+      "[4] ann: create job/1 was refused: it refers to customer/7, whose create was refused",
+      "[4] ann: job/1 changed",
+      "[4] ann: customer/7 left the slice",
+      "[4] ann holds 1 record, 1 conflict, not settled",
+      "    job/1  note=gate  [1 unsent edit]",
+      "    conflict: create job/1 customer=@customer/7",
+      "[4] ann: job/1 was never created",
+      "[4] ann: job/1 arrived",
+      "[4] line 18 skipped: it's already on the device",
+      "[4] ann holds 1 record, 1 conflict, settled",
+      "    filter all: job",
+      "    job/1  by=office  [all]",
+      "    conflict: create job/1 customer=@customer/7",
+    ],
+  )
+}
+
+test "a reference to one's own record is accepted even if that has been deleted since"
+    with scenarios {
+  expect_output(
+    [
+      "device ann",
+      "ann subscribe all customer",
+      "ann create customer/7 name=Ada",
+      "ann sync",
+      "server delete customer/7",
+      "ann create job/1 customer=@customer/7",
+      "ann sync",
+      "show server",
+    ],
+    [
+      "[0] ann: customer/7 was deleted",
+      "[0] ann: job/1 left the slice",
+      "[0] server holds 1 record, 1 deleted",
+      "    job/1  customer=@customer/7",
+    ],
+  )
+}

@@ -23,7 +23,7 @@ data Person {
 fn Person.conflicts(self, acknowledged: Int) -> List<Int> {
   List
     .filled_by(acknowledged, number => number)
-    .filter(number => plain.is_clash(@refusals[number]) and not @decided.has(number))
+    .filter(number => plain.is_conflict(@refusals[number]) and not @decided.has(number))
 }
 
 fn shown_on(device: Device, name: Text) -> PlainRecord? {
@@ -54,16 +54,12 @@ fn Trial.make_edit(edit self, author: Node) {
       _ = @model.database.apply_in_office(made)
     }
     :device(person) => {
-      shown = shown_on(@world.cluster.links[person].device, made.name)
+      held = shown_on(@world.cluster.links[person].device, made.name)
       own = own_records(@world.cluster.links[person].device)
       @world.edit_on_device(person, id(made.name), made.change()) catch Obstacle(_) { return }
       edit edits = @model.people[person].edits
-      edits.push(PlainEdit {
-        ..made,
-        identity: shown?.identity else :device(person, edits.size),
-        shown,
-        own,
-      })
+      shown = held else PlainRecord { identity: :device(person, edits.size) }
+      edits.push(PlainEdit { ..made, identity: shown.identity, shown, own })
     }
   }
 }
@@ -98,16 +94,19 @@ fn Trial.decide(edit self, person: Text) {
   }
 
   _ = @world.retry(person, id(name))
-  var shown = shown_on(device, name) else return
-  own = own_records(device)
+  var held = shown_on(device, name), own = own_records(device)
   for number in numbers {
     if state.edits[device.acknowledged..].any(one => one.name == name and one.verb is :delete) {
       return
     }
 
+    if (state.edits[number].verb is :create) != (held is none) { return }
+    var shown = held else PlainRecord { identity: :device(person, state.edits.size) }
     state.edits.push(PlainEdit { ..state.edits[number], identity: shown.identity, shown, own })
     shown.write(state.edits[number])
     state.decided.add(number)
+    if held is none { own[name] = shown.identity }
+    held = shown
   }
 }
 
@@ -211,6 +210,10 @@ fn Trial.check_departures(self, events: [Event], was_current: Bool) {
       // A record may be deleted while its eviction is on the way, but the reverse can't happen.
       if departure is :deleted or was_current {
         expect @model.database.deleted.has("{name}") == (departure is :deleted)
+      }
+
+      if was_current {
+        expect @model.database.records.has("{name}") == (departure is :evicted)
       }
     }
   }

@@ -115,6 +115,7 @@ pub fn PlainRecord.write(edit self, made: PlainEdit) {
 pub data PlainDatabase {
   records: PlainRecords = Map(),
   deleted: Set<Text> = Set(),
+  refused_creates: Set<Origin> = Set(),
   changes: Int = 0,
   protections: List<PlainProtection> = [],
 }
@@ -133,18 +134,32 @@ fn PlainDatabase.is_clashing(self, made: PlainEdit, field: Text) -> Bool {
   }
 }
 
-pub fn is_clash(refusal: Text?) -> Bool { refusal is some(why) and why.starts_with("it clashes") }
+pub fn is_conflict(refusal: Text?) -> Bool {
+  refusal is some(why) and (why.starts_with("it clashes") or why.starts_with("it refers"))
+}
+
+fn PlainDatabase.bad_reference(self, made: PlainEdit) -> Text? {
+  at = try made.targets()
+    .find_where(one => made.own.get(one) is some(identity) and @refused_creates.has(identity))
+  "it refers to {made.targets()[at]}, whose create was refused"
+}
 
 // Returns why the edit was refused, or none if it was accepted.
 pub fn PlainDatabase.apply(edit self, made: PlainEdit) -> Text? {
   if made.verb is :create {
-    if @records.has(made.name) or @deleted.has(made.name) { return "the name is taken" }
+    is_taken = @records.has(made.name) or @deleted.has(made.name)
+    if (if is_taken { "the name is taken" } else { @bad_reference(made) }) is some(why) {
+      if made.shown is not none { @refused_creates.add(made.identity) }
+      return why
+    }
+
     @records[made.name] = PlainRecord { identity: made.identity }
   }
 
   if @deleted.has(made.name) { return "it was deleted" }
   record = @records.get(made.name) else return "there's no such record"
   if record.identity != made.identity { return "the name belongs to another record" }
+  if @bad_reference(made) is some(why) { return why }
 
   clashing = field_names.filter(field => @is_clashing(made, field))
   if clashing.size > 0 {

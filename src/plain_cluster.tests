@@ -5,7 +5,7 @@ import ./records { Origin }
 
 // A request stands for all of a person's first `edit_count` edits.
 pub data PlainRequest { round: Int, edit_count: Int }
-pub data PlainReply { request: PlainRequest, slice: PlainRecords, deleted: Set<Text>, changes: Int }
+pub data PlainReply { request: PlainRequest, slice: PlainRecords, database: PlainDatabase }
 
 // The part of a device that a crash can take back.
 pub data Memory {
@@ -54,13 +54,18 @@ pub fn Person.make(edit self, person: Text, wanted: PlainEdit) -> Text? {
     return "it's being deleted"
   }
 
+  var own = Map<Text, Origin>()
+  for other, record in @memory.shown {
+    if record.identity is :device(creator, _) and creator == person { own[other] = record.identity }
+  }
+
   if wanted.verb is :create {
     if @memory.shown.has(name) { return "it's already on the device" }
     @memory.shown[name] = PlainRecord { identity: :device(person, @edits.size) }
   }
 
   edit record = @memory.shown.get(name) else return "it isn't on the device"
-  @edits.push(PlainEdit { ..wanted, identity: record.identity, shown: copy record })
+  @edits.push(PlainEdit { ..wanted, identity: record.identity, shown: copy record, own })
   record.write(wanted)
   @save()
   none
@@ -118,7 +123,7 @@ fn Person.last_known(self, unsent: PlainEdit, acknowledged: Int) -> PlainRecord 
   for number in since..acknowledged {
     made = @edits[number]
     is_same = made.name == unsent.name and made.identity == unsent.identity
-    if is_same and not plain.is_clash(@refusals[number]) { record.write(made) }
+    if is_same and not plain.is_conflict(@refusals[number]) { record.write(made) }
   }
 
   record
@@ -149,7 +154,7 @@ pub fn Person.deliver_reply(edit self, at: Int) -> List<Text>? {
     would_have_said[count] = differences(
       @view(@memory.slice, @memory.acknowledged, count),
       @view(reply.slice, reply.request.edit_count, count),
-      reply.deleted,
+      reply.database,
     )
   }
 
@@ -158,7 +163,7 @@ pub fn Person.deliver_reply(edit self, at: Int) -> List<Text>? {
     made = @edits[number]
     if @refusals[number] is some(why) {
       news.push("{made.verb.name} {made.name} was refused: {why}")
-      if plain.is_clash(why) { @memory.conflicts.push(made) }
+      if plain.is_conflict(why) { @memory.conflicts.push(made) }
     }
   }
 
@@ -166,14 +171,14 @@ pub fn Person.deliver_reply(edit self, at: Int) -> List<Text>? {
     @memory.copies[(name, record.identity)] = (record, reply.request.edit_count)
   }
 
-  news.append(differences(@memory.shown, shown, reply.deleted))
+  news.append(differences(@memory.shown, shown, reply.database))
   @memory = Memory {
     ..@memory,
     round: @memory.round + 1,
     acknowledged: reply.request.edit_count,
     slice: reply.slice,
     shown,
-    changes_heard: reply.changes,
+    changes_heard: reply.database.changes,
     would_have_said,
     told: news,
   }
@@ -182,7 +187,7 @@ pub fn Person.deliver_reply(edit self, at: Int) -> List<Text>? {
   news
 }
 
-fn differences(before: PlainRecords, after: PlainRecords, deleted: Set<Text>) -> List<Text> {
+fn differences(before: PlainRecords, after: PlainRecords, database: PlainDatabase) -> List<Text> {
   arrived = after.keys().sorted().filter(name => not before.has(name))
   changed = after.keys()
     .sorted()
@@ -190,10 +195,12 @@ fn differences(before: PlainRecords, after: PlainRecords, deleted: Set<Text>) ->
   gone = before.keys().sorted().filter(name => not after.has(name))
   arrived.map(name => "{name} arrived")
     + changed.map(name => "{name} changed")
-    + gone.map(name => if deleted.has(name) {
+    + gone.map(name => if database.deleted.has(name) {
       "{name} was deleted"
-    } else {
+    } else if database.records.has(name) {
       "{name} left the slice"
+    } else {
+      "{name} was never created"
     })
 }
 
@@ -211,12 +218,7 @@ pub fn PlainCluster.deliver_request(edit self, name: Text, at: Int) {
 
   // If the filters have changed since the request, the reply is stale whatever it holds.
   slice = @database.slice(person.filters)
-  person.replies.push(PlainReply {
-    request,
-    slice,
-    deleted: @database.deleted,
-    changes: @database.changes,
-  })
+  person.replies.push(PlainReply { request, slice, database: @database })
 }
 
 pub fn PlainCluster.is_settled(self, name: Text) -> Bool {

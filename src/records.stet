@@ -35,6 +35,9 @@ pub type Snapshot = Frozen<List<Assignment>>
 
 pub type Change = create(List<Assignment>) | update(List<Assignment>) | delete
 
+// A reference that an edit leaves in a field, to a record that its own device created.
+pub data OwnReference { field: Text, target: Id, origin: Origin }
+
 pub data Edit {
   id: Id,
   origin: Origin,  // That of the record which the person had in front of them.
@@ -42,6 +45,9 @@ pub data Edit {
 
   // What a device showed, just before the edit, in the fields that the edit touches.
   seen: Snapshot = Frozen.of([]),
+
+  // These mean just the records that the device showed. Any other reference goes by name.
+  own_references: Frozen<List<OwnReference>> = Frozen.of([]),
 }
 
 // A delete touches every field, and any other edit touches those that it names.

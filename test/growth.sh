@@ -36,6 +36,18 @@ done
   many '%d\n' | sed 's|.*| stop&=@shop/&|' | tr -d '\n'
 } | expect_quick 'one record refers to many' 'ann holds 200,001 records, settled'
 
+{
+  many 'server create shop/%d\n'
+  many 'ann create shop/%d\n'
+  printf 'ann create route/1'
+  many '%d\n' | sed 's|.*| stop&=@shop/&|' | tr -d '\n'
+} | expect_quick 'one record refers to many refused ones' 'ann holds 0 records, 1 conflict, settled'
+
+{
+  printf 'server create job/0\nann create job/0\n'
+  seq 200000 | awk '{ print "ann create job/" $1 " after=@job/" $1 - 1 }'
+} | expect_quick 'a long chain of refusals' 'ann holds 0 records, 200,000 conflicts, settled'
+
 { echo 'server create job/1'; many 'ann subscribe f%d job\n'; } |
   expect_quick 'many filters' 'ann holds 1 record, settled'
 
