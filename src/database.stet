@@ -40,6 +40,20 @@ pub type Database {
     @deleted.has(id) == any ruling in @history { deletes(ruling, id) }
   }
 
+  // A name is never given to a second record.
+  claim every method { keeps_names(old self, self) }
+
+  // No accepted reference to a record that its author created ever means another record.
+  claim every ruling in @history {
+    if ruling.outcome is :accepted { keeps_its_targets(ruling.made, self) }
+  }
+
+spec fn keeps_names(earlier: Database, later: Database) -> Bool {
+  every id: Id {
+    if has_known(earlier, id) { later.origin_of(id) == earlier.origin_of(id) }
+  }
+}
+
 pub spec fn deletes(ruling: Ruling, id: Id) -> Bool {
   ruling.made.id == id and ruling.made.change is :delete and ruling.outcome is :accepted
 }
@@ -58,21 +72,21 @@ pub fn Database.origin_of(self, id: Id) -> Origin? {
 
 // Says that the reference's name isn't that of the record which it was meant for. A device's edits
 // come in order, so that record's create has been refused.
-pub spec fn is_lost(reference: OwnReference, database: Database) -> Bool {
+pub spec fn has_lost_target(reference: OwnReference, database: Database) -> Bool {
   database.origin_of(reference.target) != reference.origin
 }
 
 pub spec fn keeps_its_targets(asked: Edit, database: Database) -> Bool {
-  every reference in asked.own_references.value { not is_lost(reference, database) }
+  every reference in asked.own_references.value { not has_lost_target(reference, database) }
 }
 
 // Says that this is the target of the edit's first lost reference, by the names of their fields.
 spec fn is_first_lost(target: Id, asked: Edit, database: Database) -> Bool {
   any first in asked.own_references.value {
     first.target == target
-      and is_lost(first, database)
+      and has_lost_target(first, database)
       and every other in asked.own_references.value {
-        if is_lost(other, database) { first.field <= other.field }
+        if has_lost_target(other, database) { first.field <= other.field }
       }
   }
 }

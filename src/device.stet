@@ -232,14 +232,30 @@ spec fn is_own_reference(reference: OwnReference, change: Change, device: Device
     and creator == device.name
 }
 
+// Says that the edit has just those references. One to its own record needs no mention, since the
+// edit is only accepted for the record that it was meant for.
+spec fn has_own_references(made: Edit, device: Device) -> Bool {
+  every reference: OwnReference {
+    reference.target == made.id
+      or made.own_references.value.has(reference)
+        == is_own_reference(reference, made.change, device)
+  }
+}
+
 fn Device.own_references(self, change: Change) -> List<OwnReference> {
   claim every reference: OwnReference {
     result.has(reference) == is_own_reference(reference, change, self)
   }
 
   :create(assignments) | :update(assignments) = change else return []
+  values = last_values(assignments)
   var found = List<OwnReference>()
-  for field, value in last_values(assignments) {
+  for field, value in values {
+    invariant every reference: OwnReference {
+      found.has(reference)
+        == (not _rest.has(reference.field) and is_own_reference(reference, change, self))
+    }
+
     if value is some(:reference(target))
         and @record(target) is some(shown)
         and shown.origin is :device(creator, _)
@@ -258,6 +274,7 @@ pub spec fn adds_one_edit(before: Device, after: Device, id: Id, change: Change)
     and made.change == change
     and has_right_origin(made, before)
     and has_what_was_seen(made, before)
+    and has_own_references(made, before)
     and after.outbox == before.outbox + [made]
     and after.history == before.history + [made]
     and after.undoable.size == before.undoable.size + 1
@@ -360,6 +377,7 @@ spec fn remakes(before: Device, after: Device, id: Id, conflicts: [Conflict]) ->
     and (every at in 0..made.size {
       made[at].id == id and made[at].change == conflicts[at].change
     })
+    and (every one in made { has_own_references(one, before) })
     and (if before.record(id) is some(shown) {
       are_made_in_turn(made, shown, id)
         and after.record(id) is some(now)
