@@ -151,3 +151,40 @@ test "an undo doesn't change when the device next asks" {
   world.undo("ann")
   expect List.filled_by(3, _ => world.ann_asks_next_tick()) == [false, false, true]
 }
+
+type Deed = subscribe(cell: u8) | unsubscribe | write_log | add_job
+
+// A reply that's on its way may make the next one stale, so this allows for two exchanges.
+const longest_wait = 6
+
+// Does these things before each tick, again and again, since it takes a habit to starve a device.
+test "with no faults, edits are acknowledged and news is heard soon, whatever the user keeps doing" (
+  habit: List<List<Deed>>,
+) {
+  var world = closing()
+  world.set_filter("ann", "jobs", filter_of("job", ""))
+  var edits = 1, jobs = 1, made_by_tick = List<(Int, Int)>()
+  for deeds in habit + habit + habit + habit {
+    for deed in deeds {
+      match deed {
+        :subscribe(cell) => world.set_filter("ann", "near", filter_of("shop", "cell={cell}"))
+        :unsubscribe => world.set_filter("ann", "near", none)
+        :write_log => {
+          edits += 1
+          world.edit_on_device("ann", id("log/{edits}"), :create([]))
+        }
+        :add_job => {
+          jobs += 1
+          _ = world.edit_on_server(id("job/{jobs}"), :create([]))
+        }
+      }
+    }
+
+    made_by_tick.push((edits, jobs))
+    world.tick()
+    if made_by_tick.get(made_by_tick.size - longest_wait) is some((edits_due, job_due)) {
+      ann = world.cluster.links["ann"].device
+      expect ann.acknowledged >= edits_due and ann.holds(id("job/{job_due}"))
+    }
+  }
+}
