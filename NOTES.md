@@ -13,8 +13,8 @@
 1. A record that's dropped from my device is still there for everyone else. Only a delete deletes.
 2. A record that I've edited stays on my device until the server has acknowledged those edits, or
    I've undone them.
-3. Once syncing settles, my device holds exactly the records that my filters match and those they
-   refer to, each as the server has it.
+3. Once my device is settled, it holds exactly the records that its present filters match and those
+   they refer to, each as the server has it.
 4. Whoever crashes and whenever, a record never goes from my device unless I'm told truthfully
    whether it left my slice, was deleted or was never created, or I undo my own create of it.
 5. The server handles each of my edits once and in order, whatever is lost or repeated, and whoever
@@ -31,6 +31,8 @@
 12. After an undo, my device shows what it would if I had never made that edit.
 13. An undo takes back one edit, and leaves my other edits, my conflicts and my filters alone.
 14. A reference that I write to a record that I created never ends up meaning someone else's record.
+15. While messages get through, my edits are acknowledged and I hear the news, however often I change
+    my filters.
 
 ## Other rules
 - References are followed one step: a job brings its customer, but not what the customer refers to.
@@ -83,7 +85,9 @@
 - A record that's only kept for its unsent edits doesn't keep the records that it refers to.
 - A record is reported as changed when a reply changes the fields that the user sees, even if that's
   only because an unsent edit no longer hides the server's copy.
-- A change of filters removes nothing until the server has answered.
+- A change of filters removes nothing by itself. A reply goes by the filters that asked, so a record
+  can "leave the slice" though the present filters match it, and arrive again with a later reply.
+- Any subscribe or unsubscribe unsettles its device, even if it leaves the filters as they were.
 - A crash may cost a device a reply that nobody has seen. Its news then comes with a later reply.
 - Once a device has reported a reply or been listed with it, it ignores the replies to its earlier
   requests, even after a crash. Their news comes with a later reply.

@@ -23,7 +23,9 @@ tick 8:
 `north` means that this filter matches the record, and `north via job/2` that it matches a record
 which refers to this one. `awaiting sync` means that a change on the device has left the record with
 no reason to be there, and the server has yet to answer. A device is *settled* when it has no unsent
-edits, and has heard the database's latest version for its present filters.
+edits, and has heard the database's latest version in reply to a request made since its last
+`subscribe` or `unsubscribe`. A reply to an earlier request still counts: it acknowledges edits, and
+brings the news for the filters that asked.
 
 ## Scripts
 A script has one command on each line, and a word that begins with `#` starts a comment. WHO is a
@@ -101,8 +103,8 @@ hears that news, such as `job/1 was deleted`, as the undo uncovers it.
 ## How it works
 A device (src/device.stet) sends its filters, its unsent edits and the version of each record that
 it has. The server (src/server.stet) applies the edits that it hasn't seen, works out the slice, and
-replies with acknowledgements, arrivals and departures. The device accepts a reply only in the state
-that asked for it, and keeps its edited records as drafts beside the server's copies. Each edit
+replies with acknowledgements, arrivals and departures. The device ignores a reply only if it has
+taken in another since it asked, and keeps its edited records as drafts beside the server's copies. Each edit
 carries what its user saw in the fields that it touches, for src/protection.stet to judge it by, and
 which of the device's own records it refers to.
 Until an edit is sent, the device also keeps what it hides, for src/undo.stet to put back.

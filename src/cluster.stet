@@ -129,7 +129,7 @@ pub fn Cluster.add_device(edit self, name: Text) {
 }
 
 // A device has settled when it has nothing to send, and has heard the database's latest version
-// since it last changed its filters.
+// in reply to a request that it made since it last changed its filters.
 pub fn Cluster.is_settled(self, name: Text) -> Bool {
   require @links.has(name)
 
@@ -145,7 +145,7 @@ pub fn Cluster.is_settled(self, name: Text) -> Bool {
   claim if result { @server.handled(name) == settled.history.size }
 
   device = @links[name].device
-  device.outbox.is_empty() and device.version == @server.database.version
+  device.outbox.is_empty() and device.is_answered and device.version == @server.database.version
 }
 
 pub fn Cluster.edit_on_server(edit self, id: Id, change: Change) -> Outcome {
@@ -202,7 +202,7 @@ pub fn Cluster.undo(edit self, name: Text) -> News {
   }
 
   claim tells_what_is_uncovered(result, was, @links[name].device)
-  claim are_true_departures(result.departed, was.version else 0, @server.database)
+  claim are_true_departures(result.departed, was.version, @server.database)
   claim every id, departure in result.departed {
     if departure is :deleted { was_deleted_by_someone(id, self) }
   }
@@ -258,6 +258,7 @@ pub fn Cluster.send_request(edit self, name: Text) {
   claim commits_to_edits((old @links)[name].device, @links[name].device)
   claim @links[name].requests.last() is some(sent)
     and sent.round == @links[name].device.round
+    and sent.edition == @links[name].device.edition
     and sent.edits == @links[name].device.outbox
 
   @save(name)
@@ -277,6 +278,7 @@ pub fn Cluster.deliver_request(edit self, name: Text, at: Size) {
   spec delivered = (old @links)[name].requests[at]
   claim @links[name].replies.last() is some(sent)
     and sent.round == delivered.round
+    and sent.edition == delivered.edition
     and sent.version == @server.database.version
     and sent.outcomes.size == delivered.edits.size
 
@@ -317,8 +319,7 @@ pub spec fn is_true_news(news: News, was: Device, cluster: Cluster) -> Bool {
     and (every id: Id {
       news.departed.has(id) == (was.holds(id) and not now.holds(id))
     })
-    and now.version is some(version)
-    and are_true_departures(news.departed, version, cluster.server.database)
+    and are_true_departures(news.departed, now.version, cluster.server.database)
     and (every id, departure in news.departed {
       if departure is :deleted { was_deleted_by_someone(id, cluster) }
     })
@@ -381,6 +382,7 @@ pub fn Cluster.deliver_reply(edit self, name: Text, at: Size) -> News? {
     identical(@links[name].device, was)
   } else {
     @links[name].device.version == delivered.version
+      and @links[name].device.is_answered == (delivered.edition == was.edition)
       and @links[name].device.outbox.size == was.outbox.size - delivered.outcomes.size
   }
 

@@ -24,14 +24,16 @@ pub data Draft {
 pub type Device {
   pub readonly name: Text,
   pub readonly filters: Filters = Map(),
+  pub readonly edition: Size = 0,  // How many times a filter has been set or removed.
 
   // The slice as the server last described it. Local edits never touch it.
   pub readonly confirmed: Records = Map(),
 
-  // The database's version for `confirmed`, or none if the server has yet to answer these filters.
-  pub readonly version: Size? = none,
+  // The database's version for `confirmed`, and whether that's the slice for the present filters.
+  pub readonly version: Size = 0,
+  pub readonly is_answered: Bool = false,
 
-  // Goes up whenever `confirmed` or `filters` changes, which makes all earlier replies stale.
+  // Goes up with each reply that's taken in, which makes the replies to all earlier requests stale.
   pub readonly round: Size = 0,
 
   pub readonly acknowledged: Size = 0,
@@ -162,18 +164,18 @@ pub fn Device.visible(self) -> Records {
   records
 }
 
-// Says that one filter has changed. No edit is made, and no record goes.
+// Says that one filter has changed. No edit is made, no record goes and no reply becomes stale.
 pub spec fn sets_one_filter(before: Device, after: Device, name: Str, filter: Filter?) -> Bool {
   after.filters.get(name) == filter
     and (every other: Text {
       other == name or after.filters.get(other) == before.filters.get(other)
     })
-    and after.round == before.round + 1
+    and after.edition == before.edition + 1
     and identical(after, Device {
       ..before,
       filters: after.filters,
-      version: none,
-      round: after.round,
+      edition: after.edition,
+      is_answered: false,
     })
 }
 
@@ -183,8 +185,8 @@ pub fn Device.set_filter(edit self, name: Str, filter: Filter?) {
   claim sets_one_filter(old self, self, name, filter)
 
   if filter is some(wanted) { @filters[name] = wanted } else { @filters.swap_remove(name) }
-  @version = none
-  @round += 1
+  @edition += 1
+  @is_answered = false
 }
 
 pub table Obstacle | message: Str {
@@ -434,11 +436,13 @@ pub fn Device.retry(edit self, id: Id) -> Obstacle? {
   none
 }
 
-// Says that the request gives the device's filters and what it has from the server.
+// Says that the request gives what the device has from the server, and its filters unless they've
+// changed since.
 pub spec fn describes(request: Request, device: Device) -> Bool {
-  identical(request.filters, device.filters) and every id: Id {
-    request.versions.get(id) == device.confirmed.get(id)?.version
-  }
+  (if request.edition == device.edition { identical(request.filters, device.filters) })
+    and every id: Id {
+      request.versions.get(id) == device.confirmed.get(id)?.version
+    }
 }
 
 // Says that no edit can be undone any more, and nothing else has changed.
@@ -449,7 +453,8 @@ pub spec fn commits_to_edits(before: Device, after: Device) -> Bool {
 // Makes a request, after which none of the edits in it can be undone.
 pub fn Device.request(edit self) -> Request {
   claim commits_to_edits(old self, self)
-  claim result.device == @name and result.round == @round and describes(result, self)
+  claim result.device == @name and result.round == @round and result.edition == @edition
+  claim describes(result, self)
   claim result.acknowledged == @acknowledged and result.edits == @outbox
 
   @undoable = []
@@ -457,6 +462,7 @@ pub fn Device.request(edit self) -> Request {
     device: @name,
     round: @round,
     filters: @filters,
+    edition: @edition,
     versions: Map.of(@confirmed.keys(), id => (id, @confirmed[id].version)),
     acknowledged: @acknowledged,
     edits: @outbox,
@@ -523,7 +529,8 @@ pub spec fn patched(confirmed: Records, reply: Reply, id: Id) -> Record? {
   if reply.departures.has(id) { none } else { confirmed.get(id) }
 }
 
-// A reply is a difference from the state that asked for it, so it can't be used on any other.
+// A reply is a difference from the records that the device had when it asked, so it can't be used
+// on any others. A change of filters doesn't touch those.
 pub fn Device.is_current(self, reply: Reply) -> Bool { reply.round == @round }
 
 // Takes in a reply, or returns none if it's stale.
@@ -533,7 +540,7 @@ pub fn Device.receive(edit self, reply: Reply) -> News? {
   claim (result is none) == (reply.round != old @round)
   claim if result is none { identical(self, old self) }
   claim @name == old @name and identical(@filters, old @filters) and @history == old @history
-  claim @undoable.size == (old @undoable).size
+  claim @edition == old @edition and @undoable.size == (old @undoable).size
   claim if result is not none {
     every id: Id {
       @departing.get(id) == if @drafts.has(id) { reply.departures.get(id) } else { none }
@@ -543,6 +550,7 @@ pub fn Device.receive(edit self, reply: Reply) -> News? {
   claim if result is some(news) {
     @round == old @round + 1
       and @version == reply.version
+      and @is_answered == (reply.edition == @edition)
       and @acknowledged == old @acknowledged + reply.outcomes.size
       and (every id: Id {
         identical(@confirmed.get(id), patched(old @confirmed, reply, id))
@@ -595,6 +603,7 @@ pub fn Device.receive(edit self, reply: Reply) -> News? {
   keep_clashed(edit @conflicts, @outbox, reply.outcomes, @acknowledged)
   patch(edit @confirmed, reply)
   @version = reply.version
+  @is_answered = reply.edition == @edition
   @round += 1
   @acknowledged += reply.outcomes.size
   @outbox.remove_range(0, reply.outcomes.size)

@@ -95,9 +95,19 @@ test "a late reply can't bring back an evicted record" {
   _ = server.edit_record(id("job/1"), :update(assignments("crew=bob")))
   late = server.handle(ann.request())
   ann.set_filter("open", none)
-  expect ann.receive(late) is none
   _ = ann.sync(edit server)
   expect ann.receive(late) is none and not ann.holds(id("job/1"))
+}
+
+test "a reply counts after a change of filters, but doesn't answer them, even if they're the same" {
+  var (server, ann) = synced()
+  ann.edit_record(id("job/1"), :update(assignments("status=done")))
+  reply = server.handle(ann.request())
+  ann.set_filter("open", filter_of("job", each("status=open", "status=done")))
+  expect ann.receive(reply)?.departed.get(id("job/1")) == :evicted
+  expect ann.outbox.is_empty() and not ann.is_answered
+  _ = ann.sync(edit server)
+  expect ann.is_answered
 }
 
 test "a user is told when a refusal uncovers the record that won the name" {

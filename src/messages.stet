@@ -10,8 +10,9 @@ pub data Request {
   device: Text,
   round: Size,  // Echoed in the reply, so that the device can tell which state the reply builds on.
   filters: Filters,
+  edition: Size,  // Echoed too, so that it can tell whether its filters have changed since.
   versions: Map<Id, Size>,  // The version of each record that the device has from the server.
-  acknowledged: Size,       // How many of the device's edits came before `edits`.
+  acknowledged: Size,  // How many of the device's edits came before `edits`.
   edits: List<Edit>,
 }
 
@@ -21,6 +22,7 @@ pub type Departure = evicted | deleted | never_created
 
 pub data Reply {
   round: Size,
+  edition: Size,
   version: Size,  // The version of the database that the slice was taken from.
   outcomes: List<Outcome>,  // Acknowledges the request's edits, in order.
   arrivals: Records,  // The records of the slice that the device lacks or has an old version of.

@@ -239,7 +239,9 @@ fn Trial.check_news(edit self, events: [Event], person: Text, was: Device) {
   // Each reply starts a new round, and no crash undoes one that the user has seen.
   if heard.any(news => runner.news_phrases(news).size > 0) { state.round_seen = was.round + 1 }
   expect now.round >= state.round_seen
-  if now.round == was.round { expect filters_and_records(now) == filters_and_records(was) }
+  if now.round == was.round and now.edition == was.edition {
+    expect filters_and_records(now) == filters_and_records(was)
+  }
 
   // Over the whole run, each refusal is heard once.
   var refused = List<Text>()

@@ -3,8 +3,15 @@
 import ./plain { PlainDatabase, PlainEdit, PlainFilter, PlainFilters, PlainRecord, PlainRecords }
 import ./records { Origin }
 
-// A request stands for all of a person's first `edit_count` edits.
-pub data PlainRequest { round: Int, edit_count: Int }
+// A request stands for all of a person's first `edit_count` edits. It's outdated once they've
+// subscribed or unsubscribed.
+pub data PlainRequest {
+  round: Int,
+  edit_count: Int,
+  filters: PlainFilters,
+  is_outdated: Bool = false,
+}
+
 pub data PlainReply { request: PlainRequest, slice: PlainRecords, database: PlainDatabase }
 
 // The part of a device that a crash can take back.
@@ -104,7 +111,8 @@ pub fn Person.discard(edit self, name: Text) {
 
 pub fn Person.set_filter(edit self, label: Text, filter: PlainFilter?) {
   if filter is some(wanted) { @filters[label] = wanted } else { @filters.swap_remove(label) }
-  @memory.round += 1
+  for edit request in @requests { request.is_outdated = true }
+  for edit reply in @replies { reply.request.is_outdated = true }
   @memory.changes_heard = none
   @save()
 }
@@ -112,7 +120,7 @@ pub fn Person.set_filter(edit self, label: Text, filter: PlainFilter?) {
 pub fn Person.send_request(edit self) {
   @save()
   @sent = @edits.size
-  @requests.push(PlainRequest { round: @memory.round, edit_count: @edits.size })
+  @requests.push(PlainRequest { round: @memory.round, edit_count: @edits.size, filters: @filters })
 }
 
 // Returns the last copy of an unsent edit's record, with the edits that have been acknowledged
@@ -178,7 +186,7 @@ pub fn Person.deliver_reply(edit self, at: Int) -> List<Text>? {
     acknowledged: reply.request.edit_count,
     slice: reply.slice,
     shown,
-    changes_heard: reply.database.changes,
+    changes_heard: if reply.request.is_outdated { none } else { reply.database.changes },
     would_have_said,
     told: news,
   }
@@ -216,8 +224,7 @@ pub fn PlainCluster.deliver_request(edit self, name: Text, at: Int) {
     person.refusals.push(@database.apply(person.edits[person.refusals.size]))
   }
 
-  // If the filters have changed since the request, the reply is stale whatever it holds.
-  slice = @database.slice(person.filters)
+  slice = @database.slice(request.filters)
   person.replies.push(PlainReply { request, slice, database: @database })
 }
 

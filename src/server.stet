@@ -77,7 +77,8 @@ pub fn Server.handle(edit self, request: Request) -> Reply {
     other == request.device or @handled(other) == (old self).handled(other)
   }
 
-  claim result.round == request.round and result.version == @database.version
+  claim result.round == request.round and result.edition == request.edition
+  claim result.version == @database.version
   claim result.outcomes.size == request.edits.size
 
   // Each edit gets its own outcome, whether it's fresh or a repeat.
@@ -96,6 +97,7 @@ pub fn Server.handle(edit self, request: Request) -> Reply {
   slice = slice_of(@database.records, request.filters)
   Reply {
     round: request.round,
+    edition: request.edition,
     version: @database.version,
     outcomes: outcomes[request.acknowledged..request.acknowledged + request.edits.size],
     arrivals: arrivals(request, slice, @database.records),

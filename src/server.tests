@@ -19,6 +19,7 @@ fn request(held: Records = Map(), acknowledged: Size = 0, edits: [Edit] = []) ->
     device: "ann",
     round: 7,
     filters: Map.of_pairs([("open", filter_of("job", "status=open"))]),
+    edition: 1,
     versions: Map.of_pairs(held.map((key, record) => (key, record.version))),
     acknowledged,
     edits,

@@ -41,10 +41,10 @@ expect_text err 'no such file or folder'
 expect_exit 0 "$PROGRAM" --help
 expect_text out usage
 
-# Without --protect, a seed gives the day that it gave before there was such an option.
+# A seed's day only changes when a ticket says that it may.
 expect_exit 0 "$PROGRAM" random --seed 7 --ticks 300
 cksum < out > sum
-expect_text sum '646391108 16322'
+expect_text sum '1979115114 16322'
 
 # Output that can't be written is an error, on systems that have a device for trying that.
 if [ -w /dev/full ]; then

@@ -24,15 +24,13 @@ spec fn is_sound_device(device: Device, server: Server) -> Bool {
   database = server.database
   device.acknowledged <= server.handled(device.name) <= carried(device)
     and knows_why_drafts_stay(device)
-    and are_true_departures(device.departing, device.version else 0, database)
+    and are_true_departures(device.departing, device.version, database)
     and are_true_copies(device.confirmed, database)
-    and if device.version is some(version) {
-      version <= database.version
-        and if version == database.version {
-          every id: Id {
-            identical(device.confirmed.get(id), wanted(database.records, device.filters, id))
-          }
-        }
+    and device.version <= database.version
+    and if device.is_answered and device.version == database.version {
+      every id: Id {
+        identical(device.confirmed.get(id), wanted(database.records, device.filters, id))
+      }
     }
 }
 
@@ -41,6 +39,7 @@ spec fn is_sound_request(request: Request, device: Device, server: Server) -> Bo
   end = request.acknowledged + request.edits.size
   request.device == device.name
     and request.round <= device.round
+    and request.edition <= device.edition
     and request.acknowledged <= server.handled(device.name)
     and end <= carried(device)
     and device.history[request.acknowledged..end] == request.edits
@@ -59,6 +58,7 @@ spec fn outcomes_of(device: Device, server: Server) -> [Outcome] {
 spec fn is_sound_reply(reply: Reply, device: Device, server: Server) -> Bool {
   database = server.database
   reply.round <= device.round
+    and reply.edition <= device.edition
     and if reply.round == device.round {
       device.acknowledged + reply.outcomes.size <= server.handled(device.name)
         and reply.outcomes.size <= device.outbox.size
@@ -76,7 +76,7 @@ spec fn is_sound_reply(reply: Reply, device: Device, server: Server) -> Bool {
           reply.departures.has(id) or patched(device.confirmed, reply, id) is not none
         })
         and reply.version <= database.version
-        and if reply.version == database.version {
+        and if reply.edition == device.edition and reply.version == database.version {
           every id: Id {
             identical(
               patched(device.confirmed, reply, id),
@@ -102,6 +102,7 @@ spec fn is_sound(link: Link, server: Server) -> Bool {
         and saved.history == link.device.history
         and saved.undoable.size == link.device.undoable.size
         and identical(saved.filters, link.device.filters)
+        and saved.edition == link.device.edition
     }
 }
 
@@ -120,6 +121,7 @@ proof fn outbox_grows(link: Link, after: Device, server: Server) {
 
   require is_sound_state(before, link, server)
   require after.name == before.name and after.round == before.round
+  require after.edition == before.edition and after.is_answered == before.is_answered
   require after.version == before.version and after.acknowledged == before.acknowledged
   require identical(after.filters, before.filters) and identical(after.confirmed, before.confirmed)
   require before.outbox.is_prefix_of(after.outbox) and before.history.is_prefix_of(after.history)
@@ -148,6 +150,7 @@ proof fn reply_is_taken_in(reply: Reply, link: Link, after: Device, server: Serv
   require reply.round == before.round and after.round == before.round + 1
   require after.name == before.name and after.history == before.history
   require after.version == reply.version and identical(after.filters, before.filters)
+  require after.edition == before.edition and after.is_answered == (reply.edition == before.edition)
   require after.acknowledged == before.acknowledged + reply.outcomes.size
   require after.undoable.size == before.undoable.size
   require every id: Id {
@@ -194,7 +197,8 @@ proof fn no_news_adds_up(first: Device, second: Device, third: Device, database:
 proof fn reply_is_sound(reply: Reply, request: Request, device: Device, server: Server) {
   require is_sound_device(device, server) and is_sound_request(request, device, server)
   require answers(reply, request, server.database.records)
-  require reply.round == request.round and reply.version == server.database.version
+  require reply.round == request.round and reply.edition == request.edition
+  require reply.version == server.database.version
   require reply.outcomes.size == request.edits.size
   require request.acknowledged + request.edits.size <= server.handled(device.name)
   require reply.outcomes

@@ -132,6 +132,7 @@ spec fn look_alike(one: Device, other: Device) -> Bool {
   one.outbox == other.outbox
     and identical(one.filters, other.filters)
     and one.version == other.version
+    and one.is_answered == other.is_answered
     and every id: Id {
       conflicts_for(one.conflicts, id) == conflicts_for(other.conflicts, id)
         and one.record(id)?.origin == other.record(id)?.origin
@@ -147,7 +148,9 @@ spec fn is_one_edit_ahead(edited: Device, device: Device) -> Bool {
     and device.outbox.is_prefix_of(edited.outbox)
     and edited.acknowledged == device.acknowledged
     and identical(edited.filters, device.filters)
+    and edited.edition == device.edition
     and edited.version == device.version
+    and edited.is_answered == device.is_answered
     and (every id: Id {
       identical(edited.confirmed.get(id), device.confirmed.get(id))
         and conflicts_for(edited.conflicts, id) == conflicts_for(device.conflicts, id)
@@ -169,7 +172,9 @@ spec fn takes_in(before: Device, after: Device, reply: Reply) -> Bool {
     and after.outbox == before.outbox[reply.outcomes.size..]
     and after.acknowledged == before.acknowledged + reply.outcomes.size
     and identical(after.filters, before.filters)
+    and after.edition == before.edition
     and after.version == reply.version
+    and after.is_answered == (reply.edition == before.edition)
     and (every id: Id {
       identical(after.confirmed.get(id), patched(before.confirmed, reply, id))
     })
