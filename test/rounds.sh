@@ -1,0 +1,33 @@
+#!/bin/sh
+# Runs scripts that do the same few things round after round. They take a second or less if each round
+# costs the same, and many minutes if it costs more than the one before.
+set -eu
+
+# Prints these commands for each of 50,000 rounds, with the round's number for N.
+rounds() {
+  awk -v commands="$1" 'BEGIN {
+    count = split(commands, parts, "N")
+    for (round = 1; round <= 50000; round++) {
+      text = parts[1]
+      for (at = 2; at <= count; at++) text = text round parts[at]
+      print text
+    }
+  }'
+}
+
+# Runs the commands on standard input, and expects the listings afterward to have the text $2.
+expect_quick() {
+  {
+    printf 'device ann\nann subscribe mine log\nann create log/1\nann sync\n'
+    cat
+    printf 'server restart\nann online\nsettle\nshow ann server\n'
+  } > script
+  timeout 30 "$PROGRAM" run --quiet script > out || { echo "$1: too slow, or it failed"; exit 1; }
+  grep -qF -- "$2" out || { echo "$1: expected '$2' in the listings"; exit 1; }
+}
+
+rounds 'ann subscribe near job cell=N\nann set log/1 r=N\ntick 2' |
+  expect_quick 'a van on the move' 'r=50000'
+
+{ echo 'server crash'; rounds 'ann set log/1 r=N\ntick'; } |
+  expect_quick 'editing while the server is down' 'r=50000'
