@@ -29,5 +29,13 @@ expect_quick() {
 rounds 'ann subscribe near job cell=N\nann set log/1 r=N\ntick 2' |
   expect_quick 'a van on the move' 'r=50000'
 
-{ echo 'server crash'; rounds 'ann set log/1 r=N\ntick'; } |
-  expect_quick 'editing while the server is down' 'r=50000'
+# Edits pile up, in each way that a request can fail to arrive and whatever else Ann does. With a
+# delay, earlier requests are still on their way when she sends the next.
+for trouble in 'server crash' 'faults loss=100' 'ann offline' \
+  'server crash\nfaults delay=70 repeat=50' 'faults loss=100 outage=20'; do
+  for habit in '' 'ann create job/N' 'ann delete log/1\nann undo' 'ann subscribe near shop cell=N' \
+    'ann crash\nann restart'; do
+    { printf "$trouble\n"; rounds "$habit\nann set log/1 r=N\ntick"; } |
+      expect_quick "editing with '$trouble' and '$habit'" 'r=50000'
+  done
+done
