@@ -259,7 +259,7 @@ pub fn Cluster.send_request(edit self, name: Text) {
   claim @links[name].requests.last() is some(sent)
     and sent.round == @links[name].device.round
     and sent.edition == @links[name].device.edition
-    and sent.edits == @links[name].device.outbox
+    and sent.edits.items == @links[name].device.outbox
 
   @save(name)
   edit link = @links[name]

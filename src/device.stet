@@ -11,6 +11,7 @@ import ./records {
   Assignment, Change, Edit, Fields, Id, Origin, OwnReference, Record, Records, Snapshot, assign,
   assigned, fields_in, last_values, seen_in, touched_values, touches,
 }
+import ./shared_list { SharedList }
 
 // A record as it looks with its unsent edits. An edit is "unsent" until it's acknowledged.
 pub data Draft {
@@ -40,6 +41,9 @@ pub type Device {
   pub readonly outbox: List<Edit> = [],
   pub readonly drafts: Map<Id, Draft> = Map(),
 
+  // The outbox as it was for the last request, unless a reply has come since.
+  pub readonly packed: SharedList<Edit> = SharedList(),
+
   // One for each edit at the end of the outbox that no request has carried.
   pub readonly undoable: List<Cover> = [],
 
@@ -53,6 +57,9 @@ pub type Device {
 }
   // An edit is either acknowledged or in the outbox.
   claim @history.size == @acknowledged + @outbox.size and @history[@acknowledged..] == @outbox
+
+  // A request can start from what's packed, and no undo reaches that.
+  claim @packed.size <= @outbox.size - @undoable.size and @packed.items == @outbox[..@packed.size]
 
   // A record with unsent edits stays, and no draft outlives its edits.
   claim every unsent in @outbox { @drafts.has(unsent.id) }
@@ -445,9 +452,9 @@ pub spec fn describes(request: Request, device: Device) -> Bool {
     }
 }
 
-// Says that no edit can be undone any more, and nothing else has changed.
+// Says that no edit can be undone any more, and nothing else has changed but what's packed.
 pub spec fn commits_to_edits(before: Device, after: Device) -> Bool {
-  identical(after, Device { ..before, undoable: [] })
+  identical(after, Device { ..before, undoable: [], packed: after.packed })
 }
 
 // Makes a request, after which none of the edits in it can be undone.
@@ -455,9 +462,10 @@ pub fn Device.request(edit self) -> Request {
   claim commits_to_edits(old self, self)
   claim result.device == @name and result.round == @round and result.edition == @edition
   claim describes(result, self)
-  claim result.acknowledged == @acknowledged and result.edits == @outbox
+  claim result.acknowledged == @acknowledged and result.edits.items == @outbox
 
   @undoable = []
+  @packed.extend(@outbox[@packed.size..])
   Request {
     device: @name,
     round: @round,
@@ -465,7 +473,7 @@ pub fn Device.request(edit self) -> Request {
     edition: @edition,
     versions: Map.of(@confirmed.keys(), id => (id, @confirmed[id].version)),
     acknowledged: @acknowledged,
-    edits: @outbox,
+    edits: @packed,
   }
 }
 
@@ -607,6 +615,7 @@ pub fn Device.receive(edit self, reply: Reply) -> News? {
   @round += 1
   @acknowledged += reply.outcomes.size
   @outbox.remove_range(0, reply.outcomes.size)
+  @packed = SharedList()
   @drafts = rebase(remnants, @outbox, @confirmed, edit @undoable)
   @departing = leaving.filter((id, _) => @drafts.has(id))
 

@@ -6,7 +6,8 @@ test "an edit shows at once, and every request carries it" {
   ann.edit_record(id("job/1"), :create(assignments("status=open crew=a")))
   ann.edit_record(id("job/1"), :update(assignments("status=done")))
   expect ann.record(id("job/1"))?.fields == fields("status=done crew=a")
-  expect ann.request().edits.map(made => made.origin) == [:device("ann", 0), :device("ann", 0)]
+  expect ann.request().edits.list().map(made => made.origin)
+    == [:device("ann", 0), :device("ann", 0)]
 }
 
 test "an edit carries what its user saw in the fields that it touches, unsent edits included" {
@@ -14,7 +15,7 @@ test "an edit carries what its user saw in the fields that it touches, unsent ed
   ann.edit_record(id("job/1"), :create(assignments("status=open crew=a")))
   ann.edit_record(id("job/1"), :update(assignments("status=started note=gate status=done")))
   ann.edit_record(id("job/1"), :delete)
-  expect ann.request().edits.map(made => copy made.seen.value)
+  expect ann.request().edits.list().map(made => copy made.seen.value)
     == ["", "status=open", "status=done crew=a note=gate"].map(assignments)
 }
 
@@ -33,7 +34,7 @@ test "changing a filter makes no edit" {
   ann.set_filter("jobs", filter_of("job", ""))
   expect ann.request().filters.keys() == ["jobs"]
   ann.set_filter("jobs", none)
-  expect ann.request().filters.is_empty() and ann.request().edits.is_empty()
+  expect ann.request().filters.is_empty() and ann.request().edits.list().is_empty()
 }
 
 fn Device.sync(edit self, edit server: Server) -> News {

@@ -5,6 +5,7 @@
 import ./database { Outcome }
 import ./filters { Filters }
 import ./records { Edit, Id, Records }
+import ./shared_list { SharedList }
 
 pub data Request {
   device: Text,
@@ -13,7 +14,9 @@ pub data Request {
   edition: Size,  // Echoed too, so that it can tell whether its filters have changed since.
   versions: Map<Id, Size>,  // The version of each record that the device has from the server.
   acknowledged: Size,  // How many of the device's edits came before `edits`.
-  edits: List<Edit>,
+
+  // Every request repeats all the unsent edits, so one that goes nowhere mustn't cost a copy.
+  edits: SharedList<Edit>,
 }
 
 // An evicted record is still on the server, outside the device's slice. A deleted one is gone. One

@@ -27,7 +27,7 @@ pub fn Server.handled(self, device: Text) -> Size {
 }
 
 pub spec fn is_named_by(request: Request, id: Id) -> Bool {
-  request.versions.has(id) or any asked in request.edits { asked.id == id }
+  request.versions.has(id) or any asked in request.edits.items { asked.id == id }
 }
 
 // Says that the reply has just the arrivals and departures that bring the device up to date.
@@ -57,7 +57,7 @@ pub spec fn is_why_outside(departure: Departure, id: Id, database: Database) -> 
 
 // The edits of a request that the server hasn't seen, if it has handled this many of the device's.
 pub spec fn fresh_edits(request: Request, handled: Int) -> [Edit] {
-  request.edits[(handled - request.acknowledged).clamp(0, request.edits.size)..]
+  request.edits.items[(handled - request.acknowledged).clamp(0, request.edits.size)..]
 }
 
 pub fn Server.handle(edit self, request: Request) -> Reply {
@@ -90,18 +90,19 @@ pub fn Server.handle(edit self, request: Request) -> Reply {
   claim answers(result, request, @database.records)
   claim every id, departure in result.departures { is_why_outside(departure, id, @database) }
 
+  edits = request.edits.list()
   edit outcomes = @outcomes.get_or_insert(request.device, [])
-  repeats = min(outcomes.size - request.acknowledged, request.edits.size)
-  outcomes.append(apply_all(edit @database, :device(request.device), request.edits[repeats..]))
+  repeats = min(outcomes.size - request.acknowledged, edits.size)
+  outcomes.append(apply_all(edit @database, :device(request.device), edits[repeats..]))
 
   slice = slice_of(@database.records, request.filters)
   Reply {
     round: request.round,
     edition: request.edition,
     version: @database.version,
-    outcomes: outcomes[request.acknowledged..request.acknowledged + request.edits.size],
+    outcomes: outcomes[request.acknowledged..request.acknowledged + edits.size],
     arrivals: arrivals(request, slice, @database.records),
-    departures: departures(request, slice, @database),
+    departures: departures(request, edits, slice, @database),
   }
 }
 
@@ -121,7 +122,13 @@ fn arrivals(request: Request, slice: Set<Id>, records: Records) -> Records {
   records.filter((id, record) => slice.has(id) and request.versions.get(id) != record.version)
 }
 
-fn departures(request: Request, slice: Set<Id>, database: Database) -> Map<Id, Departure> {
+fn departures(
+  request: Request,
+  edits: [Edit],
+  slice: Set<Id>,
+  database: Database,
+) -> Map<Id, Departure> {
+  proved require edits == request.edits.items
   claim every id: Id {
     result.has(id) == (is_named_by(request, id) and not slice.has(id))
   }
@@ -129,7 +136,7 @@ fn departures(request: Request, slice: Set<Id>, database: Database) -> Map<Id, D
   claim every id, departure in result { is_why_outside(departure, id, database) }
 
   // The edits count too, since a device holds a record that it created before it has a version.
-  named = request.versions.keys() + request.edits.map(asked => asked.id)
+  named = request.versions.keys() + edits.map(asked => asked.id)
   outside = named.filter(id => not slice.has(id))
   Map.of(outside, id => (id, departure_of(id, database)))
 }

@@ -1,4 +1,5 @@
 import ./samples { assignments, fields, filter_of, id, names }
+import ./shared_list { SharedList }
 
 fn Server.seed(edit self, name: Str, text: Str) {
   expect @edit_record(id(name), :create(assignments(text))) == :accepted
@@ -15,6 +16,8 @@ fn office() -> Server {
 
 // Ann's request for the open jobs, when she holds what arrived in `held`.
 fn request(held: Records = Map(), acknowledged: Size = 0, edits: [Edit] = []) -> Request {
+  var packed = SharedList<Edit>()
+  packed.extend(edits)
   Request {
     device: "ann",
     round: 7,
@@ -22,7 +25,7 @@ fn request(held: Records = Map(), acknowledged: Size = 0, edits: [Edit] = []) ->
     edition: 1,
     versions: Map.of_pairs(held.map((key, record) => (key, record.version))),
     acknowledged,
-    edits,
+    edits: packed,
   }
 }
 
@@ -72,6 +75,6 @@ test "a late repeat gets its first answer, and doesn't undo a later edit" {
 
   _ = server.edit_record(id("job/1"), :delete)
   expect server.handle(first).outcomes == [:accepted]
-  expect server.handle(request(acknowledged: 2, edits: first.edits)).outcomes
+  expect server.handle(request(acknowledged: 2, edits: first.edits.list())).outcomes
     == [:refused(:was_deleted)]
 }

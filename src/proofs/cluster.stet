@@ -42,7 +42,7 @@ spec fn is_sound_request(request: Request, device: Device, server: Server) -> Bo
     and request.edition <= device.edition
     and request.acknowledged <= server.handled(device.name)
     and end <= carried(device)
-    and device.history[request.acknowledged..end] == request.edits
+    and device.history[request.acknowledged..end] == request.edits.items
     and if request.round == device.round {
       request.acknowledged == device.acknowledged
         and describes(request, device)
