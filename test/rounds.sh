@@ -39,3 +39,9 @@ for trouble in 'server crash' 'faults loss=100' 'ann offline' \
       expect_quick "editing with '$trouble' and '$habit'" 'r=50000'
   done
 done
+
+protected='server protect job crew\nann subscribe all job\n'
+clash='server create job/N\nann sync\nann set job/N crew=ann\nserver set job/N crew=bob\nann sync'
+
+{ printf "$protected"; rounds "$clash\\nserver delete job/N"; } |
+  expect_quick 'conflicts are left undecided' '50,000 conflicts, settled'
