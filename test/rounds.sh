@@ -40,8 +40,17 @@ for trouble in 'server crash' 'faults loss=100' 'ann offline' \
   done
 done
 
-protected='server protect job crew\nann subscribe all job\n'
+protected='server protect job crew\nann subscribe all job\nserver create job/0\nserver delete job/0\n'
 clash='server create job/N\nann sync\nann set job/N crew=ann\nserver set job/N crew=bob\nann sync'
+lost_name='server create shop/N\nserver delete shop/N\nann create shop/N\nann create job/N at=@shop/N'
 
-{ printf "$protected"; rounds "$clash\\nserver delete job/N"; } |
-  expect_quick 'conflicts are left undecided' '50,000 conflicts, settled'
+# Conflicts of either kind pile up, whatever else Ann does after each, and whether or not her replies
+# have news. A reply that has none is the kind that a crash can take back.
+for conflict in "$clash\\nserver delete job/N" "$lost_name\\nann sync"; do
+  for habit in '' 'ann sync\nann sync' 'ann set log/1 r=N\ntick 3' 'ann sync\nann crash\nann restart' \
+    'ann sync\nann create shop/0\nann undo' \
+    'ann create job/0\nann set log/1 at=@job/0\nann sync\nann sync\nann discard log/1'; do
+    { printf "$protected"; rounds "$conflict\\n$habit"; } |
+      expect_quick "conflicts from '$conflict' with '$habit'" '50,000 conflicts, settled'
+  done
+done
