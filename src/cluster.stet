@@ -398,7 +398,16 @@ pub fn Cluster.deliver_reply(edit self, name: Text, at: Size) -> News? {
   edit link = @links[name]
   reply = link.replies.remove(at)
   spec before = link
-  if link.on_disk is none and link.device.is_current(reply) { link.on_disk = link.device }
+  if link.device.is_current(reply) {
+    // A refusal is news, so its reply is sure to be saved. If the disk held on to its conflicts in
+    // the meantime, adding one would copy them all.
+    if reply.outcomes.any(outcome => outcome is :refused(_)) {
+      link.on_disk = none
+    } else if link.on_disk is none {
+      link.on_disk = link.device
+    }
+  }
+
   news = link.device.receive(reply)
   if news is some(told) and not told.is_empty() { link.on_disk = none }
 

@@ -6,8 +6,9 @@ import ./records { Change, Edit, Id }
 // `edit_number` counts the device's earlier edits, and so says which conflict is older.
 pub data Conflict { edit_number: Size, change: Change }
 
-// Each record's conflicts, oldest first.
-pub type Conflicts = Map<Id, List<Conflict>>
+// Each record's conflicts, oldest first. A device shares them with its disk, since there may be
+// many and few replies change them.
+pub type Conflicts = Frozen<Map<Id, List<Conflict>>>
 
 pub spec fn conflicts_for(conflicts: Conflicts, id: Id) -> [Conflict] { conflicts.get(id) else [] }
 
@@ -58,6 +59,6 @@ pub fn keep_clashed(edit conflicts: Conflicts, edits: [Edit], outcomes: [Outcome
   for at, outcome in outcomes {
     if not outcome.is_conflict() { continue }
     conflict = Conflict { edit_number: first + at, change: edits[at].change }
-    conflicts.get_or_insert(edits[at].id, []).push(conflict)
+    conflicts.edit_value(kept => kept.get_or_insert(edits[at].id, []).push(conflict))
   }
 }

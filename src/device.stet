@@ -52,7 +52,7 @@ pub type Device {
   pub readonly departing: Map<Id, Departure> = Map(),
   pub readonly told_changed: Set<Id> = Set(),
 
-  pub readonly conflicts: Conflicts = Map(),
+  pub readonly conflicts: Conflicts = Frozen.of(Map()),
   pub readonly history: ProofOnly<List<Edit>> = proof_only([]),  // Every edit that stands.
 }
   // An edit is either acknowledged or in the outbox.
@@ -358,7 +358,7 @@ pub spec fn discards(before: Device, after: Device, id: Id) -> Bool {
 pub fn Device.discard(edit self, id: Id) {
   claim discards(old self, self, id)
 
-  @conflicts.swap_remove(id)
+  _ = @conflicts.edit_value(kept => kept.swap_remove(id))
 }
 
 // Says that the edits were made one after another in this record, as its user saw it at each.
@@ -427,7 +427,7 @@ pub spec fn retries(before: Device, after: Device, id: Id, obstacle: Obstacle?) 
 pub fn Device.retry(edit self, id: Id) -> Obstacle? {
   claim retries(old self, self, id, result)
 
-  var waiting = try @conflicts.swap_remove(id)
+  var waiting = try @conflicts.edit_value(kept => kept.swap_remove(id))
   spec start = self
   for at in 0..waiting.size {
     invariant waiting == conflicts_for(old @conflicts, id)
@@ -435,7 +435,7 @@ pub fn Device.retry(edit self, id: Id) -> Obstacle? {
 
     @edit_record(id, waiting[at].change) catch obstacle {
       waiting.remove_range(0, at)
-      @conflicts[id] = waiting
+      @conflicts.edit_value(kept => { kept[id] = waiting.take() })
       return obstacle
     }
   }
