@@ -1263,3 +1263,34 @@ test "a van that keeps changing its filters still syncs" with scenarios {
     ],
   )
 }
+
+test "an undo says so if the last edit has already gone out" with scenarios {
+  expect_output(
+    [
+      "device ann",
+      "server create job/1 status=open",
+      "ann subscribe all job",
+      "ann sync",
+      "server crash",
+      "ann set job/1 status=done",
+      "tick",
+      "ann set job/1 note=gate",
+      "ann undo",
+      "ann undo",
+      "show",
+      "server restart",
+      "ann sync",
+      "ann undo",
+    ],
+    [
+      "[0] ann: job/1 arrived",
+      "[0] server: crashed",
+      "[1] line 10 skipped: the last edit has already gone out",
+      "[1] ann holds 1 record, not settled",
+      "    filter all: job",
+      "    job/1  status=done  [all; 1 unsent edit]",
+      "[1] server: restarted",
+      "[1] line 14 skipped: there's nothing to undo",
+    ],
+  )
+}
