@@ -147,6 +147,11 @@ pub fn Simulation.undo(edit self, name: Text) {
     identical(@cluster, old @cluster)
   }
 
+  // A user is told that there's nothing to undo just if no edit of theirs is unsent.
+  claim (fails NothingToUndo)
+    == ((old @statuses)[name].process is :up
+      and (old @cluster.links)[name].device.outbox.is_empty())
+
   claim identical(@statuses, old @statuses)  // So the next request comes when it would have.
 
   @check_running(:device(name))
