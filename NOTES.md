@@ -1,13 +1,7 @@
 # Notes
 
 ## Open questions about the spec
-- Should an undo reach an edit that has gone out in a request, but isn't acknowledged yet? `show`
-  still counts it as unsent, but the server may have applied it, and the device can't tell. Taking it
-  back would break rules 3 and 5. So for now it can't be undone, even if the request was in fact lost,
-  and the undo is skipped with `there's nothing to undo`.
-- May an undo bring news? The ticket says that it prints nothing. But a reply that came after the edit
-  may have removed, changed or brought the record, which the edit hid. Silence would break rules 4
-  and 7. So for now, in just that case, the undo brings the news that the edit held back.
+None.
 
 ## Rules that must always hold
 1. A record that's dropped from my device is still there for everyone else. Only a delete deletes.

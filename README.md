@@ -94,8 +94,8 @@ before. It works offline and after a restart. It never takes back a change of fi
 a retried edit that's undone doesn't become a conflict again.
 
 An edit can be undone only until the device sends it in a request. From then on the server may have
-applied it, so the undo is skipped with `there's nothing to undo`, even while `show` still counts the
-edit as unsent.
+applied it, even if `show` still counts it as unsent, so the undo is skipped with `the last edit has
+already gone out`. With no unsent edits, it's skipped with `there's nothing to undo`.
 
 An undo prints nothing, unless a reply came after the edit and the edit hid its news. The user then
 hears that news, such as `job/1 was deleted`, as the undo uncovers it.

@@ -902,7 +902,7 @@ test "an edit that the server has applied isn't undone when a crash makes it uns
     [
       "[0] ann: crashed",
       "[0] ann: restarted",
-      "[0] line 7 skipped: there's nothing to undo",
+      "[0] line 7 skipped: the last edit has already gone out",
       "[0] ann holds 1 record, not settled",
       "    filter all: job",
       "    job/1  status=open  [all; 1 unsent edit]",

@@ -8,7 +8,7 @@ import ./records { Node, Origin }
 import ./runner
 import ./samples { assignments, id, names }
 import ./script { Line }
-import ./simulation { Event, Faults, NothingToUndo, Simulation, Unavailable }
+import ./simulation { AlreadyGoneOut, Event, Faults, NothingToUndo, Simulation, Unavailable }
 
 data Person {
   edits: List<PlainEdit> = [],
@@ -66,7 +66,7 @@ fn Trial.make_edit(edit self, author: Node) {
 
 // An edit that the server has handled, or that's on its way there, mustn't be undone.
 fn Trial.undo(edit self, person: Text) {
-  @world.undo(person) catch NothingToUndo(_) { return }
+  @world.undo(person) catch NothingToUndo(_) | AlreadyGoneOut(_) { return }
   edit state = @model.people[person]
   expect state.edits.pop() is not none and state.refusals.size <= state.edits.size
   expect @world.cluster.links[person].requests.all(

@@ -4,7 +4,7 @@ import ./device { News, Obstacle }
 import ./listing
 import ./records { Change, Id, Node }
 import ./script { Command, Line }
-import ./simulation { Event, NoConflict, NothingToUndo, Simulation, Unavailable }
+import ./simulation { AlreadyGoneOut, Event, NoConflict, NothingToUndo, Simulation, Unavailable }
 import ./syntax
 
 type NoSuchFilter { name: Text }
@@ -38,6 +38,7 @@ pub fn perform(edit world: Simulation, line: Line) -> List<Text> {
       Refusal(refusal) => refusal_text(refusal)
       NoConflict(missing) => "there's no conflict for {missing.id}"
       NothingToUndo(_) => "there's nothing to undo"
+      AlreadyGoneOut(_) => "the last edit has already gone out"
       NoSuchFilter(filter) => "there's no filter called {filter.name}"
     }
 

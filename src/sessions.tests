@@ -44,7 +44,8 @@ fn Session.make_edit(edit self, node: Text) {
 
 fn Session.undo(edit self, name: Text) {
   if not @command("{name} undo", [name]) { return }
-  news = @model.people[name].undo() else return @skip("there's nothing to undo")
+  if @model.people[name].unsent().is_empty() { return @skip("there's nothing to undo") }
+  news = @model.people[name].undo() else return @skip("the last edit has already gone out")
   expect news.is_empty()  // No reply can come between an edit and its undo here.
 }
 

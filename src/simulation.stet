@@ -40,6 +40,7 @@ pub type Unavailable = down(Node) | offline(Text)
 
 pub data NoConflict { id: Id }
 pub data NothingToUndo {}
+pub data AlreadyGoneOut {}
 
 pub type Simulation {
   pub faults: Faults = Faults {},
@@ -155,7 +156,8 @@ pub fn Simulation.undo(edit self, name: Text) {
   claim identical(@statuses, old @statuses)  // So the next request comes when it would have.
 
   @check_running(:device(name))
-  if @cluster.links[name].device.undoable.is_empty() { fail NothingToUndo {} }
+  if @cluster.links[name].device.outbox.is_empty() { fail NothingToUndo {} }
+  if @cluster.links[name].device.undoable.is_empty() { fail AlreadyGoneOut {} }
   news = @cluster.undo(name)
   @report(:device(name), :heard(news))
 }

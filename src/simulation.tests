@@ -134,7 +134,7 @@ test "an edit can't be undone once it has left, whatever becomes of the request"
   var world = closing()
   world.faults = each(Faults {}, Faults { loss: 100 }, Faults { delay: 100 })
   for _ in 0..each(1, 2) { world.tick() }
-  expect world.undo("ann") fails NothingToUndo {}
+  expect world.undo("ann") fails AlreadyGoneOut {}
   world.settle()
   expect not world.ann_holds_job() and world.cluster.server.database.version == 2
 }
