@@ -398,18 +398,20 @@ pub fn Cluster.deliver_reply(edit self, name: Text, at: Size) -> News? {
   edit link = @links[name]
   reply = link.replies.remove(at)
   spec before = link
-  if link.device.is_current(reply) {
-    // A refusal is news, so its reply is sure to be saved. If the disk held on to its conflicts in
-    // the meantime, adding one would copy them all.
-    if reply.outcomes.any(outcome => outcome is :refused(_)) {
-      link.on_disk = none
-    } else if link.on_disk is none {
-      link.on_disk = link.device
-    }
-  }
-
+  if link.device.is_current(reply) { link.prepare_disk(reply) }
   news = link.device.receive(reply)
   if news is some(told) and not told.is_empty() { link.on_disk = none }
+
+  prove if news is some(told) { tells_refusals(told, was, link.device, @server.database) }
+  prove if news is some(told) {
+    are_true_departures(told.departed, reply.version, @server.database)
+  }
+
+  prove if news is some(told) {
+    every id: Id {
+      told.departed.has(id) == (was.holds(id) and not link.device.holds(id))
+    }
+  }
 
   // A reply that's accepted starts a new round, which makes every other message stale.
   proof if news is not none { reply_is_taken_in(reply, before, link.device, @server) }
@@ -423,6 +425,18 @@ pub fn Cluster.deliver_reply(edit self, name: Text, at: Size) -> News? {
   }
 
   news
+}
+
+// Keeps the device as it is on its disk, in case a crash undoes the reply that it's about to take
+// in.
+fn Link.prepare_disk(edit self, reply: Reply) {
+  // A refusal is news, so its reply is sure to be saved. If the disk held on to its conflicts in
+  // the meantime, adding one would copy them all.
+  if reply.outcomes.any(outcome => outcome is :refused(_)) {
+    @on_disk = none
+  } else if @on_disk is none {
+    @on_disk = @device
+  }
 }
 
 // Sends a request and delivers it and its reply, with nothing in between.
