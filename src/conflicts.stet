@@ -29,7 +29,7 @@ pub spec fn clashed_among(edits: [Edit], outcomes: [Outcome], first: Int, id: Id
   outcome = outcomes.last() else return []
   at = outcomes.size - 1
   earlier = clashed_among(edits, outcomes[..at], first, id)
-  if outcome.is_conflict()
+  if outcome is :refused(:clash(_) | :lost_target(_))
       and edits.get(at) is some(made)
       and made.id == id
       and Size.of(first + at) is some(edit_number) {

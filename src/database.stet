@@ -40,7 +40,12 @@ pub type Database {
     @deleted.has(id) == any ruling in @history { deletes(ruling, id) }
   }
 
-  // A name is never given to a second record.
+  // A name belongs to the record whose create was accepted, and is never given to a second one.
+  claim every ruling in @history {
+    if ruling.made.change is :create(_) and ruling.outcome is :accepted {
+      @origin_of(ruling.made.id) == ruling.made.origin
+    }
+  }
   claim every method { keeps_names(old self, self) }
 
   // No accepted reference to a record that its author created ever means another record.

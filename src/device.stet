@@ -517,14 +517,17 @@ pub spec fn refused_among(edits: [Edit], outcomes: [Outcome]) -> [(Edit, Refusal
 
 // Says that an edit of this record clashed, if these are the edits' outcomes.
 spec fn has_clashed(edits: [Edit], outcomes: [Outcome], id: Id) -> Bool {
-  any at in 0..outcomes.size { outcomes[at].is_conflict() and edits.get(at)?.id == id }
+  any at in 0..outcomes.size {
+    outcomes[at] is :refused(:clash(_) | :lost_target(_)) and edits.get(at)?.id == id
+  }
 }
 
 // The edits that have one of these outcomes, apart from those that clashed.
 spec fn unclashed(edits: [Edit], outcomes: [Outcome]) -> [Edit] {
   outcome = outcomes.last() else return []
   earlier = unclashed(edits, outcomes[..outcomes.size - 1])
-  if not outcome.is_conflict() and edits.get(outcomes.size - 1) is some(made) {
+  if outcome is not :refused(:clash(_) | :lost_target(_))
+      and edits.get(outcomes.size - 1) is some(made) {
     earlier + [made]
   } else {
     earlier
