@@ -3,7 +3,7 @@
 Simulates field devices that each replicate only their slice of a company's database: the records
 that their filters match, and those that these refer to. Devices keep editing and changing their
 filters through lost, repeated and delayed messages, outages and crashes. They're told whether a
-record that goes has left their slice or was deleted.
+record that goes has left their slice, was deleted or was never created.
 
     stet build                                    # writes tmp/main
     tmp/main run examples/districts.txt           # runs a script; -q leaves out the events
@@ -116,7 +116,8 @@ no news is saved at the device's next tick, request, listing, change of filters,
 attempt at an edit, so a crash can undo only a reply that nobody has seen.
 
 Each request makes the server scan the whole database: a random day with 50,000 jobs and 8 devices
-runs in about 4 seconds, and one with 500,000 in about 70 seconds and 2 GB.
+runs in about 4 seconds, and one with 500,000 in about 70 seconds and 2 GB. A request that reaches the
+server also takes time for each edit in it, but one that's lost doesn't (src/shared_list.stet).
 
 A simulation's size has no cap, and memory is the limit. A huge `random --jobs` or `--devices` runs
 out of it, and so can a long wait at `delay=100`, where every request stays on its way.
@@ -130,6 +131,8 @@ Slices
   the server has it. One exchange with nothing in between always leaves a device settled.
 - The database changes only by edits that someone made, and loses a record only to a delete of that
   record. A delete is final. Evicting a record or changing a filter makes no edit.
+- A change of filters makes no reply stale. A reply to a request from before the change is taken in
+  like any other, but leaves the device unsettled.
 - The reasons that are worked out for a listing are all the true ones, and no others.
 
 Edits
@@ -145,6 +148,14 @@ Edits
   clashed.
 - The server handles a device's edits in order, and none twice. Once the device is settled, it has
   handled them all.
+
+References
+- If an edit, typed or retried, leaves a reference to a record that its device showed from a create of
+  its own, it's only accepted if that very record has the name, or had it until it was deleted. No other
+  record ever gets that name.
+- Otherwise it's refused and changes nothing. Unless there's a reason other than a clash, the refusal
+  names the record in the first such field. No other edit is refused this way.
+- Its device treats it as an edit that clashed, so all that's said here of conflicts holds for it too.
 
 Protected fields
 - No device changes a protected field, or deletes its record, unless the value being lost is the one
@@ -179,7 +190,8 @@ News
   when the server first handled it. A repeated request gets the same outcomes.
 - "Was deleted" means that the server accepted a delete of the record with that name, which the
   office or a device's user made. "Left the slice" means that the server still had it when it
-  replied, though it may have been deleted since.
+  replied, though it may have been deleted since. "Was never created" means that the server had never
+  had the name when it replied, though someone may have created it since.
 
 Crashes and other faults
 - A reply that has news is saved whole before the news is handed on, and `show` leaves a device that
@@ -207,9 +219,14 @@ list. They trust the simulated disks, and say nothing about a run that panics or
 - Reading scripts, carrying out their commands, and putting events and listings into words. That
   includes a listing's counts of unsent edits and conflicts, when it says `awaiting sync`, that it
   gives each value exactly, and that it has each conflict once, oldest first.
-- Which reason is given for an edit, an undo or a retry that's skipped.
+- That with no faults, edits are acknowledged and news is heard within six ticks, however often the
+  filters change.
+- Which reason is given for an edit, an undo or a retry that's skipped. But it's proved that a running
+  device has "nothing to undo" just if it has no unsent edit.
 - That a device that's offline sends no request, so that its edits can still be undone.
 - That large records, and many references, filters, conflicts or undos, stay quick (test/growth.sh).
+- That a long run stays quick while filters keep changing, requests go nowhere or conflicts pile up
+  (test/rounds.sh).
 
 Three random tests compare the program with plain versions that share none of its logic
 (src/plain.tests and src/plain_cluster.tests).
