@@ -153,8 +153,8 @@ References
 - If an edit, typed or retried, leaves a reference to a record that its device showed from a create of
   its own, it's only accepted if that very record has the name, or had it until it was deleted. No other
   record ever gets that name.
-- Otherwise it's refused and changes nothing. Unless there's a reason other than a clash, the refusal
-  names the record in the first such field. No other edit is refused this way.
+- Otherwise it's refused and changes nothing. This reason comes before a clash and after the others, and
+  names the record in the first such field. No other edit is given this reason.
 - Its device treats it as an edit that clashed, so all that's said here of conflicts holds for it too.
 
 Protected fields

@@ -230,30 +230,29 @@ spec fn has_what_was_seen(made: Edit, device: Device) -> Bool {
   }
 }
 
-// Says that the change leaves this reference, to a record that the device shows from its own
-// create.
-spec fn is_own_reference(reference: OwnReference, change: Change, device: Device) -> Bool {
+// Says that a change to `id` leaves this reference, to another record that the device shows from
+// its own create. One to `id` itself is safe, since an edit is only accepted for the record that it
+// meant.
+spec fn is_own_reference(reference: OwnReference, id: Id, change: Change, device: Device) -> Bool {
   change is :create(assignments) | :update(assignments)
     and assigned(none, assignments, reference.field) is some(:reference(target))
     and target == reference.target
+    and target != id
     and device.record(target)?.origin == reference.origin
     and reference.origin is :device(creator, _)
     and creator == device.name
 }
 
-// Says that the edit has just those references. One to its own record needs no mention, since the
-// edit is only accepted for the record that it was meant for.
 spec fn has_own_references(made: Edit, device: Device) -> Bool {
   every reference: OwnReference {
-    reference.target == made.id
-      or made.own_references.value.has(reference)
-        == is_own_reference(reference, made.change, device)
+    made.own_references.value.has(reference)
+      == is_own_reference(reference, made.id, made.change, device)
   }
 }
 
-fn Device.own_references(self, change: Change) -> List<OwnReference> {
+fn Device.own_references(self, id: Id, change: Change) -> List<OwnReference> {
   claim every reference: OwnReference {
-    result.has(reference) == is_own_reference(reference, change, self)
+    result.has(reference) == is_own_reference(reference, id, change, self)
   }
 
   :create(assignments) | :update(assignments) = change else return []
@@ -262,10 +261,11 @@ fn Device.own_references(self, change: Change) -> List<OwnReference> {
   for field, value in values {
     invariant every reference: OwnReference {
       found.has(reference)
-        == (not _rest.has(reference.field) and is_own_reference(reference, change, self))
+        == (not _rest.has(reference.field) and is_own_reference(reference, id, change, self))
     }
 
     if value is some(:reference(target))
+        and target != id
         and @record(target) is some(shown)
         and shown.origin is :device(creator, _)
         and creator == @name {
@@ -325,7 +325,7 @@ pub fn Device.edit_record(edit self, id: Id, change: Change) {
 
   if @obstacle(id, change) is some(obstacle) { fail obstacle }
 
-  own_references = Frozen.of(@own_references(change))
+  own_references = Frozen.of(@own_references(id, change))
   is_first = not @drafts.has(id)
   if is_first {
     origin: Origin = :device(@name, @acknowledged + @outbox.size)

@@ -35,7 +35,7 @@ pub type Snapshot = Frozen<List<Assignment>>
 
 pub type Change = create(List<Assignment>) | update(List<Assignment>) | delete
 
-// A reference that an edit leaves in a field, to a record that its own device created.
+// A reference that an edit leaves in a field, to another record that its own device created.
 pub data OwnReference { field: Text, target: Id, origin: Origin }
 
 pub data Edit {
