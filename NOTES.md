@@ -1,7 +1,9 @@
 # Notes
 
 ## Open questions about the spec
-None.
+- Should a retry be refused again if its reference would now mean the record that won the name? The
+  ticket says that a retry is judged anew, and its first case has such a retry accepted. So rule 14
+  covers an edit as it was first made, and a bare `retry` can still give Ann's job to Bo's customer.
 
 ## Rules that must always hold
 1. A record that's dropped from my device is still there for everyone else. Only a delete deletes.
