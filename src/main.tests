@@ -8,11 +8,37 @@ fn with_tool(scene: fn()) {
   scenarios.run(main, autostart: false, files: [("districts", districts)], scene)
 }
 
-fn expect_output(lines: [Str], printed: [Str]) {
+fn expect_output(lines: [Text], printed: [Text]) {
   with_tool(() => {
     expect run_command("run", input: lines.join("\n"))
       == CommandResult { stdout: printed.join("\n") + "\n" }
   })
+}
+
+// Expects the script to be refused for a mistake in this line, whether it's piped in or in a file,
+// and nothing to run.
+fn expect_mistake(script: Str, line: Int, message: Str) {
+  with_tool(() => {
+    refused = CommandResult { exit_code: 1, stderr: "slices: line {line}: {message}\n" }
+    expect run_command("run", input: script) == refused
+    write_file("day.txt", script)
+    expect run_command("run day.txt") == refused
+  })
+}
+
+// Returns the lines in which Ann makes these edits while a reply is on its way, and then takes it
+// in before any request has carried them. That takes four ticks, and seven lines besides the edits.
+fn edits_ahead_of_reply(edits: [Text]) -> Text {
+  """
+    tick 2  # The reply is on its way.
+    {edits.join("\n")}
+    ann offline
+    faults delay=100
+    tick  # Ann misses her turn to ask.
+    faults
+    ann online
+    tick  # The reply comes.
+    """
 }
 
 test "the example in README.md" with scenarios {
@@ -321,14 +347,14 @@ test "a crash that undoes an unseen reply lets the one that's on its way bring n
 
 test "a reply that a reported one made stale is as stale after a crash as without one"
     with scenarios {
-  before: List<Str> = [
+  before: List<Text> = [
     "device ann",
     "ann subscribe all job",
     "server create job/1",
     "tick",
     "ann sync",
   ]
-  after: List<Str> = ["server create job/2", "settle"]
+  after: List<Text> = ["server create job/2", "settle"]
   expect_output(before + ["ann crash", "ann restart"] + after, [
     "[1] ann: job/1 arrived",
     "[1] ann: crashed",
@@ -364,18 +390,9 @@ test "news of a delete waits until the record's edits are acknowledged" with sce
 }
 
 test "a lone CR in a comment is a mistake, and nothing runs" with scenarios {
-  with_tool(() => {
-    expect run_command("run", input: "# day one\rdevice ann\rshow\r") == CommandResult {
-      exit_code: 1,
-      stderr: "slices: line 1: the line has a control character\n",
-    }
-
-    write_file("day.txt", "device ann\nshow # morning\rann offline\n")
-    expect run_command("run day.txt") == CommandResult {
-      exit_code: 1,
-      stderr: "slices: line 2: the line has a control character\n",
-    }
-  })
+  (script, line) =
+    each(("# day one\rdevice ann\rshow\r", 1), ("device ann\nshow # morning\rann offline\n", 2))
+  expect_mistake(script, line, "the line has a control character")
 }
 
 test "CR LF ends a line and its comment" with scenarios {
@@ -447,11 +464,19 @@ test "a protection is skipped while the server is down, unsettles nobody and cov
   )
 }
 
+const device_commands: Text =
+  "create ID ..., set ID FIELD=VALUE ..., delete ID, undo, retry ID, discard ID, "
+    + "subscribe NAME KIND ..., unsubscribe NAME, offline, online, sync, crash or restart"
+
+const server_commands: Text =
+  "create ID ..., set ID FIELD=VALUE ..., delete ID, protect KIND ..., crash or restart"
+
 test "a device's protect is a mistake, and nothing runs" with scenarios {
-  with_tool(() => {
-    ran = run_command("run", input: "device ann\nshow\nann protect job status\n")
-    expect ran.exit_code == 1 and ran.stdout == "" and ran.stderr.starts_with("slices: line 3: ")
-  })
+  expect_mistake(
+    "device ann\nshow\nann protect job status\n",
+    3,
+    "expected {device_commands}, but found 'protect job status'",
+  )
 }
 
 test "a clash whose reply is lost keeps its values, and the next edit is judged by itself"
@@ -877,10 +902,12 @@ test "a retry that's undone doesn't become a conflict again" with scenarios {
 }
 
 test "the server's undo, or a word after one, is a mistake, and nothing runs" with scenarios {
-  with_tool(() => {
-    ran = run_command("run", input: "device ann\nshow\n{each("server undo", "ann undo job/1")}\n")
-    expect ran.exit_code == 1 and ran.stdout == "" and ran.stderr.contains("line 3")
-  })
+  (line, message) = each(
+    ("server undo", "expected {server_commands}, but found 'undo'"),
+    ("ann undo job/1", "expected {device_commands}, but found 'undo job/1'"),
+  )
+
+  expect_mistake("device ann\nshow\n{line}\n", 3, message)
 }
 
 test "an edit that the server has applied isn't undone when a crash makes it unsent again"
@@ -925,17 +952,12 @@ test "an undo brings the news that its edit held back, once, even after a crash"
       "server delete job/2",
       "server set job/3 crew=bob",
       "server create job/4 status=open",
-      "tick 2  # The reply is on its way.",
-      "ann set job/1 note=gate",
-      "ann delete job/2",
-      "ann set job/3 crew=cy",
-      "ann create job/4 by=ann",
-      "ann offline",
-      "faults delay=100",
-      "tick  # Ann misses her turn to ask.",
-      "faults",
-      "ann online",
-      "tick  # The reply comes, and her edits hide all of it.",
+      edits_ahead_of_reply([
+        "ann set job/1 note=gate",
+        "ann delete job/2",
+        "ann set job/3 crew=cy",
+        "ann create job/4 by=ann",
+      ]),
       "show",
       "ann crash",
       "ann restart",
@@ -1138,14 +1160,7 @@ test "a refused create stops showing beneath a later edit, and leaves its name f
       "server create customer/7 name=Bo",
       "ann create customer/7 name=Ada",
       "ann create job/1 customer=@customer/7",
-      "tick 2  # The reply is on its way.",
-      "ann set job/1 note=gate",
-      "ann offline",
-      "faults delay=100",
-      "tick  # Ann misses her turn to ask.",
-      "faults",
-      "ann online",
-      "tick",
+      edits_ahead_of_reply(["ann set job/1 note=gate"]),
       "show",
       "ann undo",
       "server create job/1 by=office",
