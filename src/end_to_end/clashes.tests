@@ -1,6 +1,6 @@
 // Protected fields, and which edits clash on them.
 import server/scenarios
-import ../main { expect_output }
+import ../main { edits_ahead_of_reply, expect_output }
 
 test "an edit doesn't clash with its author's own, a value that came back, or the same value"
     with scenarios {
@@ -94,6 +94,43 @@ test "a clash whose reply is lost keeps its values, and the next edit is judged 
       "    filter all: job",
       "    job/1  note=gate status=open  [all]",
       "    conflict: set job/1 status=done",
+    ],
+  )
+}
+
+test "a record that's kept for a later edit doesn't show the values that a clash reported"
+    with scenarios {
+  expect_output(
+    [
+      "device ann",
+      "server protect job status",
+      "server create job/1 status=open",
+      "ann subscribe open job status=open",
+      "ann sync",
+      "server set job/1 status=cancelled",
+      "ann set job/1 crew=ann",
+      "ann set job/1 status=done hours=3",
+      edits_ahead_of_reply(["ann set job/1 note=gate"]),
+      "show",
+      "ann undo",
+      "show ann server",
+    ],
+    [
+      "[0] ann: job/1 arrived",
+      "[2] ann: went offline",
+      "[3] ann: came online",
+      "[4] ann: set job/1 was refused: it clashes with status=cancelled",
+      "[4] ann: job/1 changed",
+      "[4] ann holds 1 record, 1 conflict, not settled",
+      "    filter open: job status=open",
+      "    job/1  crew=ann note=gate status=open  [open; 1 unsent edit]",
+      "    conflict: set job/1 hours=3 status=done",
+      "[4] ann: job/1 left the slice",
+      "[4] ann holds 0 records, 1 conflict, settled",
+      "    filter open: job status=open",
+      "    conflict: set job/1 hours=3 status=done",
+      "[4] server holds 1 record, 0 deleted",
+      "    job/1  crew=ann status=cancelled",
     ],
   )
 }

@@ -208,3 +208,54 @@ test "a retry stops at the first edit that can't be made, and the others can cla
     ],
   )
 }
+
+test "a retry writes over its user's later values, and one that's skipped may have deleted"
+    with scenarios {
+  expect_output(
+    [
+      "device ann",
+      "server protect job crew",
+      "server create job/1 status=open",
+      "ann subscribe all job",
+      "ann sync",
+      "ann set job/1 crew=ann status=started",
+      "ann set job/1 status=done",
+      "server set job/1 crew=bob",
+      "ann sync",
+      "show",
+      "ann retry job/1",
+      "ann sync",
+      "show server",
+      "ann delete job/1",
+      "server set job/1 crew=cy",
+      "ann sync",
+      "ann set job/1 crew=ann",
+      "server set job/1 crew=bob",
+      "ann sync",
+      "ann retry job/1",
+      "ann sync",
+      "show ann server",
+    ],
+    [
+      "[0] ann: job/1 arrived",
+      "[0] ann: set job/1 was refused: it clashes with crew=bob",
+      "[0] ann: job/1 changed",
+      "[0] ann holds 1 record, 1 conflict, settled",
+      "    filter all: job",
+      "    job/1  crew=bob status=done  [all]",
+      "    conflict: set job/1 crew=ann status=started",
+      "[0] server holds 1 record, 0 deleted",
+      "    job/1  crew=ann status=started",
+      "[0] ann: delete job/1 was refused: it clashes with crew=cy",
+      "[0] ann: job/1 changed",
+      "[0] ann: set job/1 was refused: it clashes with crew=bob",
+      "[0] ann: job/1 changed",
+      "[0] line 20 skipped: it's being deleted",
+      "[0] ann: job/1 was deleted",
+      "[0] ann holds 0 records, 1 conflict, settled",
+      "    filter all: job",
+      "    conflict: set job/1 crew=ann",
+      "[0] server holds 0 records, 1 deleted",
+    ],
+  )
+}

@@ -224,3 +224,31 @@ test "a reply that a reported one made stale is as stale after a crash as withou
   ])
   expect_output(before + after, ["[1] ann: job/1 arrived", "[6] ann: job/2 arrived"])
 }
+
+test "a reply with no news is saved at the end of settle, but not of sync" with scenarios {
+  expect_output(
+    [
+      "device ann",
+      "ann subscribe all job",
+      "ann create job/1",
+      "ann sync",
+      "ann crash",
+      "show",
+      "ann restart",
+      "settle",
+      "ann crash",
+      "show",
+    ],
+    [
+      "[0] ann: crashed",
+      "[0] ann holds 1 record, not settled, down",
+      "    filter all: job",
+      "    job/1    [all; 1 unsent edit]",
+      "[0] ann: restarted",
+      "[3] ann: crashed",
+      "[3] ann holds 1 record, settled, down",
+      "    filter all: job",
+      "    job/1    [all]",
+    ],
+  )
+}

@@ -237,3 +237,30 @@ test "a reference to one's own record is accepted even if that has been deleted 
     ],
   )
 }
+
+test "a bare retry takes its reference by name" with scenarios {
+  expect_output(
+    [
+      "device ann",
+      "server create customer/7 name=Bo",
+      "ann subscribe all job",
+      "ann create customer/7 name=Ada",
+      "ann create job/1 customer=@customer/7",
+      "ann sync",
+      "ann retry job/1",
+      "ann sync",
+      "show",
+    ],
+    [
+      "[0] ann: create customer/7 was refused: the name is taken",
+      "[0] ann: create job/1 was refused: it refers to customer/7, whose create was refused",
+      "[0] ann: customer/7 left the slice",
+      "[0] ann: job/1 was never created",
+      "[0] ann: customer/7 arrived",
+      "[0] ann holds 2 records, settled",
+      "    filter all: job",
+      "    customer/7  name=Bo               [all via job/1]",
+      "    job/1       customer=@customer/7  [all]",
+    ],
+  )
+}

@@ -100,3 +100,52 @@ test "a van that keeps changing its filters still syncs" with scenarios {
     ],
   )
 }
+
+test "a listing gives each filter's reasons, and each record that goes is told apart"
+    with scenarios {
+  expect_output(
+    [
+      "device ann",
+      "server create customer/ada",
+      "server create job/1 district=north customer=@customer/ada",
+      "server create job/2 crew=ann customer=@customer/ada",
+      "server create job/3 district=north",
+      "ann subscribe north job district=north status!=done",
+      "ann subscribe mine job crew=ann",
+      "ann sync",
+      "ann delete job/3",
+      "ann create log/1",
+      "show",
+      "server set job/1 status=done",
+      "server delete job/2",
+      "ann sync",
+      "show ann server",
+    ],
+    [
+      "[0] ann: customer/ada arrived",
+      "[0] ann: job/1 arrived",
+      "[0] ann: job/2 arrived",
+      "[0] ann: job/3 arrived",
+      "[0] ann holds 5 records, not settled",
+      "    filter mine: job crew=ann",
+      "    filter north: job district=north status!=done",
+      "    customer/ada                                         [mine via job/2; north via job/1]",
+      "    job/1         customer=@customer/ada district=north  [north]",
+      "    job/2         crew=ann customer=@customer/ada        [mine]",
+      "    job/3         district=north                         [1 unsent edit; being deleted]",
+      "    log/1                                                [1 unsent edit]",
+      "[0] ann: customer/ada left the slice",
+      "[0] ann: job/1 left the slice",
+      "[0] ann: job/2 was deleted",
+      "[0] ann: job/3 was deleted",
+      "[0] ann: log/1 left the slice",
+      "[0] ann holds 0 records, settled",
+      "    filter mine: job crew=ann",
+      "    filter north: job district=north status!=done",
+      "[0] server holds 3 records, 2 deleted",
+      "    customer/ada",
+      "    job/1         customer=@customer/ada district=north status=done",
+      "    log/1",
+    ],
+  )
+}
