@@ -8,9 +8,13 @@ import ./plain_cluster { PlainCluster }
 import ./runner
 import ./samples { id }
 
-data Trial { real: Cluster = Cluster(), model: PlainCluster = PlainCluster {}, rng: random.Rng }
+data Interleaving {
+  real: Cluster = Cluster(),
+  model: PlainCluster = PlainCluster {},
+  rng: random.Rng,
+}
 
-fn Trial.edit_on_server(edit self) {
+fn Interleaving.edit_on_server(edit self) {
   made = plain.random_edit(edit @rng)
   refusal: Text? = match @real.edit_on_server(id(made.name), made.change()) {
     :accepted => none
@@ -20,45 +24,45 @@ fn Trial.edit_on_server(edit self) {
   expect refusal == @model.database.apply_in_office(made)
 }
 
-fn Trial.edit_on_device(edit self, name: Text) {
+fn Interleaving.edit_on_device(edit self, name: Text) {
   made = plain.random_edit(edit @rng)
   var obstacle: Text? = none
   @real.edit_on_device(name, id(made.name), made.change()) catch e { obstacle = copy e.message }
-  expect obstacle == @model.people[name].make(name, made)
+  expect obstacle == @model.devices[name].make(name, made)
 }
 
-fn Trial.undo(edit self, name: Text) {
-  told = @model.people[name].undo()
+fn Interleaving.undo(edit self, name: Text) {
+  told = @model.devices[name].undo()
   expect @real.links[name].device.undoable.is_empty() == (told is none)
   if told is some(phrases) { expect runner.news_phrases(@real.undo(name)) == phrases }
 }
 
-fn Trial.change_filter(edit self, name: Text) {
+fn Interleaving.change_filter(edit self, name: Text) {
   label = plain.pick(edit @rng, plain.filter_names)
   filter = plain.random_filter(edit @rng)
   @real.set_filter(name, label, filter?.real())
-  @model.people[name].set_filter(label, filter)
+  @model.devices[name].set_filter(label, filter)
 }
 
-fn Trial.protect(edit self) {
+fn Interleaving.protect(edit self) {
   protection = plain.random_protection(edit @rng)
   @real.protect(protection.kind, protection.fields)
   @model.database.protections.push(protection)
 }
 
-fn Trial.decide(edit self, name: Text) {
-  edit person = @model.people[name]
-  record = plain.random_conflict(edit @rng, person.memory.conflicts)
+fn Interleaving.decide(edit self, name: Text) {
+  edit device = @model.devices[name]
+  record = plain.random_conflict(edit @rng, device.memory.conflicts)
   if @rng.below(3) == 0 {
     @real.discard(name, id(record))
-    person.discard(record)
+    device.discard(record)
   } else {
-    expect @real.retry(name, id(record))?.message == person.retry(name, record)
+    expect @real.retry(name, id(record))?.message == device.retry(name, record)
   }
 }
 
 // Loses, repeats or delivers any one of the messages that are on their way.
-fn Trial.move_message(edit self, name: Text, direction: Direction) {
+fn Interleaving.move_message(edit self, name: Text, direction: Direction) {
   count = @real.in_flight(name, direction)
   if count == 0 { return }
 
@@ -66,20 +70,20 @@ fn Trial.move_message(edit self, name: Text, direction: Direction) {
   match (@rng.below(8), direction) {
     (0, _) => {
       @real.lose(name, direction, at)
-      edit person = @model.people[name]
+      edit device = @model.devices[name]
       if direction is :to_server {
-        _ = person.requests.remove(at)
+        _ = device.requests.remove(at)
       } else {
-        _ = person.replies.remove(at)
+        _ = device.replies.remove(at)
       }
     }
     (1, _) => {
       @real.repeat(name, direction, at)
-      edit person = @model.people[name]
+      edit device = @model.devices[name]
       if direction is :to_server {
-        person.requests.push(person.requests[at])
+        device.requests.push(device.requests[at])
       } else {
-        person.replies.push(person.replies[at])
+        device.replies.push(device.replies[at])
       }
     }
     (_, :to_server) => {
@@ -88,12 +92,12 @@ fn Trial.move_message(edit self, name: Text, direction: Direction) {
     }
     (_, :to_device) => {
       news = @real.deliver_reply(name, at)
-      expect news.map(runner.news_phrases) == @model.people[name].deliver_reply(at)
+      expect news.map(runner.news_phrases) == @model.devices[name].deliver_reply(at)
     }
   }
 }
 
-fn Trial.take_step(edit self) {
+fn Interleaving.take_step(edit self) {
   name = plain.pick(edit @rng, plain.people)
   match @rng.below(33) {
     0..=7 => @edit_on_device(name)
@@ -101,15 +105,15 @@ fn Trial.take_step(edit self) {
     10 => @change_filter(name)
     11 => {
       @real.save(name)
-      @model.people[name].save()
+      @model.devices[name].save()
     }
     12 => {
       @real.crash(name)
-      @model.people[name].crash()
+      @model.devices[name].crash()
     }
     13..=16 => {
       @real.send_request(name)
-      @model.people[name].send_request()
+      @model.devices[name].send_request()
     }
     17 => if @rng.below(4) == 0 { @protect() } else { @decide(name) }
     18..=23 => @move_message(name, :to_server)
@@ -118,60 +122,62 @@ fn Trial.take_step(edit self) {
   }
 }
 
-fn Trial.compare(self) {
+fn Interleaving.compare(self) {
   expect squeezed(listing.of_server(@real.server.database)) == @model.database.listing()
-  for name, person in @model.people {
-    expect squeezed(listing.of_device(@real.links[name].device)) == person.listing()
+  for name, device in @model.devices {
+    expect squeezed(listing.of_device(@real.links[name].device)) == device.listing()
     expect @real.is_settled(name) == @model.is_settled(name)
-    expect @real.in_flight(name, :to_server) == person.requests.size
-    expect @real.in_flight(name, :to_device) == person.replies.size
+    expect @real.in_flight(name, :to_server) == device.requests.size
+    expect @real.in_flight(name, :to_device) == device.replies.size
   }
 }
 
-fn start_trial(seed: Int, protections: Int) -> Trial {
-  var trial = Trial { rng: random.new(seed) }
-  for name in plain.people { trial.real.add_device(name) }
-  for name in plain.people { trial.change_filter(name) }
-  for _ in 0..protections { trial.protect() }
-  trial
+fn start_interleaving(seed: Int, protections: Int) -> Interleaving {
+  var run = Interleaving { rng: random.new(seed) }
+  for name in plain.people { run.real.add_device(name) }
+  for name in plain.people { run.change_filter(name) }
+  for _ in 0..protections { run.protect() }
+  run
 }
 
-fn run_trial(seed: Int, steps: Int, protections: Int = 0) {
-  var trial = start_trial(seed, protections)
+fn run_interleaving(seed: Int, steps: Int, protections: Int = 0) {
+  var run = start_interleaving(seed, protections)
   for _ in 0..steps {
-    trial.take_step()
-    trial.compare()
+    run.take_step()
+    run.compare()
   }
 }
 
 test "the cluster agrees with its plain version after every step" (seed: Int, steps: u8) {
-  run_trial(seed, steps)
+  run_interleaving(seed, steps)
 }
 
-test "the cluster agrees with its plain version over long runs" { run_trial(each(0..100), 400) }
+test "the cluster agrees with its plain version over long runs" {
+  run_interleaving(each(0..100), 400)
+}
 
 test "the cluster agrees with its plain version when most fields are protected from the start" {
-  run_trial(each(100..200), 400, protections: 4)
+  run_interleaving(each(100..200), 400, protections: 4)
 }
 
 // Random steps seldom put a reply with news between an edit and its undo, so this does it each
 // time.
 test "the cluster agrees with its plain version when edits are undone after a reply" {
-  var trial = start_trial(each(200..300), protections: each(0, 2))
+  var run = start_interleaving(each(200..300), protections: each(0, 2))
   for _ in 0..20 {
-    for _ in 0..3 { trial.edit_on_server() }
-    for _ in 0..trial.rng.below(3) { trial.edit_on_device("ann") }
-    if trial.rng.below(4) == 0 { trial.change_filter("ann") }
-    trial.real.send_request("ann")
-    trial.model.people["ann"].send_request()
-    trial.move_message("ann", :to_server)
+    for _ in 0..3 { run.edit_on_server() }
+    for _ in 0..run.rng.below(3) { run.edit_on_device("ann") }
+    if run.rng.below(4) == 0 { run.change_filter("ann") }
+    run.real.send_request("ann")
+    run.model.devices["ann"].send_request()
+    run.move_message("ann", :to_server)
 
-    for _ in 0..6 { trial.edit_on_device("ann") }
-    trial.move_message("ann", :to_device)
-    if trial.rng.below(2) == 0 { trial.edit_on_device("ann") }
+    for _ in 0..6 { run.edit_on_device("ann") }
+    run.move_message("ann", :to_device)
+    if run.rng.below(2) == 0 { run.edit_on_device("ann") }
     for _ in 0..6 {
-      trial.undo("ann")
-      trial.compare()
+      run.undo("ann")
+      run.compare()
     }
   }
 }

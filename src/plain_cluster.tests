@@ -32,7 +32,7 @@ pub data Memory {
   told: List<Text> = [],
 }
 
-pub data Person {
+pub data PlainDevice {
   edits: List<PlainEdit> = [],
   sent: Int = 0,               // How many of the edits have been in a request.
   refusals: List<Text?> = [],  // One for each edit that the server has handled.
@@ -43,18 +43,18 @@ pub data Person {
   replies: List<PlainReply> = [],
 }
 
-pub fn Person.unsent(self) -> List<PlainEdit> { @edits[@memory.acknowledged..] }
+pub fn PlainDevice.unsent(self) -> List<PlainEdit> { @edits[@memory.acknowledged..] }
 
-pub fn Person.listing(self) -> List<Text> {
+pub fn PlainDevice.listing(self) -> List<Text> {
   plain.device_listing(@memory.shown, @filters, @unsent())
     + @memory.conflicts.map(plain.conflict_line)
 }
 
-pub fn Person.save(edit self) { @disk = @memory }
-pub fn Person.crash(edit self) { @memory = @disk }
+pub fn PlainDevice.save(edit self) { @disk = @memory }
+pub fn PlainDevice.crash(edit self) { @memory = @disk }
 
 // Returns why the edit can't be made, or none if it was.
-pub fn Person.make(edit self, person: Text, wanted: PlainEdit) -> Text? {
+pub fn PlainDevice.make(edit self, person: Text, wanted: PlainEdit) -> Text? {
   @save()
   name = wanted.name
   if @unsent().any(made => made.name == name and made.verb is :delete) {
@@ -80,7 +80,7 @@ pub fn Person.make(edit self, person: Text, wanted: PlainEdit) -> Text? {
 
 // Works everything out again without the last edit. Returns what the user is told, or none if
 // there's nothing to undo.
-pub fn Person.undo(edit self) -> List<Text>? {
+pub fn PlainDevice.undo(edit self) -> List<Text>? {
   if @edits.size == @sent { return none }
   _ = @edits.pop()
   @memory.shown = @view(@memory.slice, @memory.acknowledged, @edits.size)
@@ -93,7 +93,7 @@ pub fn Person.undo(edit self) -> List<Text>? {
 }
 
 // Returns why it stopped, or none if it made them all.
-pub fn Person.retry(edit self, person: Text, name: Text) -> Text? {
+pub fn PlainDevice.retry(edit self, person: Text, name: Text) -> Text? {
   @save()
   while @memory.conflicts.find_where(made => made.name == name) is some(at) {
     if @make(person, @memory.conflicts[at]) is some(why) { return why }
@@ -104,12 +104,12 @@ pub fn Person.retry(edit self, person: Text, name: Text) -> Text? {
   none
 }
 
-pub fn Person.discard(edit self, name: Text) {
+pub fn PlainDevice.discard(edit self, name: Text) {
   @memory.conflicts.retain(made => made.name != name)
   @save()
 }
 
-pub fn Person.set_filter(edit self, label: Text, filter: PlainFilter?) {
+pub fn PlainDevice.set_filter(edit self, label: Text, filter: PlainFilter?) {
   if filter is some(wanted) { @filters[label] = wanted } else { @filters.swap_remove(label) }
   for edit request in @requests { request.is_outdated = true }
   for edit reply in @replies { reply.request.is_outdated = true }
@@ -117,7 +117,7 @@ pub fn Person.set_filter(edit self, label: Text, filter: PlainFilter?) {
   @save()
 }
 
-pub fn Person.send_request(edit self) {
+pub fn PlainDevice.send_request(edit self) {
   @save()
   @sent = @edits.size
   @requests.push(PlainRequest { round: @memory.round, edit_count: @edits.size, filters: @filters })
@@ -125,7 +125,7 @@ pub fn Person.send_request(edit self) {
 
 // Returns the last copy of an unsent edit's record, with the edits that have been acknowledged
 // since and didn't clash.
-fn Person.last_known(self, unsent: PlainEdit, acknowledged: Int) -> PlainRecord {
+fn PlainDevice.last_known(self, unsent: PlainEdit, acknowledged: Int) -> PlainRecord {
   var (record, since) = copy @memory.copies.get((unsent.name, unsent.identity))
     else (PlainRecord { identity: unsent.identity }, 0)
   for number in since..acknowledged {
@@ -138,7 +138,7 @@ fn Person.last_known(self, unsent: PlainEdit, acknowledged: Int) -> PlainRecord 
 }
 
 // The unsent edits go on top of the slice, or of what's last known if their record isn't in it.
-fn Person.view(self, slice: PlainRecords, acknowledged: Int, edit_count: Int) -> PlainRecords {
+fn PlainDevice.view(self, slice: PlainRecords, acknowledged: Int, edit_count: Int) -> PlainRecords {
   var shown = copy slice
   for made in @edits[acknowledged..edit_count] {
     if shown.get(made.name)?.identity != made.identity {
@@ -152,7 +152,7 @@ fn Person.view(self, slice: PlainRecords, acknowledged: Int, edit_count: Int) ->
 }
 
 // Returns what the user is told, or none if the reply is stale.
-pub fn Person.deliver_reply(edit self, at: Int) -> List<Text>? {
+pub fn PlainDevice.deliver_reply(edit self, at: Int) -> List<Text>? {
   reply = @replies.remove(at)
   if reply.request.round != @memory.round { return none }
 
@@ -214,20 +214,20 @@ fn differences(before: PlainRecords, after: PlainRecords, database: PlainDatabas
 
 pub data PlainCluster {
   database: PlainDatabase = PlainDatabase {},
-  people: Map<Text, Person> = Map.of(plain.people, person => (person, Person {})),
+  devices: Map<Text, PlainDevice> = Map.of(plain.people, person => (person, PlainDevice {})),
 }
 
 pub fn PlainCluster.deliver_request(edit self, name: Text, at: Int) {
-  edit person = @people[name]
-  request = person.requests.remove(at)
-  while person.refusals.size < request.edit_count {
-    person.refusals.push(@database.apply(person.edits[person.refusals.size]))
+  edit device = @devices[name]
+  request = device.requests.remove(at)
+  while device.refusals.size < request.edit_count {
+    device.refusals.push(@database.apply(device.edits[device.refusals.size]))
   }
 
   slice = @database.slice(request.filters)
-  person.replies.push(PlainReply { request, slice, database: @database })
+  device.replies.push(PlainReply { request, slice, database: @database })
 }
 
 pub fn PlainCluster.is_settled(self, name: Text) -> Bool {
-  @people[name].unsent().is_empty() and @people[name].memory.changes_heard == @database.changes
+  @devices[name].unsent().is_empty() and @devices[name].memory.changes_heard == @database.changes
 }

@@ -36,7 +36,7 @@ fn Session.make_edit(edit self, node: Text) {
   why = if node == "server" {
     @model.database.apply_in_office(made)
   } else {
-    @model.people[node].make(node, made)
+    @model.devices[node].make(node, made)
   }
 
   if why is some(reason) { @skip(reason) }
@@ -44,8 +44,8 @@ fn Session.make_edit(edit self, node: Text) {
 
 fn Session.undo(edit self, name: Text) {
   if not @command("{name} undo", [name]) { return }
-  if @model.people[name].unsent().is_empty() { return @skip("there's nothing to undo") }
-  news = @model.people[name].undo() else return @skip("the last edit has already gone out")
+  if @model.devices[name].unsent().is_empty() { return @skip("there's nothing to undo") }
+  news = @model.devices[name].undo() else return @skip("the last edit has already gone out")
   expect news.is_empty()  // No reply can come between an edit and its undo here.
 }
 
@@ -57,15 +57,15 @@ fn Session.protect(edit self) {
 }
 
 fn Session.decide(edit self, name: Text) {
-  record = plain.random_conflict(edit @rng, @model.people[name].memory.conflicts)
+  record = plain.random_conflict(edit @rng, @model.devices[name].memory.conflicts)
   verb = plain.pick(edit @rng, ["retry", "retry", "discard"])
   if not @command("{name} {verb} {record}", [name]) { return }
 
-  if not @model.people[name].memory.conflicts.any(made => made.name == record) {
+  if not @model.devices[name].memory.conflicts.any(made => made.name == record) {
     @skip("there's no conflict for {record}")
   } else if verb == "discard" {
-    @model.people[name].discard(record)
-  } else if @model.people[name].retry(name, record) is some(why) {
+    @model.devices[name].discard(record)
+  } else if @model.devices[name].retry(name, record) is some(why) {
     @skip(why)
   }
 }
@@ -74,13 +74,13 @@ fn Session.change_filter(edit self, name: Text) {
   label = plain.pick(edit @rng, plain.filter_names)
   if plain.random_filter(edit @rng) is some(filter) {
     if @command("{name} subscribe {label} {filter.kind} {filter.condition()}", [name]) {
-      @model.people[name].set_filter(label, filter)
+      @model.devices[name].set_filter(label, filter)
     }
-  } else if not @model.people[name].filters.has(label) {
+  } else if not @model.devices[name].filters.has(label) {
     @commands.push("{name} unsubscribe {label}")
     @skip("there's no filter called {label}")
   } else if @command("{name} unsubscribe {label}", [name]) {
-    @model.people[name].set_filter(label, none)
+    @model.devices[name].set_filter(label, none)
   }
 }
 
@@ -88,9 +88,9 @@ fn Session.sync(edit self, name: Text) {
   if not @command("{name} sync", ["server", name]) { return }
   if @offline.has(name) { return @skip("{name} is offline") }
 
-  @model.people[name].send_request()
+  @model.devices[name].send_request()
   @model.deliver_request(name, 0)
-  news = @model.people[name].deliver_reply(0) else panic("the reply is current")
+  news = @model.devices[name].deliver_reply(0) else panic("the reply is current")
   for phrase in news { @say("{name}: {phrase}") }
 }
 
@@ -99,7 +99,7 @@ fn Session.set_running(edit self, node: Text, is_running: Bool) {
   if is_running and @down.swap_remove(node) { @say("{node}: restarted") }
   if not is_running and @down.add(node) {
     @say("{node}: crashed")
-    if node != "server" { @model.people[node].crash() }
+    if node != "server" { @model.devices[node].crash() }
   }
 }
 
@@ -115,9 +115,9 @@ fn Session.show(edit self, node: Text) {
     database = @model.database
     (database.records.size, "{database.deleted.size} deleted", database.listing())
   } else {
-    @model.people[node].save()
+    @model.devices[node].save()
     settled: Text = if @model.is_settled(node) { "settled" } else { "not settled" }
-    (@model.people[node].memory.shown.size, settled, @model.people[node].listing())
+    (@model.devices[node].memory.shown.size, settled, @model.devices[node].listing())
   }
 
   var heading = "{node} holds {count} {if count == 1 { "record" } else { "records" }}"
