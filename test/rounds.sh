@@ -2,6 +2,10 @@
 # Runs scripts that do the same few things round after round. They take a second or less if each round
 # costs the same, and many minutes if it costs more than the one before.
 set -eu
+. "$(dirname "$0")/quick.sh"
+
+opening='device ann\nann subscribe mine log\nann create log/1\nann sync'
+closing='server restart\nann online\nsettle\nshow ann server'
 
 # Prints these commands for each of 50,000 rounds, with the round's number for N.
 rounds() {
@@ -13,17 +17,6 @@ rounds() {
       print text
     }
   }'
-}
-
-# Runs the commands on standard input, and expects the listings afterward to have the text $2.
-expect_quick() {
-  {
-    printf 'device ann\nann subscribe mine log\nann create log/1\nann sync\n'
-    cat
-    printf 'server restart\nann online\nsettle\nshow ann server\n'
-  } > script
-  timeout 30 "$PROGRAM" run --quiet script > out || { echo "$1: too slow, or it failed"; exit 1; }
-  grep -qF -- "$2" out || { echo "$1: expected '$2' in the listings"; exit 1; }
 }
 
 rounds 'ann subscribe near job cell=N\nann set log/1 r=N\ntick 2' |
