@@ -146,27 +146,3 @@ pub fn Device.undo(edit self) -> News {
   if is_changed and @told_changed.add(made.id) { news.updated.push(made.id) }
   news
 }
-
-// Reverses the draft's last change, and leaves these values in the fields that it wrote.
-fn Draft.take_back(edit self, change: Change, values: Snapshot) {
-  claim @record.origin == old @record.origin and identical(@remnant, old @remnant)
-  claim @is_deleted == (old @is_deleted and change is not :delete)
-  claim every field: Text {
-    kept = if change is not :delete and touches(change, field) {
-      none
-    } else {
-      (old @record.fields).get(field)
-    }
-
-    @record.fields.get(field)
-      == if change is :delete { kept } else { assigned(kept, values.value, field) }
-  }
-
-  match change {
-    :create(assignments) | :update(assignments) => {
-      for one in assignments { @record.fields.swap_remove(one.field) }
-      assign(edit @record.fields, values.value)
-    }
-    :delete => @is_deleted = false
-  }
-}
