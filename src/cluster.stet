@@ -2,7 +2,7 @@
 // happen. Nothing here chooses what happens next, so the claims hold for every order of events.
 part proofs/cluster
 
-import ./conflicts { adds_clashed, conflicts_for }
+import ./conflicts { adds_conflicts, conflicts_for }
 import ./database {
   Database, Outcome, changes_only_as_asked, deletes, edits_by, follows, has_known, is_given,
   only_protects, outcomes_for,
@@ -355,12 +355,12 @@ pub spec fn was_deleted_by_someone(id: Id, cluster: Cluster) -> Bool {
 }
 
 // The user hears of just those newly acknowledged edits that the database refused, and why. Those
-// that clashed join the conflicts, and no conflict goes.
+// that clashed or had a refused reference join the conflicts, and no conflict goes.
 pub spec fn tells_refusals(news: News, was: Device, now: Device, database: Database) -> Bool {
   outcomes = outcomes_for(database.history, :device(was.name))
   was.acknowledged <= now.acknowledged <= outcomes.size
     and news.refused == refused_among(was.outbox, outcomes[was.acknowledged..now.acknowledged])
-    and adds_clashed(
+    and adds_conflicts(
       was.conflicts,
       now.conflicts,
       was.outbox,

@@ -12,13 +12,13 @@ pub type Refusal =
   | was_deleted
   | no_record
   | other_record
-  | lost_target(Frozen<Id>)  // The edit refers to this record, whose create was refused.
-  | clash(Snapshot)          // What the server had in each field that the edit clashed on.
+  | refused_reference(Frozen<Id>)  // The edit refers to this record, whose create was refused.
+  | clash(Snapshot)                // What the server had in each field that the edit clashed on.
 
 pub type Outcome = accepted | refused(Refusal)
 
 // Says whether a device keeps the edit as a conflict, for its user to decide on.
-pub fn Outcome.is_conflict(self) -> Bool { self is :refused(:lost_target(_) | :clash(_)) }
+pub fn Outcome.is_conflict(self) -> Bool { self is :refused(:refused_reference(_) | :clash(_)) }
 
 // An edit that the database was given, who it came from, and what became of it.
 pub data Ruling { author: Node, made: Edit, outcome: Outcome }
@@ -77,21 +77,21 @@ pub fn Database.origin_of(self, id: Id) -> Origin? {
 
 // Says that the reference's name isn't that of the record which it was meant for. A device's edits
 // come in order, so that record's create has been refused.
-pub spec fn has_lost_target(reference: OwnReference, database: Database) -> Bool {
+pub spec fn is_refused_reference(reference: OwnReference, database: Database) -> Bool {
   database.origin_of(reference.target) != reference.origin
 }
 
 pub spec fn keeps_its_targets(asked: Edit, database: Database) -> Bool {
-  every reference in asked.own_references.value { not has_lost_target(reference, database) }
+  every reference in asked.own_references.value { not is_refused_reference(reference, database) }
 }
 
-// Says that this is the target of the edit's first lost reference, by the names of their fields.
-spec fn is_first_lost(target: Id, asked: Edit, database: Database) -> Bool {
+// Says that this is the target of the edit's first refused reference, by the names of their fields.
+spec fn is_first_refused(target: Id, asked: Edit, database: Database) -> Bool {
   any first in asked.own_references.value {
     first.target == target
-      and has_lost_target(first, database)
+      and is_refused_reference(first, database)
       and every other in asked.own_references.value {
-        if has_lost_target(other, database) { first.field <= other.field }
+        if is_refused_reference(other, database) { first.field <= other.field }
       }
   }
 }
@@ -164,32 +164,34 @@ fn Database.refusal(self, author: Node, asked: Edit) -> Refusal? {
   }
 
   if asked.change is :create(_) {
-    return if @records.has(asked.id) { :name_taken } else { @lost_target(asked) }
+    return if @records.has(asked.id) { :name_taken } else { @refused_reference(asked) }
   }
 
   record = @records.get(asked.id) else return :no_record
   if record.origin != asked.origin { return :other_record }
-  if @lost_target(asked) is some(reason) { return reason }
+  if @refused_reference(asked) is some(reason) { return reason }
   if author is :server { return none }
 
   found = clashes(@protections, asked, record.fields)
   if found.is_empty() { none } else { :clash(snapshot(record.fields, found)) }
 }
 
-fn Database.lost_target(self, asked: Edit) -> Refusal? {
+fn Database.refused_reference(self, asked: Edit) -> Refusal? {
   claim match result {
     none => keeps_its_targets(asked, self)
-    some(reason) => reason is :lost_target(target) and is_first_lost(target.value, asked, self)
+    some(reason) =>
+      reason is :refused_reference(target) and is_first_refused(target.value, asked, self)
   }
 
-  lost = asked.own_references.filter(reference => @origin_of(reference.target) != reference.origin)
-  first = try lost.min_by(reference => reference.field[..])
-  :lost_target(Frozen.of(first.target))
+  refused =
+    asked.own_references.filter(reference => @origin_of(reference.target) != reference.origin)
+  first = try refused.min_by(reference => reference.field[..])
+  :refused_reference(Frozen.of(first.target))
 }
 
 pub fn Database.apply(edit self, author: Node, asked: Edit) -> Outcome {
   // A create needs a name that's never been used. Other edits need the record they were meant for,
-  // and a device's mustn't clash. None may refer to a record whose create was refused.
+  // and a device's mustn't clash. None may have a refused reference.
   claim (result is :accepted)
     == (keeps_its_targets(asked, old self)
       and if asked.change is :create(_) {
@@ -224,7 +226,7 @@ pub fn Database.apply(edit self, author: Node, asked: Edit) -> Outcome {
         :was_deleted => @deleted.has(asked.id)
         :no_record => asked.change is not :create(_) and not has_known(self, asked.id)
         :other_record => @records.get(asked.id) is some(record) and record.origin != asked.origin
-        :lost_target(target) => is_first_lost(target.value, asked, self)
+        :refused_reference(target) => is_first_refused(target.value, asked, self)
           and (asked.change is :create(_) or @records.get(asked.id)?.origin == asked.origin)
         :clash(found) => @records.get(asked.id) is some(record)
           and record.origin == asked.origin

@@ -5,7 +5,8 @@ part device/requests, device/replies, device/news
 part proofs/device
 
 import ./conflicts {
-  Conflict, Conflicts, adds_clashed, clashed_among, conflicts_for, drops_oldest, keep_clashed,
+  Conflict, Conflicts, adds_conflicts, conflicts_among, conflicts_for, drops_oldest, keep_conflicts,
+  makes_conflict,
 }
 import ./database { Outcome, Refusal }
 import ./filters { Filter, Filters }

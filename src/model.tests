@@ -19,7 +19,7 @@ data Person {
   round_seen: Int = 0,        // The device's round at its last news or listing.
 }
 
-// The numbers of the acknowledged edits that clashed, and that the person has yet to decide on.
+// The numbers of the acknowledged edits that became conflicts, and aren't decided yet.
 fn Person.conflicts(self, acknowledged: Int) -> List<Int> {
   List
     .filled_by(acknowledged, number => number)

@@ -138,7 +138,7 @@ pub fn is_conflict(refusal: Text?) -> Bool {
   refusal is some(why) and (why.starts_with("it clashes") or why.starts_with("it refers"))
 }
 
-fn PlainDatabase.bad_reference(self, made: PlainEdit) -> Text? {
+fn PlainDatabase.refused_reference(self, made: PlainEdit) -> Text? {
   at = try made.targets()
     .find_where(one => made.own.get(one) is some(identity) and @refused_creates.has(identity))
   "it refers to {made.targets()[at]}, whose create was refused"
@@ -148,7 +148,7 @@ fn PlainDatabase.bad_reference(self, made: PlainEdit) -> Text? {
 pub fn PlainDatabase.apply(edit self, made: PlainEdit) -> Text? {
   if made.verb is :create {
     is_taken = @records.has(made.name) or @deleted.has(made.name)
-    if (if is_taken { "the name is taken" } else { @bad_reference(made) }) is some(why) {
+    if (if is_taken { "the name is taken" } else { @refused_reference(made) }) is some(why) {
       if made.shown is not none { @refused_creates.add(made.identity) }
       return why
     }
@@ -159,7 +159,7 @@ pub fn PlainDatabase.apply(edit self, made: PlainEdit) -> Text? {
   if @deleted.has(made.name) { return "it was deleted" }
   record = @records.get(made.name) else return "there's no such record"
   if record.identity != made.identity { return "the name belongs to another record" }
-  if @bad_reference(made) is some(why) { return why }
+  if @refused_reference(made) is some(why) { return why }
 
   clashing = field_names.filter(field => @is_clashing(made, field))
   if clashing.size > 0 {

@@ -124,7 +124,7 @@ pub fn PlainDevice.send_request(edit self) {
 }
 
 // Returns the last copy of an unsent edit's record, with the edits that have been acknowledged
-// since and didn't clash.
+// since and didn't become conflicts.
 fn PlainDevice.last_known(self, unsent: PlainEdit, acknowledged: Int) -> PlainRecord {
   var (record, since) = copy @memory.copies.get((unsent.name, unsent.identity))
     else (PlainRecord { identity: unsent.identity }, 0)

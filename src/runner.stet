@@ -148,7 +148,7 @@ pub fn refusal_text(refusal: Refusal) -> Text {
     :was_deleted => "it was deleted"
     :no_record => "there's no such record"
     :other_record => "the name belongs to another record"
-    :lost_target(target) => "it refers to {target.value}, whose create was refused"
+    :refused_reference(target) => "it refers to {target.value}, whose create was refused"
     :clash(found) => "it clashes with {syntax.assignments_text(found.value)}"
   }
 }

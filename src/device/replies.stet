@@ -1,19 +1,16 @@
 // Taking in the server's reply.
 part of device
 
-// Says that an edit of this record clashed, if these are the edits' outcomes.
-spec fn has_clashed(edits: [Edit], outcomes: [Outcome], id: Id) -> Bool {
-  any at in 0..outcomes.size {
-    outcomes[at] is :refused(:clash(_) | :lost_target(_)) and edits.get(at)?.id == id
-  }
+// Says that an edit of this record becomes a conflict, if these are the edits' outcomes.
+spec fn any_becomes_conflict(edits: [Edit], outcomes: [Outcome], id: Id) -> Bool {
+  any at in 0..outcomes.size { makes_conflict(outcomes[at]) and edits.get(at)?.id == id }
 }
 
-// The edits that have one of these outcomes, apart from those that clashed.
-spec fn unclashed(edits: [Edit], outcomes: [Outcome]) -> [Edit] {
+// The edits that have one of these outcomes, apart from those that become conflicts.
+spec fn without_conflicts(edits: [Edit], outcomes: [Outcome]) -> [Edit] {
   outcome = outcomes.last() else return []
-  earlier = unclashed(edits, outcomes[..outcomes.size - 1])
-  if outcome is not :refused(:clash(_) | :lost_target(_))
-      and edits.get(outcomes.size - 1) is some(made) {
+  earlier = without_conflicts(edits, outcomes[..outcomes.size - 1])
+  if not makes_conflict(outcome) and edits.get(outcomes.size - 1) is some(made) {
     earlier + [made]
   } else {
     earlier
@@ -61,20 +58,20 @@ pub fn Device.receive(edit self, reply: Reply) -> News? {
   claim if result is some(news) {
     tells_what_is_new(news, old self, self)
       and news.refused == refused_among(old @outbox, reply.outcomes)
-      and adds_clashed(old @conflicts, @conflicts, old @outbox, reply.outcomes, old @acknowledged)
+      and adds_conflicts(old @conflicts, @conflicts, old @outbox, reply.outcomes, old @acknowledged)
   }
 
   // A record that's kept for its unsent edits loses no field that the server hasn't replaced,
-  // unless an edit of it has clashed.
+  // unless an edit of it has become a conflict.
   claim every unsent in @outbox {
     (old self).record(unsent.id) is some(seen)
       and @record(unsent.id) is some(shown)
-      and if result is none or not has_clashed(old @outbox, reply.outcomes, unsent.id) {
+      and if result is none or not any_becomes_conflict(old @outbox, reply.outcomes, unsent.id) {
         is_overlaid(shown, base_of(seen, unsent.id, @confirmed), @outbox, unsent.id)
       }
   }
 
-  // An edit that clashed leaves no trace in it, even if there's no copy from the server to go by.
+  // A conflict leaves no trace in it, even if there's no copy from the server to go by.
   claim every id, draft in @drafts {
     (old @drafts).get(id) is some(was)
       and draft.record.origin == was.record.origin
@@ -82,7 +79,7 @@ pub fn Device.receive(edit self, reply: Reply) -> News? {
         is_overlaid(
           beneath(draft, id, @confirmed),
           beneath(was, id, old @confirmed),
-          unclashed(old @outbox, reply.outcomes),
+          without_conflicts(old @outbox, reply.outcomes),
           id,
         )
       }
@@ -97,7 +94,7 @@ pub fn Device.receive(edit self, reply: Reply) -> News? {
   leaving = reply.departures.filter((id, _) => @holds(id))
   remnants = @remnants(reply.outcomes)
 
-  keep_clashed(edit @conflicts, @outbox, reply.outcomes, @acknowledged)
+  keep_conflicts(edit @conflicts, @outbox, reply.outcomes, @acknowledged)
   patch(edit @confirmed, reply)
   @version = reply.version
   @is_answered = reply.edition == @edition
@@ -124,10 +121,10 @@ pub fn Device.receive(edit self, reply: Reply) -> News? {
   prove every unsent in @outbox { @drafts.get(unsent.id)?.record.origin == unsent.origin }
 
   prove every id, draft in @drafts {
-    has_clashed(old @outbox, reply.outcomes, id)
+    any_becomes_conflict(old @outbox, reply.outcomes, id)
       or is_overlaid(draft.record, base_of((old @drafts)[id].record, id, @confirmed), @outbox, id)
   } by {
-    only_a_clash_takes_back(old self, reply.outcomes, id, remnants[id], draft, @confirmed)
+    only_a_conflict_takes_back(old self, reply.outcomes, id, remnants[id], draft, @confirmed)
   }
 
   prove every id: Id {
@@ -142,13 +139,18 @@ pub fn Device.receive(edit self, reply: Reply) -> News? {
 }
 
 // Returns each record that these outcomes leave with unsent edits, as it would look without those
-// and without any that clashed.
+// and without any that become conflicts.
 fn Device.remnants(self, outcomes: [Outcome]) -> Records {
   proved require outcomes.size <= @outbox.size
   claim every unsent in @outbox[outcomes.size..] { result.has(unsent.id) }
   claim every id, remnant in result {
     @drafts.get(id) is some(draft)
-      and is_overlaid(remnant, beneath(draft, id, @confirmed), unclashed(@outbox, outcomes), id)
+      and is_overlaid(
+        remnant,
+        beneath(draft, id, @confirmed),
+        without_conflicts(@outbox, outcomes),
+        id,
+      )
   }
 
   var remnants: Records = Map()
@@ -162,7 +164,7 @@ fn Device.remnants(self, outcomes: [Outcome]) -> Records {
         and is_overlaid(
           remnant,
           beneath(draft, id, @confirmed),
-          unclashed(@outbox, outcomes[..at]),
+          without_conflicts(@outbox, outcomes[..at]),
           id,
         )
     }

@@ -178,7 +178,7 @@ proof fn empty_news_hides_nothing(
   }
 
   require news.refused == refused_among(before.outbox, reply.outcomes)
-  require adds_clashed(
+  require adds_conflicts(
     before.conflicts, after.conflicts, before.outbox, reply.outcomes, before.acknowledged,
   )
   require after.acknowledged == before.acknowledged + reply.outcomes.size

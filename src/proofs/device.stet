@@ -10,19 +10,20 @@ proof fn later_writes_win(edits: [Edit], at: Int, id: Id, field: Text) {
   if at < edits.size { later_writes_win(edits[..edits.size - 1], at, id, field) }
 }
 
-proof fn unclashed_writes_stand(edits: [Edit], outcomes: [Outcome], id: Id, field: Text) {
-  require outcomes.size <= edits.size and not has_clashed(edits, outcomes, id)
+proof fn other_writes_stand(edits: [Edit], outcomes: [Outcome], id: Id, field: Text) {
+  require outcomes.size <= edits.size and not any_becomes_conflict(edits, outcomes, id)
 
-  claim last_write(unclashed(edits, outcomes), id, field)
+  claim last_write(without_conflicts(edits, outcomes), id, field)
     == last_write(edits[..outcomes.size], id, field)
 
   if outcomes.size > 0 {
-    unclashed_writes_stand(edits, outcomes[..outcomes.size - 1], id, field)
+    other_writes_stand(edits, outcomes[..outcomes.size - 1], id, field)
   }
 }
 
-// If none of a record's edits clashed, redoing the unsent ones on its remnant gives the old draft.
-proof fn only_a_clash_takes_back(
+// If none of a record's edits becomes a conflict, redoing the unsent ones on its remnant gives the
+// old draft.
+proof fn only_a_conflict_takes_back(
   before: Device,
   outcomes: [Outcome],
   id: Id,
@@ -38,22 +39,22 @@ proof fn only_a_clash_takes_back(
   require is_overlaid(
     remnant,
     beneath(was, id, before.confirmed),
-    unclashed(before.outbox, outcomes),
+    without_conflicts(before.outbox, outcomes),
     id,
   )
   require rests_on(draft, remnant, id, confirmed)
   require is_overlaid(draft.record, beneath(draft, id, confirmed), unsent, id)
 
-  claim has_clashed(before.outbox, outcomes, id)
+  claim any_becomes_conflict(before.outbox, outcomes, id)
     or is_overlaid(draft.record, base_of(was.record, id, confirmed), unsent, id)
 
-  if not has_clashed(before.outbox, outcomes, id) {
+  if not any_becomes_conflict(before.outbox, outcomes, id) {
     prove every field: Text {
       last_write(unsent, id, field) is not none
         or remnant.fields.get(field) == was.record.fields.get(field)
     } by {
       later_writes_win(before.outbox, outcomes.size, id, field)
-      unclashed_writes_stand(before.outbox, outcomes, id, field)
+      other_writes_stand(before.outbox, outcomes, id, field)
     }
   }
 }
@@ -119,8 +120,8 @@ proof fn later_edits_have_no_outcome(
 ) {
   require outcomes.size <= edits.size and edits.is_prefix_of(more)
 
-  claim unclashed(more, outcomes) == unclashed(edits, outcomes)
-    and clashed_among(more, outcomes, first, id) == clashed_among(edits, outcomes, first, id)
+  claim without_conflicts(more, outcomes) == without_conflicts(edits, outcomes)
+    and conflicts_among(more, outcomes, first, id) == conflicts_among(edits, outcomes, first, id)
 
   if outcomes.size > 0 {
     later_edits_have_no_outcome(edits, more, outcomes[..outcomes.size - 1], first, id)
@@ -178,7 +179,7 @@ spec fn takes_in(before: Device, after: Device, reply: Reply) -> Bool {
     and (every id: Id {
       identical(after.confirmed.get(id), patched(before.confirmed, reply, id))
     })
-    and adds_clashed(
+    and adds_conflicts(
       before.conflicts, after.conflicts, before.outbox, reply.outcomes, before.acknowledged,
     )
     and every id, draft in after.drafts {
@@ -188,7 +189,7 @@ spec fn takes_in(before: Device, after: Device, reply: Reply) -> Bool {
           is_overlaid(
             beneath(draft, id, after.confirmed),
             beneath(was, id, before.confirmed),
-            unclashed(before.outbox, reply.outcomes),
+            without_conflicts(before.outbox, reply.outcomes),
             id,
           )
         }
