@@ -68,6 +68,11 @@ pub type Device {
   }
   claim every unsent in @outbox { @drafts.get(unsent.id)?.record.origin == unsent.origin }
 
+  // A draft has a remnant just if the server's copies lack its record.
+  claim every id, draft in @drafts {
+    (draft.remnant is none) == (@confirmed.get(id)?.origin == draft.record.origin)
+  }
+
   // No edit of a record comes before its create, or after its delete.
   claim every at in 0..@outbox.size {
     every earlier in 0..at {

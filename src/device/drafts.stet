@@ -6,8 +6,9 @@ pub data Draft {
   record: Record,
   is_deleted: Bool = false,
 
-  // The fields without those edits, while the device has no copy of this record from the server.
-  remnant: Fields = Map(),
+  // The base that those edits go on, if the device has no copy of this record from the server.
+  // Otherwise that copy is the base, and isn't kept twice.
+  remnant: Record?,
 }
 
 // The last thing that these edits write in one field of one record.
@@ -44,12 +45,40 @@ pub spec fn base_of(seen: Record, id: Id, confirmed: Records) -> Record {
 
 // What a draft would show without its unsent edits.
 spec fn beneath(draft: Draft, id: Id, confirmed: Records) -> Record {
-  base_of(Record { ..draft.record, fields: draft.remnant }, id, confirmed)
+  base_of(draft.remnant else draft.record, id, confirmed)
 }
 
 spec fn is_draft_of(draft: Draft, base: Record, edits: [Edit], id: Id) -> Bool {
   is_overlaid(draft.record, base, edits, id)
     and draft.is_deleted == any made in edits { made.id == id and made.change is :delete }
+}
+
+// Says that the draft is of the `known` record, and has kept it unless the server has sent a copy.
+spec fn rests_on(draft: Draft, known: Record, id: Id, confirmed: Records) -> Bool {
+  draft.record.origin == known.origin
+    and identical(
+      draft.remnant,
+      if confirmed.get(id)?.origin == known.origin { none } else { known },
+    )
+}
+
+// Starts a draft on the server's copy of the `known` record, or on that itself if there's none.
+fn Draft.new(known: Record, id: Id, confirmed: Records) -> Draft {
+  claim rests_on(result, known, id, confirmed) and not result.is_deleted
+  claim identical(result.record, base_of(known, id, confirmed))
+
+  if confirmed.get(id) is some(held) and held.origin == known.origin {
+    Draft { record: held, remnant: none }
+  } else {
+    Draft { record: known, remnant: known }
+  }
+}
+
+fn Device.base(self, id: Id) -> read Record {
+  require @drafts.has(id)
+  claim identical(result, beneath(@drafts[id], id, @confirmed))
+
+  @drafts[id].remnant else @confirmed[id]
 }
 
 fn Draft.apply(edit self, change: Change) {
@@ -83,31 +112,15 @@ fn Draft.take_back(edit self, change: Change, values: Snapshot) {
   }
 }
 
-fn Device.without_unsent_edits(self, id: Id) -> Record {
-  require @drafts.has(id)
-  claim identical(result, beneath(@drafts[id], id, @confirmed))
-
-  draft = @drafts[id]
-  if @confirmed.get(id) is some(held) and held.origin == draft.record.origin { return held }
-  Record { ..draft.record, fields: draft.remnant }
-}
-
-// Says that the draft is of the remnant's record, and has kept it unless the server has sent a
-// copy.
-spec fn rests_on(draft: Draft, remnant: Record, id: Id, confirmed: Records) -> Bool {
-  draft.record.origin == remnant.origin
-    and (confirmed.get(id)?.origin == remnant.origin or identical(draft.remnant, remnant.fields))
-}
-
-// Redoes the unsent edits on the server's record, or on its remnant if the server didn't send it.
-// The last edits have `covers`, which are brought up to date too.
+// Redoes the unsent edits on new drafts of the `known` records. The last edits have `covers`, which
+// are brought up to date too.
 fn rebase(
-  remnants: Records,
+  known: Records,
   outbox: [Edit],
   confirmed: Records,
   edit covers: List<Cover>,
 ) -> Map<Id, Draft> {
-  proved require every unsent in outbox { remnants.has(unsent.id) }
+  proved require every unsent in outbox { known.has(unsent.id) }
   proved require covers.size <= outbox.size
   claim covers.size == (old covers).size and are_covers(covers, outbox, result, confirmed)
   claim every id: Id {
@@ -115,7 +128,7 @@ fn rebase(
   }
 
   claim every id, draft in result {
-    remnants.get(id) is some(kept)
+    known.get(id) is some(kept)
       and rests_on(draft, kept, id, confirmed)
       and is_draft_of(draft, beneath(draft, id, confirmed), outbox, id)
   }
@@ -128,7 +141,7 @@ fn rebase(
     }
 
     invariant every id, draft in rebased {
-      remnants.get(id) is some(kept)
+      known.get(id) is some(kept)
         and rests_on(draft, kept, id, confirmed)
         and is_draft_of(draft, beneath(draft, id, confirmed), outbox[..at], id)
     }
@@ -144,15 +157,8 @@ fn rebase(
     }
 
     is_first = not rebased.has(unsent.id)
-    edit draft = rebased.get_or_insert_by(unsent.id, () => {
-      kept = remnants[unsent.id]
-      if confirmed.get(unsent.id)?.origin == kept.origin {
-        Draft { record: confirmed[unsent.id] }
-      } else {
-        Draft { record: kept, remnant: kept.fields }
-      }
-    })
-
+    edit draft =
+      rebased.get_or_insert_by(unsent.id, () => Draft(known[unsent.id], unsent.id, confirmed))
     if at >= carried {
       covers[at - carried] = Cover {
         is_first,

@@ -134,8 +134,8 @@ pub fn Device.edit_record(edit self, id: Id, change: Change) {
   is_first = not @drafts.has(id)
   if is_first {
     origin: Origin = :device(@name, @acknowledged + @outbox.size)
-    record: Record = @confirmed.get(id) else Record { origin, version: 0, fields: Map() }
-    @drafts[id] = Draft { record }
+    blank = Record { origin, version: 0, fields: Map() }
+    @drafts[id] = Draft(@confirmed.get(id) else blank, id, @confirmed)
   }
 
   edit draft = @drafts[id]

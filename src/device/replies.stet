@@ -92,7 +92,7 @@ pub fn Device.receive(edit self, reply: Reply) -> News? {
   arrived = reply.arrivals.keys().filter(id => not @holds(id))
   seen = @fields_at_stake(reply)
   leaving = reply.departures.filter((id, _) => @holds(id))
-  remnants = @remnants(reply.outcomes)
+  bases = @bases_after(reply.outcomes)
 
   keep_conflicts(edit @conflicts, @outbox, reply.outcomes, @acknowledged)
   patch(edit @confirmed, reply)
@@ -102,7 +102,7 @@ pub fn Device.receive(edit self, reply: Reply) -> News? {
   @acknowledged += reply.outcomes.size
   @outbox.remove_range(0, reply.outcomes.size)
   @packed = SharedList()
-  @drafts = rebase(remnants, @outbox, @confirmed, edit @undoable)
+  @drafts = rebase(bases, @outbox, @confirmed, edit @undoable)
   @departing = leaving.filter((id, _) => @drafts.has(id))
 
   prove every id: Id {
@@ -124,7 +124,7 @@ pub fn Device.receive(edit self, reply: Reply) -> News? {
     any_becomes_conflict(old @outbox, reply.outcomes, id)
       or is_overlaid(draft.record, base_of((old @drafts)[id].record, id, @confirmed), @outbox, id)
   } by {
-    only_a_conflict_takes_back(old self, reply.outcomes, id, remnants[id], draft, @confirmed)
+    only_a_conflict_takes_back(old self, reply.outcomes, id, bases[id], draft, @confirmed)
   }
 
   prove every id: Id {
@@ -140,29 +140,29 @@ pub fn Device.receive(edit self, reply: Reply) -> News? {
 
 // Returns each record that these outcomes leave with unsent edits, as it would look without those
 // and without any that become conflicts.
-fn Device.remnants(self, outcomes: [Outcome]) -> Records {
+fn Device.bases_after(self, outcomes: [Outcome]) -> Records {
   proved require outcomes.size <= @outbox.size
   claim every unsent in @outbox[outcomes.size..] { result.has(unsent.id) }
-  claim every id, remnant in result {
+  claim every id, base in result {
     @drafts.get(id) is some(draft)
       and is_overlaid(
-        remnant,
+        base,
         beneath(draft, id, @confirmed),
         without_conflicts(@outbox, outcomes),
         id,
       )
   }
 
-  var remnants: Records = Map()
+  var bases: Records = Map()
   for unsent in @outbox[outcomes.size..] {
-    if not remnants.has(unsent.id) { remnants[unsent.id] = @without_unsent_edits(unsent.id) }
+    if not bases.has(unsent.id) { bases[unsent.id] = @base(unsent.id) }
   }
 
   for at, outcome in outcomes {
-    invariant every id, remnant in remnants {
+    invariant every id, base in bases {
       @drafts.get(id) is some(draft)
         and is_overlaid(
-          remnant,
+          base,
           beneath(draft, id, @confirmed),
           without_conflicts(@outbox, outcomes[..at]),
           id,
@@ -171,12 +171,12 @@ fn Device.remnants(self, outcomes: [Outcome]) -> Records {
 
     if not outcome.is_conflict()
         and @outbox[at].change is :create(assignments) | :update(assignments)
-        and edit remnants.get(@outbox[at].id) is some(remnant) {
-      assign(edit remnant.fields, assignments)
+        and edit bases.get(@outbox[at].id) is some(base) {
+      assign(edit base.fields, assignments)
     }
   }
 
-  remnants
+  bases
 }
 
 fn patch(edit confirmed: Records, reply: Reply) {

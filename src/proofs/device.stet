@@ -21,13 +21,13 @@ proof fn other_writes_stand(edits: [Edit], outcomes: [Outcome], id: Id, field: T
   }
 }
 
-// If none of a record's edits becomes a conflict, redoing the unsent ones on its remnant gives the
+// If none of a record's edits becomes a conflict, redoing the unsent ones on its base gives the
 // old draft.
 proof fn only_a_conflict_takes_back(
   before: Device,
   outcomes: [Outcome],
   id: Id,
-  remnant: Record,
+  base: Record,
   draft: Draft,
   confirmed: Records,
 ) {
@@ -37,12 +37,12 @@ proof fn only_a_conflict_takes_back(
   spec unsent = before.outbox[outcomes.size..]
 
   require is_overlaid(
-    remnant,
+    base,
     beneath(was, id, before.confirmed),
     without_conflicts(before.outbox, outcomes),
     id,
   )
-  require rests_on(draft, remnant, id, confirmed)
+  require rests_on(draft, base, id, confirmed)
   require is_overlaid(draft.record, beneath(draft, id, confirmed), unsent, id)
 
   claim any_becomes_conflict(before.outbox, outcomes, id)
@@ -51,7 +51,7 @@ proof fn only_a_conflict_takes_back(
   if not any_becomes_conflict(before.outbox, outcomes, id) {
     prove every field: Text {
       last_write(unsent, id, field) is not none
-        or remnant.fields.get(field) == was.record.fields.get(field)
+        or base.fields.get(field) == was.record.fields.get(field)
     } by {
       later_writes_win(before.outbox, outcomes.size, id, field)
       other_writes_stand(before.outbox, outcomes, id, field)
