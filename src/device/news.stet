@@ -39,6 +39,17 @@ pub spec fn refused_among(edits: [Edit], outcomes: [Outcome]) -> [(Edit, Refusal
   }
 }
 
+// Says that the news has just what the reply has done to the records, and the edits that it
+// refused.
+pub spec fn tells_of_reply(news: News, before: Device, after: Device, reply: Reply) -> Bool {
+  tells_what_is_new(news, before, after)
+    and news.refused == refused_among(before.outbox, reply.outcomes)
+    and every id: Id {
+      news.departed.get(id)
+        == if before.holds(id) and not after.holds(id) { reply.departures.get(id) } else { none }
+    }
+}
+
 fn refusals(outbox: [Edit], outcomes: [Outcome]) -> List<(Edit, Refusal)> {
   claim result == refused_among(outbox, outcomes)
 
@@ -48,6 +59,34 @@ fn refusals(outbox: [Edit], outcomes: [Outcome]) -> List<(Edit, Refusal)> {
   }
 
   refused
+}
+
+// What the news of a reply needs from before the device takes it in.
+data Stakes {
+  refused: List<(Edit, Refusal)>,
+  arrived: List<Id>,
+  seen: Map<Id, Fields>,
+  leaving: Map<Id, Departure>,  // Those of these that have unsent edits will stay.
+}
+
+spec fn are_stakes(stakes: Stakes, device: Device, reply: Reply) -> Bool {
+  stakes.refused == refused_among(device.outbox, reply.outcomes) and every id: Id {
+    is_at_stake = device.drafts.has(id) or reply.arrivals.has(id)
+    stakes.arrived.has(id) == (reply.arrivals.has(id) and not device.holds(id))
+      and identical(stakes.seen.get(id), if is_at_stake { device.record(id)?.fields } else { none })
+      and stakes.leaving.get(id) == if device.holds(id) { reply.departures.get(id) } else { none }
+  }
+}
+
+fn Device.stakes(self, reply: Reply) -> Stakes {
+  claim are_stakes(result, self, reply)
+
+  Stakes {
+    refused: refusals(@outbox, reply.outcomes),
+    arrived: reply.arrivals.keys().filter(id => not @holds(id)),
+    seen: @fields_at_stake(reply),
+    leaving: reply.departures.filter((id, _) => @holds(id)),
+  }
 }
 
 // Returns what the user sees of each record that the reply could change. That includes the drafts,
@@ -64,11 +103,25 @@ fn Device.fields_at_stake(self, reply: Reply) -> Map<Id, Fields> {
   Map.of(ids, id => (id, copy (@record(id) else panic("the device holds it")).fields))
 }
 
-// Returns the records that no longer have the fields that the user has `seen`.
-fn Device.changed_from(self, seen: Map<Id, Fields>) -> List<Id> {
-  claim every id: Id {
-    result.has(id) == (seen.has(id) and @record(id) is some(record) and record.fields != seen[id])
+// Says that the news has what has become of the stakes on this device.
+spec fn is_news_of(news: News, stakes: Stakes, device: Device) -> Bool {
+  news.refused == stakes.refused and news.arrived == stakes.arrived and every id: Id {
+    news.updated.has(id)
+        == (stakes.seen.has(id)
+          and device.record(id) is some(now)
+          and now.fields != stakes.seen[id])
+      and news.departed.get(id) == if device.holds(id) { none } else { stakes.leaving.get(id) }
   }
+}
 
-  seen.keys().filter(id => @record(id) is some(record) and record.fields != seen[id])
+fn Device.news(self, take stakes: Stakes) -> News {
+  claim is_news_of(result, stakes, self)
+
+  Stakes { refused, arrived, seen, leaving } = take stakes
+  News {
+    refused,
+    arrived,
+    updated: seen.keys().filter(id => @record(id) is some(now) and now.fields != seen[id]),
+    departed: leaving.filter((id, _) => not @holds(id)),
+  }
 }

@@ -27,73 +27,90 @@ pub spec fn patched(confirmed: Records, reply: Reply, id: Id) -> Record? {
 // on any others. A change of filters doesn't touch those.
 pub fn Device.is_current(self, reply: Reply) -> Bool { reply.round == @round }
 
-// Takes in a reply, or returns none if it's stale.
+// Says that the device has the reply's records and version, and that the edits which it
+// acknowledges have left the outbox, some of them as conflicts. No edit or filter has changed.
+pub spec fn takes_in(before: Device, after: Device, reply: Reply) -> Bool {
+  after.name == before.name
+    and identical(after.filters, before.filters)
+    and after.edition == before.edition
+    and after.history == before.history
+    and after.undoable.size == before.undoable.size
+    and after.round == before.round + 1
+    and after.version == reply.version
+    and after.is_answered == (reply.edition == before.edition)
+    and after.acknowledged == before.acknowledged + reply.outcomes.size
+    and reply.outcomes.size <= before.outbox.size
+    and after.outbox == before.outbox[reply.outcomes.size..]
+    and (every id: Id {
+      identical(after.confirmed.get(id), patched(before.confirmed, reply, id))
+    })
+    and (every id: Id {
+      after.departing.get(id) == if after.drafts.has(id) { reply.departures.get(id) } else { none }
+    })
+    and adds_conflicts(
+      before.conflicts, after.conflicts, before.outbox, reply.outcomes, before.acknowledged,
+    )
+}
+
+// Says that a record that's kept for its unsent edits loses no field that the server hasn't
+// replaced, unless an edit of it has become a conflict.
+spec fn keeps_what_was_seen(before: Device, after: Device, reply: Reply) -> Bool {
+  every unsent in after.outbox {
+    before.record(unsent.id) is some(seen)
+      and after.record(unsent.id) is some(shown)
+      and if not any_becomes_conflict(before.outbox, reply.outcomes, unsent.id) {
+        is_overlaid(shown, base_of(seen, unsent.id, after.confirmed), after.outbox, unsent.id)
+      }
+  }
+}
+
+// Says that a conflict leaves no trace in a draft, even if there's no server's copy to go by.
+spec fn takes_back_conflicts(before: Device, after: Device, reply: Reply) -> Bool {
+  every id, draft in after.drafts {
+    before.drafts.get(id) is some(was)
+      and draft.record.origin == was.record.origin
+      and if after.confirmed.get(id)?.origin != draft.record.origin {
+        is_overlaid(
+          beneath(draft, id, after.confirmed),
+          beneath(was, id, before.confirmed),
+          without_conflicts(before.outbox, reply.outcomes),
+          id,
+        )
+      }
+  }
+}
+
+// Takes in a reply and returns its news, or returns none if it's stale.
 pub fn Device.receive(edit self, reply: Reply) -> News? {
   proved require if reply.round == @round { reply.outcomes.size <= @outbox.size - @undoable.size }
 
   claim (result is none) == (reply.round != old @round)
   claim if result is none { identical(self, old self) }
-  claim @name == old @name and identical(@filters, old @filters) and @history == old @history
-  claim @edition == old @edition and @undoable.size == (old @undoable).size
-  claim if result is not none {
-    every id: Id {
-      @departing.get(id) == if @drafts.has(id) { reply.departures.get(id) } else { none }
-    }
-  }
-
   claim if result is some(news) {
-    @round == old @round + 1
-      and @version == reply.version
-      and @is_answered == (reply.edition == @edition)
-      and @acknowledged == old @acknowledged + reply.outcomes.size
-      and (every id: Id {
-        identical(@confirmed.get(id), patched(old @confirmed, reply, id))
-      })
-      and every id: Id {
-        news.departed.get(id)
-          == if (old self).holds(id) and not @holds(id) { reply.departures.get(id) } else { none }
-      }
-  }
-
-  claim if result is some(news) {
-    tells_what_is_new(news, old self, self)
-      and news.refused == refused_among(old @outbox, reply.outcomes)
-      and adds_conflicts(old @conflicts, @conflicts, old @outbox, reply.outcomes, old @acknowledged)
-  }
-
-  // A record that's kept for its unsent edits loses no field that the server hasn't replaced,
-  // unless an edit of it has become a conflict.
-  claim every unsent in @outbox {
-    (old self).record(unsent.id) is some(seen)
-      and @record(unsent.id) is some(shown)
-      and if result is none or not any_becomes_conflict(old @outbox, reply.outcomes, unsent.id) {
-        is_overlaid(shown, base_of(seen, unsent.id, @confirmed), @outbox, unsent.id)
-      }
-  }
-
-  // A conflict leaves no trace in it, even if there's no copy from the server to go by.
-  claim every id, draft in @drafts {
-    (old @drafts).get(id) is some(was)
-      and draft.record.origin == was.record.origin
-      and if result is not none and @confirmed.get(id)?.origin != draft.record.origin {
-        is_overlaid(
-          beneath(draft, id, @confirmed),
-          beneath(was, id, old @confirmed),
-          without_conflicts(old @outbox, reply.outcomes),
-          id,
-        )
-      }
+    takes_in(old self, self, reply)
+      and keeps_what_was_seen(old self, self, reply)
+      and takes_back_conflicts(old self, self, reply)
+      and tells_of_reply(news, old self, self, reply)
   }
 
   if not @is_current(reply) { return none }
 
-  // All of this compares the reply with what the user saw before it.
-  refused = refusals(@outbox, reply.outcomes)
-  arrived = reply.arrivals.keys().filter(id => not @holds(id))
-  seen = @fields_at_stake(reply)
-  leaving = reply.departures.filter((id, _) => @holds(id))
-  bases = @bases_after(reply.outcomes)
+  stakes = @stakes(reply)
+  spec noted = stakes
+  @take_in(reply)
+  news = @news(stakes)
+  @told_changed = Set.of(news.updated.filter(id => @drafts.has(id)))
 
+  proof stakes_give_all_the_news(old self, self, reply, noted, news)
+  news
+}
+
+fn Device.take_in(edit self, reply: Reply) {
+  proved require reply.outcomes.size <= @outbox.size - @undoable.size
+  claim takes_in(old self, self, reply)
+  claim keeps_what_was_seen(old self, self, reply) and takes_back_conflicts(old self, self, reply)
+
+  bases = @bases_after(reply.outcomes)
   keep_conflicts(edit @conflicts, @outbox, reply.outcomes, @acknowledged)
   patch(edit @confirmed, reply)
   @version = reply.version
@@ -103,22 +120,7 @@ pub fn Device.receive(edit self, reply: Reply) -> News? {
   @outbox.remove_range(0, reply.outcomes.size)
   @packed = SharedList()
   @drafts = rebase(bases, @outbox, @confirmed, edit @undoable)
-  @departing = leaving.filter((id, _) => @drafts.has(id))
-
-  prove every id: Id {
-    leaving.get(id) == if (old self).holds(id) { reply.departures.get(id) } else { none }
-  }
-
-  prove every id, _ in @drafts { (old self).holds(id) }
-  prove every id: Id {
-    @departing.get(id) == if @drafts.has(id) { leaving.get(id) } else { none }
-  }
-
-  prove every id: Id {
-    arrived.has(id) == (reply.arrivals.has(id) and not (old self).holds(id))
-  }
-
-  prove every unsent in @outbox { @drafts.get(unsent.id)?.record.origin == unsent.origin }
+  @departing = reply.departures.filter((id, _) => @drafts.has(id))
 
   prove every id, draft in @drafts {
     any_becomes_conflict(old @outbox, reply.outcomes, id)
@@ -126,16 +128,6 @@ pub fn Device.receive(edit self, reply: Reply) -> News? {
   } by {
     only_a_conflict_takes_back(old self, reply.outcomes, id, bases[id], draft, @confirmed)
   }
-
-  prove every id: Id {
-    if (old self).holds(id) and @holds(id) and not seen.has(id) {
-      identical(@record(id), (old self).record(id))
-    }
-  }
-
-  updated = @changed_from(seen)
-  @told_changed = Set.of(updated.filter(id => @drafts.has(id)))
-  News { refused, arrived, updated, departed: leaving.filter((id, _) => not @holds(id)) }
 }
 
 // Returns each record that these outcomes leave with unsent edits, as it would look without those

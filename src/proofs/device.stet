@@ -59,6 +59,27 @@ proof fn only_a_conflict_takes_back(
   }
 }
 
+// A reply changes no record but those that were at stake.
+proof fn stakes_give_all_the_news(
+  before: Device,
+  after: Device,
+  reply: Reply,
+  stakes: Stakes,
+  news: News,
+) {
+  require takes_in(before, after, reply)
+  require are_stakes(stakes, before, reply) and is_news_of(news, stakes, after)
+
+  claim tells_of_reply(news, before, after, reply)
+
+  prove every id, _ in after.drafts { before.drafts.has(id) }
+  prove every id: Id {
+    if before.holds(id) and after.holds(id) and not stakes.seen.has(id) {
+      identical(after.record(id), before.record(id))
+    }
+  }
+}
+
 // Putting back what the last edit hides leaves the draft of the edits before it.
 proof fn cover_restores_draft(before: Device, draft: Draft) {
   require not before.undoable.is_empty()
@@ -167,35 +188,6 @@ spec fn is_one_edit_ahead(edited: Device, device: Device) -> Bool {
     }
 }
 
-// The part of `receive`'s claims that decides what a device shows.
-spec fn takes_in(before: Device, after: Device, reply: Reply) -> Bool {
-  reply.outcomes.size <= before.outbox.size
-    and after.outbox == before.outbox[reply.outcomes.size..]
-    and after.acknowledged == before.acknowledged + reply.outcomes.size
-    and identical(after.filters, before.filters)
-    and after.edition == before.edition
-    and after.version == reply.version
-    and after.is_answered == (reply.edition == before.edition)
-    and (every id: Id {
-      identical(after.confirmed.get(id), patched(before.confirmed, reply, id))
-    })
-    and adds_conflicts(
-      before.conflicts, after.conflicts, before.outbox, reply.outcomes, before.acknowledged,
-    )
-    and every id, draft in after.drafts {
-      before.drafts.get(id) is some(was)
-        and draft.record.origin == was.record.origin
-        and if after.confirmed.get(id)?.origin != draft.record.origin {
-          is_overlaid(
-            beneath(draft, id, after.confirmed),
-            beneath(was, id, before.confirmed),
-            without_conflicts(before.outbox, reply.outcomes),
-            id,
-          )
-        }
-    }
-}
-
 proof fn reply_keeps_it_ahead(
   device: Device,
   edited: Device,
@@ -204,7 +196,8 @@ proof fn reply_keeps_it_ahead(
   reply: Reply,
 ) {
   require is_one_edit_ahead(edited, device)
-  require takes_in(device, careful, reply) and takes_in(edited, replied, reply)
+  require takes_in(device, careful, reply) and takes_back_conflicts(device, careful, reply)
+  require takes_in(edited, replied, reply) and takes_back_conflicts(edited, replied, reply)
 
   claim is_one_edit_ahead(replied, careful)
 
