@@ -8,14 +8,15 @@ import ./database {
   only_protects, outcomes_for,
 }
 import ./device {
-  Device, News, Obstacle, adds_one_edit, commits_to_edits, describes, discards,
-  knows_why_drafts_stay, patched, refused_among, retries, sets_one_filter, tells_what_is_new,
-  tells_what_is_uncovered, undoes,
+  Device, News, adds_one_edit, commits_to_edits, describes, discards, knows_why_drafts_stay,
+  patched, refused_among, retries, sets_one_filter, tells_what_is_new, tells_what_is_uncovered,
+  undoes,
 }
 import ./filters { Filter, Filters, is_in_slice }
 import ./messages { Departure, Reply, Request }
 import ./records { Change, Edit, Id, Record, Records }
 import ./server { Server, answers, is_named_by, is_office_edit, is_why_outside }
+import ./skips { Skip }
 
 // One device, and the messages that are on their way from it and to it.
 pub data Link {
@@ -219,10 +220,11 @@ pub fn Cluster.undo(edit self, name: Text) -> News {
   news
 }
 
-pub fn Cluster.retry(edit self, name: Text, id: Id) -> Obstacle? {
+// Returns what stopped the retry, as `Device.retry` does.
+pub fn Cluster.retry(edit self, name: Text, id: Id) -> Skip? {
   require @links.has(name)
   claim identical(@server, old @server) and leaves_others_alone(old self, self, name)
-  claim retries((old @links)[name].device, @links[name].device, id, result)
+  claim retries((old @links)[name].device, @links[name].device, id, is_stopped: result is not none)
   claim @links[name].on_disk is none
 
   @save(name)

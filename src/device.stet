@@ -16,6 +16,7 @@ import ./records {
   assigned, fields_in, last_values, seen_in, touched_values, touches,
 }
 import ./shared_list { SharedList }
+import ./skips { Skip }
 
 pub type Device {
   pub readonly name: Text,

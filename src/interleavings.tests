@@ -7,6 +7,7 @@ import ./plain { squeezed }
 import ./plain_cluster { PlainCluster }
 import ./runner
 import ./samples { id }
+import ./syntax
 
 data Interleaving {
   real: Cluster = Cluster(),
@@ -18,7 +19,7 @@ fn Interleaving.edit_on_server(edit self) {
   made = plain.random_edit(edit @rng)
   refusal: Text? = match @real.edit_on_server(id(made.name), made.change()) {
     :accepted => none
-    :refused(reason) => runner.refusal_text(reason)
+    :refused(reason) => syntax.refusal_text(reason)
   }
 
   expect refusal == @model.database.apply_in_office(made)
@@ -27,7 +28,7 @@ fn Interleaving.edit_on_server(edit self) {
 fn Interleaving.edit_on_device(edit self, name: Text) {
   made = plain.random_edit(edit @rng)
   var obstacle: Text? = none
-  @real.edit_on_device(name, id(made.name), made.change()) catch e { obstacle = copy e.message }
+  @real.edit_on_device(name, id(made.name), made.change()) catch e { obstacle = e.message() }
   expect obstacle == @model.devices[name].make(name, made)
 }
 
@@ -57,7 +58,7 @@ fn Interleaving.decide(edit self, name: Text) {
     @real.discard(name, id(record))
     device.discard(record)
   } else {
-    expect @real.retry(name, id(record))?.message == device.retry(name, record)
+    expect @real.retry(name, id(record))?.message() == device.retry(name, record)
   }
 }
 

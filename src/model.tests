@@ -1,14 +1,15 @@
 // Checks the rules in NOTES.md against a plain model, while three devices and the server all edit a
 // few records through every kind of fault.
 import random
-import ./device { Device, Obstacle }
+import ./device { Device }
 import ./listing
 import ./plain { PlainDatabase, PlainEdit, PlainFilters, PlainRecord, people, squeezed }
-import ./records { Node, Origin }
+import ./records { Origin }
 import ./runner
 import ./samples { assignments, id, names }
 import ./script { Line }
-import ./simulation { AlreadyGoneOut, Event, Faults, NothingToUndo, Simulation, Unavailable }
+import ./simulation { Event, Faults, Simulation }
+import ./syntax
 
 data Person {
   edits: List<PlainEdit> = [],
@@ -46,27 +47,29 @@ fn own_records(device: Device) -> Map<Text, Origin> {
 data Model { database: PlainDatabase = PlainDatabase {}, people: Map<Text, Person> = Map() }
 data Trial { world: Simulation, model: Model, rng: random.Rng }
 
-fn Trial.make_edit(edit self, author: Node) {
+fn Trial.edit_on_server(edit self) {
   made = plain.random_edit(edit @rng)
-  match author {
-    :server => {
-      _ = @world.edit_on_server(id(made.name), made.change())
-      _ = @model.database.apply_in_office(made)
-    }
-    :device(person) => {
-      held = shown_on(@world.cluster.links[person].device, made.name)
-      own = own_records(@world.cluster.links[person].device)
-      @world.edit_on_device(person, id(made.name), made.change()) catch Obstacle(_) { return }
-      edit edits = @model.people[person].edits
-      shown = held else PlainRecord { identity: :device(person, edits.size) }
-      edits.push(PlainEdit { ..made, identity: shown.identity, shown, own })
-    }
+  _ = @world.edit_on_server(id(made.name), made.change())
+  _ = @model.database.apply_in_office(made)
+}
+
+fn Trial.edit_on_device(edit self, person: Text) {
+  made = plain.random_edit(edit @rng)
+  held = shown_on(@world.cluster.links[person].device, made.name)
+  own = own_records(@world.cluster.links[person].device)
+  (target, change) = (id(made.name), made.change())
+  @world.edit_on_device(person, target, change) catch :not_held | :already_held | :being_deleted {
+    return
   }
+
+  edit edits = @model.people[person].edits
+  shown = held else PlainRecord { identity: :device(person, edits.size) }
+  edits.push(PlainEdit { ..made, identity: shown.identity, shown, own })
 }
 
 // An edit that the server has handled, or that's on its way there, mustn't be undone.
 fn Trial.undo(edit self, person: Text) {
-  @world.undo(person) catch NothingToUndo(_) | AlreadyGoneOut(_) { return }
+  @world.undo(person) catch :nothing_to_undo | :already_gone_out { return }
   edit state = @model.people[person]
   expect state.edits.pop() is not none and state.refusals.size <= state.edits.size
   expect @world.cluster.links[person].requests.all(
@@ -93,7 +96,7 @@ fn Trial.decide(edit self, person: Text) {
     return state.decided.extend(numbers)
   }
 
-  _ = @world.retry(person, id(name))
+  @world.retry(person, id(name)) catch :not_held | :already_held | :being_deleted {}
   var held = shown_on(device, name), own = own_records(device)
   for number in numbers {
     if state.edits[device.acknowledged..].any(one => one.name == name and one.verb is :delete) {
@@ -126,8 +129,8 @@ fn Trial.show(edit self, person: Text) {
 fn Trial.take_step(edit self) {
   person = plain.pick(edit @rng, people)
   match @rng.below(25) {
-    0..=7 => @make_edit(:device(person))
-    8 => @make_edit(:server)
+    0..=7 => @edit_on_device(person)
+    8 => @edit_on_server()
     9 => @change_filter(person)
     10 => @world.sync(person)
     11 => @show(person)
@@ -251,7 +254,7 @@ fn Trial.check_news(edit self, events: [Event], person: Text, was: Device) {
 
   for news in heard {
     state.refusals_heard += news.refused.map(
-      ((made, why)) => "{made.id}: {runner.refusal_text(why)}"
+      ((made, why)) => "{made.id}: {syntax.refusal_text(why)}"
     )
   }
 
@@ -288,7 +291,7 @@ fn run_trial(seed: Int, faults: Faults, steps: Int) {
 
   for _ in 0..steps {
     before = copy trial.world
-    trial.take_step() catch Unavailable(_) {}
+    trial.take_step() catch :down(_) | :offline(_) {}
     trial.check_step(before)
   }
 

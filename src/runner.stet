@@ -1,13 +1,11 @@
 // Carries out a script's commands on a simulation, and puts what happens into words.
-import ./database { Refusal }
-import ./device { News, Obstacle }
+import ./device { News }
 import ./listing
 import ./records { Change, Id, Node }
 import ./script { Command, Line }
-import ./simulation { AlreadyGoneOut, Event, NoConflict, NothingToUndo, Simulation, Unavailable }
-import ./syntax
-
-type NoSuchFilter { name: Text }
+import ./simulation { Event, Simulation }
+import ./skips { Skip }
+import ./syntax { node_name, refusal_text }
 
 // With `is_quiet`, it leaves out the events, and prints only listings and skipped commands.
 pub fn run<E>(lines: [Line], is_quiet: Bool, print: fn(Str) fails E) {
@@ -30,19 +28,8 @@ pub fn run<E>(lines: [Line], is_quiet: Bool, print: fn(Str) fails E) {
 // Returns the command's own output. Whether a command can be done may depend on the faults, so one
 // that can't is reported, and the script goes on.
 pub fn perform(edit world: Simulation, line: Line) -> List<Text> {
-  attempt(edit world, line.command) catch e {
-    why = match e {
-      Unavailable(:down(node)) => "{node_name(node)} is down"
-      Unavailable(:offline(name)) => "{name} is offline"
-      Obstacle(obstacle) => copy obstacle.message
-      Refusal(refusal) => refusal_text(refusal)
-      NoConflict(missing) => "there's no conflict for {missing.id}"
-      NothingToUndo(_) => "there's nothing to undo"
-      AlreadyGoneOut(_) => "the last edit has already gone out"
-      NoSuchFilter(filter) => "there's no filter called {filter.name}"
-    }
-
-    ["[{world.now}] line {line.number} skipped: {why}"]
+  attempt(edit world, line.command) catch why {
+    ["[{world.now}] line {line.number} skipped: {why.message()}"]
   }
 }
 
@@ -52,18 +39,15 @@ fn attempt(edit world: Simulation, command: Command) -> List<Text> {
     :faults(faults) => world.faults = faults
     :add_devices(names) => for name in names { world.add_device(name) }
     :change(:server, id, change) => if world.edit_on_server(id, change) is :refused(reason) {
-      fail reason
+      fail Skip.refused(reason)
     }
     :change(:device(name), id, change) => world.edit_on_device(name, id, change)
     :protect(kind, fields) => world.protect(kind, fields)
     :undo(device) => world.undo(device)
-    :retry(device, id) => if world.retry(device, id) is some(obstacle) { fail obstacle }
+    :retry(device, id) => world.retry(device, id)
     :discard(device, id) => world.discard(device, id)
     :subscribe(device, name, filter) => world.set_filter(device, name, filter)
-    :unsubscribe(device, name) => {
-      if not world.cluster.links[device].device.filters.has(name) { fail NoSuchFilter { name } }
-      world.set_filter(device, name, none)
-    }
+    :unsubscribe(device, name) => world.unsubscribe(device, name)
     :go_offline(device) => world.set_connection(device, :held_down)
     :go_online(device) => world.set_connection(device, :up)
     :sync(device) => world.sync(device)
@@ -140,22 +124,4 @@ pub fn news_phrases(news: News) -> List<Text> {
     + news.arrived.sorted().map(id => "{id} arrived")
     + news.updated.sorted().map(id => "{id} changed")
     + departed
-}
-
-pub fn refusal_text(refusal: Refusal) -> Text {
-  match refusal {
-    :name_taken => "the name is taken"
-    :was_deleted => "it was deleted"
-    :no_record => "there's no such record"
-    :other_record => "the name belongs to another record"
-    :refused_reference(target) => "it refers to {target.value}, whose create was refused"
-    :clash(found) => "it clashes with {syntax.assignments_text(found.value)}"
-  }
-}
-
-fn node_name(node: Node) -> Str {
-  match node {
-    :server => "server"
-    :device(name) => name
-  }
 }

@@ -1,11 +1,13 @@
-// Drives a cluster one tick at a time, over a network whose faults are drawn from a seed.
+// Drives a cluster one tick at a time, over a network whose faults are drawn from a seed. A
+// command that can't be done fails with a Skip.
 import random
 import ./cluster { Cluster, Direction, keeps_edits_and_filters, leaves_others_alone }
 import ./database { Database, Outcome, edits_by, only_protects }
-import ./device { News, Obstacle, adds_one_edit, discards, retries, sets_one_filter, undoes }
+import ./device { News, adds_one_edit, discards, retries, sets_one_filter, undoes }
 import ./filters { Filter }
 import ./records { Change, Id, Node }
 import ./server { is_office_edit }
+import ./skips { Skip }
 
 // A message takes at least a tick, so this leaves time for a request and its reply.
 const ticks_between_requests = 3
@@ -35,13 +37,6 @@ pub fn Status.is_reachable(self) -> Bool { @connection is :up and @process is :u
 
 pub data Traffic { sent: Size = 0, repeated: Size = 0, lost: Size = 0, stale: Size = 0 }
 
-// Why something can't be done at the moment.
-pub type Unavailable = down(Node) | offline(Text)
-
-pub data NoConflict { id: Id }
-pub data NothingToUndo {}
-pub data AlreadyGoneOut {}
-
 pub type Simulation {
   pub faults: Faults = Faults {},
   pub readonly cluster: Cluster = Cluster(),
@@ -56,9 +51,15 @@ pub type Simulation {
 
   // Neither time nor any fault makes an edit, loses one or changes a filter. `process` is left
   // out because it lends an Uptime, which is no part of the cluster.
-  claim every method except [add_device, edit_on_device, undo, retry, set_filter, process] {
-    keeps_edits_and_filters(old @cluster, @cluster)
-  }
+  claim every method except [
+    add_device,
+    edit_on_device,
+    undo,
+    retry,
+    set_filter,
+    unsubscribe,
+    process,
+  ] { keeps_edits_and_filters(old @cluster, @cluster) }
 
   claim every method except [edit_on_server, process] {
     edits_by(@cluster.server.database.history, :server)
@@ -149,37 +150,34 @@ pub fn Simulation.undo(edit self, name: Text) {
   }
 
   // A user is told that there's nothing to undo just if no edit of theirs is unsent.
-  claim (fails NothingToUndo)
+  claim (fails :nothing_to_undo)
     == ((old @statuses)[name].process is :up
       and (old @cluster.links)[name].device.outbox.is_empty())
 
   claim identical(@statuses, old @statuses)  // So the next request comes when it would have.
 
   @check_running(:device(name))
-  if @cluster.links[name].device.outbox.is_empty() { fail NothingToUndo {} }
-  if @cluster.links[name].device.undoable.is_empty() { fail AlreadyGoneOut {} }
+  if @cluster.links[name].device.outbox.is_empty() { fail Skip.nothing_to_undo }
+  if @cluster.links[name].device.undoable.is_empty() { fail Skip.already_gone_out }
   news = @cluster.undo(name)
   @report(:device(name), :heard(news))
 }
 
-pub fn Simulation.retry(edit self, name: Text, id: Id) -> Obstacle? {
-  claim succeeds
-    == ((old @statuses)[name].process is :up
-      and (old @cluster.links)[name].device.conflicts.has(id))
-  claim if succeeds {
+// A retry that's stopped fails too, though the edits that it has made by then stand.
+pub fn Simulation.retry(edit self, name: Text, id: Id) {
+  spec was = (old @cluster.links)[name].device
+  claim if (old @statuses)[name].process is :up and was.conflicts.has(id) {
     leaves_others_alone(old @cluster, @cluster, name)
-      and retries((old @cluster.links)[name].device, @cluster.links[name].device, id, result)
+      and retries(was, @cluster.links[name].device, id, is_stopped: fails)
   } else {
-    identical(@cluster, old @cluster)
+    fails and identical(@cluster, old @cluster)
   }
 
   @check_can_decide(name, id)
   unsent = @cluster.links[name].device.outbox.size
   obstacle = @cluster.retry(name, id)
-
-  // Even a retry that was stopped may have made edits.
   if @cluster.links[name].device.outbox.size > unsent { @statuses[name].next_request = @now }
-  obstacle
+  if obstacle is some(why) { fail why }
 }
 
 pub fn Simulation.discard(edit self, name: Text, id: Id) {
@@ -199,7 +197,7 @@ pub fn Simulation.discard(edit self, name: Text, id: Id) {
 
 fn Simulation.check_can_decide(self, name: Text, id: Id) {
   @check_running(:device(name))
-  if not @cluster.links[name].device.conflicts.has(id) { fail NoConflict { id } }
+  if not @cluster.links[name].device.conflicts.has(id) { fail Skip.no_conflict(id) }
 }
 
 pub fn Simulation.set_filter(edit self, name: Text, filter_name: Str, filter: Filter?) {
@@ -221,8 +219,24 @@ pub fn Simulation.set_filter(edit self, name: Text, filter_name: Str, filter: Fi
   @statuses[name].next_request = @now
 }
 
+// Removes a filter. If there's none of that name, that's the reason given, even if the device is
+// down.
+pub fn Simulation.unsubscribe(edit self, name: Text, filter_name: Str) {
+  spec was = (old @cluster.links)[name].device
+  claim succeeds == (was.filters.has(filter_name) and (old @statuses)[name].process is :up)
+  claim if succeeds {
+    leaves_others_alone(old @cluster, @cluster, name)
+      and sets_one_filter(was, @cluster.links[name].device, filter_name, none)
+  } else {
+    identical(@cluster, old @cluster)
+  }
+
+  if not @cluster.links[name].device.filters.has(filter_name) { fail Skip.no_filter(filter_name) }
+  @set_filter(name, filter_name, none)
+}
+
 fn Simulation.check_running(self, node: Node) {
-  if @process(node) is not :up { fail Unavailable.down(node) }
+  if @process(node) is not :up { fail Skip.down(node) }
 }
 
 fn Simulation.process(self, node: Node) -> edit Uptime {
@@ -255,7 +269,7 @@ pub fn Simulation.set_process(edit self, node: Node, uptime: Uptime) {
 pub fn Simulation.sync(edit self, name: Text) {
   @check_running(:server)
   @check_running(:device(name))
-  if @statuses[name].connection is not :up { fail Unavailable.offline(name) }
+  if @statuses[name].connection is not :up { fail Skip.offline(name) }
 
   news = @cluster.sync(name)
   @traffic.sent += 2
@@ -271,7 +285,7 @@ pub fn Simulation.settle(edit self) {
     }
   }
 
-  if @server_process is :held_down { fail Unavailable.down(:server) }
+  if @server_process is :held_down { fail Skip.down(:server) }
   @recover(by_tick: @now + longest_downtime)
 
   loop {

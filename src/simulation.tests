@@ -124,8 +124,10 @@ fn Simulation.ann_asks_next_tick(edit self) -> Bool {
 
 test "a retry brings the next request forward just if it made an edit, and a discard doesn't" {
   var world = clashing()
-  expect world.retry("ann", id("job/1")) == :being_deleted and world.ann_asks_next_tick()
-  expect world.retry("ann", id("job/1")) == :being_deleted and not world.ann_asks_next_tick()
+  expect world.retry("ann", id("job/1")) fails :being_deleted
+  expect world.ann_asks_next_tick()
+  expect world.retry("ann", id("job/1")) fails :being_deleted
+  expect not world.ann_asks_next_tick()
   world.discard("ann", id("job/1"))
   expect not world.ann_asks_next_tick()
 }
@@ -134,7 +136,7 @@ test "an edit can't be undone once it has left, whatever becomes of the request"
   var world = closing()
   world.faults = each(Faults {}, Faults { loss: 100 }, Faults { delay: 100 })
   for _ in 0..each(1, 2) { world.tick() }
-  expect world.undo("ann") fails AlreadyGoneOut {}
+  expect world.undo("ann") fails :already_gone_out
   world.settle()
   expect not world.ann_holds_job() and world.cluster.server.database.version == 2
 }

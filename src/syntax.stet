@@ -1,6 +1,7 @@
-// How values, fields, edits and filters are written, in scripts and in listings.
+// How values, edits, filters, refusals and nodes are written, in scripts and in what they print.
+import ./database { Refusal }
 import ./filters { Condition, Filter }
-import ./records { Assignment, Change, Fields, Id, Value, last_values }
+import ./records { Assignment, Change, Fields, Id, Node, Value, last_values }
 
 pub data Mistake { message: Text }
 
@@ -125,4 +126,22 @@ pub fn filter_text(filter: Filter) -> Text {
   })
 
   filter.kind + conditions.join("")
+}
+
+pub fn refusal_text(refusal: Refusal) -> Text {
+  match refusal {
+    :name_taken => "the name is taken"
+    :was_deleted => "it was deleted"
+    :no_record => "there's no such record"
+    :other_record => "the name belongs to another record"
+    :refused_reference(target) => "it refers to {target.value}, whose create was refused"
+    :clash(found) => "it clashes with {assignments_text(found.value)}"
+  }
+}
+
+pub fn node_name(node: Node) -> Str {
+  match node {
+    :server => "server"
+    :device(name) => name
+  }
 }

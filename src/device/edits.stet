@@ -1,13 +1,7 @@
 // Making an edit, and noting what its user saw, for the server to judge it by.
 part of device
 
-pub table Obstacle | message: Str {
-  not_held         | "it isn't on the device"
-  already_held     | "it's already on the device"
-  being_deleted    | "it's being deleted"
-}
-
-fn Device.obstacle(self, id: Id, change: Change) -> Obstacle? {
+fn Device.obstacle(self, id: Id, change: Change) -> Skip? {
   if @is_deleting(id) { return :being_deleted }
   if change is :create(_) {
     return if @holds(id) { :already_held } else { none }

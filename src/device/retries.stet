@@ -62,22 +62,22 @@ spec fn remakes(before: Device, after: Device, id: Id, conflicts: [Conflict]) ->
 }
 
 // Says that the conflicts have become edits, as far as the first that can't be made.
-pub spec fn retries(before: Device, after: Device, id: Id, obstacle: Obstacle?) -> Bool {
+pub spec fn retries(before: Device, after: Device, id: Id, is_stopped: Bool) -> Bool {
   count = after.outbox.size - before.outbox.size
   drops_oldest(before.conflicts, after.conflicts, id, count)
     and remakes(before, after, id, conflicts_for(before.conflicts, id)[..count])
     and if conflicts_for(after.conflicts, id).first() is some(next) {
-      obstacle is not none
-        and (after.is_deleting(id) or after.holds(id) == (next.change is :create(_)))
+      is_stopped and (after.is_deleting(id) or after.holds(id) == (next.change is :create(_)))
     } else {
-      obstacle is none
+      not is_stopped
     }
 }
 
 // Makes a record's conflicts into new edits, oldest first. Returns what stopped it, if any are
-// left.
-pub fn Device.retry(edit self, id: Id) -> Obstacle? {
-  claim retries(old self, self, id, result)
+// left. It doesn't fail with that, since the edits that it has made by then stand, and its callers
+// have to follow them up either way.
+pub fn Device.retry(edit self, id: Id) -> Skip? {
+  claim retries(old self, self, id, is_stopped: result is not none)
 
   var waiting = try @conflicts.edit_value(kept => kept.swap_remove(id))
   spec start = self
