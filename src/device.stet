@@ -99,6 +99,14 @@ pub fn Device.holds(self, id: Id) -> Bool {
   @drafts.has(id) or @confirmed.has(id)
 }
 
+// Returns the name of each record that the device holds, once. Those from the server come first,
+// and a seed's day from `random` depends on the order.
+pub fn Device.held(self) -> List<Id> {
+  claim every id: Id { result.has(id) == @holds(id) }
+
+  @confirmed.keys() + @drafts.keys().filter(id => not @confirmed.has(id))
+}
+
 // Returns the record as the device's user sees it.
 pub fn Device.record(self, id: Id) -> read Record? {
   claim if any unsent in @outbox { unsent.id == id } {

@@ -4,11 +4,42 @@ import ./conflicts { Conflicts }
 import ./database { Database }
 import ./device { Device }
 import ./filters { Reason, reasons }
-import ./records { Fields, Id }
+import ./records { Fields, Id, Node }
+import ./simulation { Simulation }
 import ./syntax
 
 // A cell that's wider than this sticks out of its column, so that the other rows needn't grow.
 const widest_column = 80
+
+// Returns a heading, and the lines that go beneath it.
+pub fn of_node(world: Simulation, node: Node) -> List<Text> {
+  (facts, body) = match node {
+    :server => (server_facts(world), of_server(world.cluster.server.database))
+    :device(name) => (device_facts(world, name), of_device(world.cluster.links[name].device))
+  }
+
+  heading = "[{world.now}] {syntax.node_name(node)} holds {facts.join(", ")}"
+  [heading] + body.map(line => "    {line}")
+}
+
+fn server_facts(world: Simulation) -> List<Text> {
+  database = world.cluster.server.database
+  var facts: List<Text> = [database.records.size.with_noun("record", "records")]
+  facts.push("{database.deleted.size.with_commas()} deleted")
+  if world.server_process is not :up { facts.push("down") }
+  facts
+}
+
+fn device_facts(world: Simulation, name: Text) -> List<Text> {
+  device = world.cluster.links[name].device
+  var facts: List<Text> = [device.held().size.with_noun("record", "records")]
+  conflicts = device.conflicts.map((_, kept) => kept.size).sum()
+  if conflicts > 0 { facts.push(conflicts.with_noun("conflict", "conflicts")) }
+  facts.push(if world.cluster.is_settled(name) { "settled" } else { "not settled" })
+  if world.statuses[name].connection is not :up { facts.push("offline") }
+  if world.statuses[name].process is not :up { facts.push("down") }
+  facts
+}
 
 // Returns a line for each filter, then one for each record, with what keeps it on the device, and
 // then one for each conflict.
@@ -21,8 +52,7 @@ pub fn of_device(device: Device) -> List<Text> {
   var unsent = Map<Id, Int>()
   for made in device.outbox { unsent.increment(made.id) }
 
-  held = Set.of(device.confirmed.keys() + device.drafts.keys()).keys().sorted()
-  record_lines = aligned(held.map(id => {
+  record_lines = aligned(device.held().sorted().map(id => {
     record = device.record(id) else panic("a device has each record that it holds")
     var grounds = filter_grounds(justified.get(id) else [])
     if unsent.get(id) is some(count) {

@@ -72,30 +72,8 @@ fn show(edit world: Simulation, node: Node) -> List<Text> {
   // A listing has only what the device has saved, so no crash can undo it.
   claim if node is :device(name) { world.cluster.links[name].on_disk is none }
 
-  var facts = List<Text>()
-  body = match node {
-    :server => {
-      database = world.cluster.server.database
-      facts.push(database.records.size.with_noun("record", "records"))
-      facts.push("{database.deleted.size.with_commas()} deleted")
-      if world.server_process is not :up { facts.push("down") }
-      listing.of_server(database)
-    }
-    :device(name) => {
-      world.save_device(name)
-      device = world.cluster.links[name].device
-      held = device.confirmed.size + device.drafts.count((id, _) => not device.confirmed.has(id))
-      facts.push(held.with_noun("record", "records"))
-      conflicts = device.conflicts.map((_, kept) => kept.size).sum()
-      if conflicts > 0 { facts.push(conflicts.with_noun("conflict", "conflicts")) }
-      facts.push(if world.cluster.is_settled(name) { "settled" } else { "not settled" })
-      if world.statuses[name].connection is not :up { facts.push("offline") }
-      if world.statuses[name].process is not :up { facts.push("down") }
-      listing.of_device(device)
-    }
-  }
-
-  ["[{world.now}] {node_name(node)} holds {facts.join(", ")}"] + body.map(line => "    {line}")
+  if node is :device(name) { world.save_device(name) }
+  listing.of_node(world, node)
 }
 
 fn event_lines(event: Event) -> List<Text> {

@@ -101,8 +101,7 @@ fn Day.work(edit self, device: Text) {
 // Edits one of the device's records of this kind, if it has any.
 fn Day.change(edit self, device: Text, verb: Str, kind: Str, assignment: Str) {
   holder = @world.cluster.links[device].device
-  held = Set.of(holder.confirmed.keys() + holder.drafts.keys()).keys()
-  choices = held.filter(id => id.kind == kind and not holder.is_deleting(id))
+  choices = holder.held().filter(id => id.kind == kind and not holder.is_deleting(id))
   if @rng.choice(choices) is some(id) { @play("{device} {verb} {id}{assignment}") }
 }
 
