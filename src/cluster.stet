@@ -9,8 +9,8 @@ import ./database {
 }
 import ./device {
   Device, News, adds_one_edit, commits_to_edits, describes, discards, knows_why_drafts_stay,
-  patched, refused_among, retries, sets_one_filter, tells_what_is_new, tells_what_is_uncovered,
-  undoes,
+  patched, refused_among, retries, sets_one_filter, takes_in, tells_of_reply, tells_what_is_new,
+  tells_what_is_uncovered, undoes,
 }
 import ./filters { Filter, Filters, is_in_slice }
 import ./messages { Departure, Reply, Request }
@@ -388,9 +388,8 @@ pub fn Cluster.deliver_reply(edit self, name: Text, at: Size) -> News? {
       and @links[name].device.outbox.size == was.outbox.size - delivered.outcomes.size
   }
 
-  // Only edits that the server has handled leave the outbox, and an eviction adds none.
+  // Only edits that the server has handled leave the outbox.
   claim @links[name].device.acknowledged <= @server.handled(name)
-  claim @links[name].device.history == (old @links)[name].device.history
 
   claim if result is some(news) { is_true_news(news, was, self) }
 
@@ -400,26 +399,11 @@ pub fn Cluster.deliver_reply(edit self, name: Text, at: Size) -> News? {
   edit link = @links[name]
   reply = link.replies.remove(at)
   spec before = link
-  if link.device.is_current(reply) { link.prepare_disk(reply) }
-  news = link.device.receive(reply)
-  if news is some(told) and not told.is_empty() { link.on_disk = none }
+  news = link.receive(reply)
 
-  prove if news is some(told) { tells_refusals(told, was, link.device, @server.database) }
-  prove if news is some(told) {
-    are_true_departures(told.departed, reply.version, @server.database)
-  }
-
-  prove if news is some(told) {
-    every id: Id {
-      told.departed.has(id) == (was.holds(id) and not link.device.holds(id))
-    }
-  }
-
-  // A reply that's accepted starts a new round, which makes every other message stale.
-  proof if news is not none { reply_is_taken_in(reply, before, link.device, @server) }
-  proof if news is some(told) and told.is_empty() {
-    empty_news_hides_nothing(told, reply, before.device, link.device, @server)
-    no_news_adds_up(before.on_disk else before.device, before.device, link.device, @server.database)
+  proof if news is some(told) {
+    reply_is_taken_in(reply, before, link.device, @server)
+    news_is_true(told, reply, before, link.device, @server)
   }
 
   prove every id, _ in @server.database.deleted { was_deleted_by_someone(id, self) } by {
@@ -429,9 +413,15 @@ pub fn Cluster.deliver_reply(edit self, name: Text, at: Size) -> News? {
   news
 }
 
-// Keeps the device as it is on its disk, in case a crash undoes the reply that it's about to take
-// in.
-fn Link.prepare_disk(edit self, reply: Reply) {
+// Takes in a reply, and saves it at once if it has news. If not, the disk keeps what it had, for a
+// crash to go back to.
+fn Link.receive(edit self, reply: Reply) -> News? {
+  proved require if reply.round == @device.round {
+    reply.outcomes.size <= @device.outbox.size - @device.undoable.size
+  }
+
+  if not @device.is_current(reply) { return none }
+
   // A refusal is news, so its reply is sure to be saved. If the disk held on to its conflicts in
   // the meantime, adding one would copy them all.
   if reply.outcomes.any(outcome => outcome is :refused(_)) {
@@ -439,6 +429,10 @@ fn Link.prepare_disk(edit self, reply: Reply) {
   } else if @on_disk is none {
     @on_disk = @device
   }
+
+  news = @device.receive(reply)
+  if news is some(told) and not told.is_empty() { @on_disk = none }
+  news
 }
 
 // Sends a request and delivers it and its reply, with nothing in between.
@@ -477,11 +471,7 @@ pub fn Cluster.crash(edit self, name: Text) {
   spec was = (old @links)[name]
   claim identical(@links[name], Link { ..was, device: was.on_disk else was.device, on_disk: none })
 
-  // No edit and no filter is lost.
-  claim @links[name].device.history == (old @links)[name].device.history
-  claim identical(@links[name].device.filters, (old @links)[name].device.filters)
-
-  // Nor does a crash change which edits can be undone.
+  // A crash doesn't change which edits can be undone.
   claim @links[name].device.undoable.size == was.device.undoable.size
 
   edit link = @links[name]

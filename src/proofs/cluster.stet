@@ -143,25 +143,40 @@ proof fn outbox_shrinks(link: Link, after: Device, server: Server) {
   prove every request in link.requests { is_sound_request(request, after, server) }
 }
 
+// A reply that's taken in starts a new round, which makes every other message stale.
 proof fn reply_is_taken_in(reply: Reply, link: Link, after: Device, server: Server) {
-  spec before = link.device
-
-  require is_sound_state(before, link, server) and is_sound_reply(reply, before, server)
-  require reply.round == before.round and after.round == before.round + 1
-  require after.name == before.name and after.history == before.history
-  require after.version == reply.version and identical(after.filters, before.filters)
-  require after.edition == before.edition and after.is_answered == (reply.edition == before.edition)
-  require after.acknowledged == before.acknowledged + reply.outcomes.size
-  require after.undoable.size == before.undoable.size
-  require every id: Id {
-    identical(after.confirmed.get(id), patched(before.confirmed, reply, id))
-  }
-
-  require every id: Id {
-    after.departing.get(id) == if after.drafts.has(id) { reply.departures.get(id) } else { none }
-  }
+  require is_sound_state(link.device, link, server) and is_sound_reply(reply, link.device, server)
+  require reply.round == link.device.round and takes_in(link.device, after, reply)
 
   claim is_sound_state(after, link, server)
+}
+
+// A sound reply's news is true of the database. If it has none, the disk has missed none either.
+proof fn news_is_true(news: News, reply: Reply, link: Link, after: Device, server: Server) {
+  spec before = link.device
+  spec saved = link.on_disk else before
+
+  require is_sound_state(before, link, server) and is_sound_reply(reply, before, server)
+  require saved.name == before.name and differs_by_no_news(saved, before, server.database)
+  require reply.round == before.round and takes_in(before, after, reply)
+  require tells_of_reply(news, before, after, reply)
+
+  claim tells_refusals(news, before, after, server.database)
+  claim are_true_departures(news.departed, after.version, server.database)
+  claim every id: Id {
+    news.departed.has(id) == (before.holds(id) and not after.holds(id))
+  }
+
+  claim if news.is_empty() { differs_by_no_news(saved, after, server.database) }
+
+  prove every id: Id {
+    news.departed.has(id) == (before.holds(id) and not after.holds(id))
+  }
+
+  if news.is_empty() {
+    empty_news_hides_nothing(news, reply, before, after, server)
+    no_news_adds_up(saved, before, after, server.database)
+  }
 }
 
 proof fn empty_news_hides_nothing(
