@@ -2,7 +2,7 @@
 // other job has a part in src/device/.
 part device/drafts, device/edits, device/undo, device/retries
 part device/requests, device/replies, device/news
-part proofs/device
+part proofs/replies, proofs/undo
 
 import ./conflicts {
   Conflict, Conflicts, adds_conflicts, conflicts_among, conflicts_for, drops_oldest, keep_conflicts,
