@@ -169,10 +169,6 @@ proof fn news_is_true(news: News, reply: Reply, link: Link, after: Device, serve
 
   claim if news.is_empty() { differs_by_no_news(saved, after, server.database) }
 
-  prove every id: Id {
-    news.departed.has(id) == (before.holds(id) and not after.holds(id))
-  }
-
   if news.is_empty() {
     empty_news_hides_nothing(news, reply, before, after, server)
     no_news_adds_up(saved, before, after, server.database)

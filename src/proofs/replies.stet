@@ -72,7 +72,6 @@ proof fn stakes_give_all_the_news(
 
   claim tells_of_reply(news, before, after, reply)
 
-  prove every id, _ in after.drafts { before.drafts.has(id) }
   prove every id: Id {
     if before.holds(id) and after.holds(id) and not stakes.seen.has(id) {
       identical(after.record(id), before.record(id))

@@ -173,7 +173,6 @@ pub fn slip_leaves_no_trace(device: Device, id: Id, change: Change) -> ProofOnly
   spec edited = slipped
   news = slipped.undo()
 
-  prove slipped.outbox == device.outbox
   prove every field: Text {
     slipped.record(id)?.fields.get(field) == device.record(id)?.fields.get(field)
   }
@@ -210,6 +209,7 @@ pub fn slip_outlasting_a_reply_leaves_no_trace(
   _ = slipped.undo()
   _ = careful.receive(reply)
 
+  // The edit puts one device ahead of the other, the reply keeps it so, and the undo evens them.
   prove is_one_edit_ahead(edited, device)
   proof reply_keeps_it_ahead(device, edited, careful, replied, reply)
   proof undo_makes_them_alike(careful, replied, slipped)
