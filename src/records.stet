@@ -20,7 +20,7 @@ pub type Origin = server | device(name: Text, edit_number: Size)
 
 pub data Record {
   origin: Origin,
-  // The database's version when the record last changed, or 0 if it's never been there.
+  // The database's version when the record last changed, or 0 if this isn't based on its copy.
   version: Size,
   fields: Fields,
 }

@@ -6,9 +6,9 @@ pub data Draft {
   record: Record,
   is_deleted: Bool = false,
 
-  // The base that those edits go on, if the device has no copy of this record from the server.
-  // Otherwise that copy is the base, and isn't kept twice.
-  remnant: Record?,
+  // The fields that those edits go on, if the device has no copy of this record from the server.
+  // Otherwise they go on that copy, which isn't kept twice.
+  remnant: Fields?,
 }
 
 // The last thing that these edits write in one field of one record.
@@ -45,7 +45,7 @@ pub spec fn base_of(seen: Record, id: Id, confirmed: Records) -> Record {
 
 // What a draft would show without its unsent edits.
 spec fn beneath(draft: Draft, id: Id, confirmed: Records) -> Record {
-  base_of(draft.remnant else draft.record, id, confirmed)
+  base_of(Record { ..draft.record, fields: draft.remnant else draft.record.fields }, id, confirmed)
 }
 
 spec fn is_draft_of(draft: Draft, base: Record, edits: [Edit], id: Id) -> Bool {
@@ -53,32 +53,30 @@ spec fn is_draft_of(draft: Draft, base: Record, edits: [Edit], id: Id) -> Bool {
     and draft.is_deleted == any made in edits { made.id == id and made.change is :delete }
 }
 
-// Says that the draft is of the `known` record, and has kept it unless the server has sent a copy.
-spec fn rests_on(draft: Draft, known: Record, id: Id, confirmed: Records) -> Bool {
-  draft.record.origin == known.origin
-    and identical(
-      draft.remnant,
-      if confirmed.get(id)?.origin == known.origin { none } else { known },
-    )
+// Says that the draft has kept its `base`, unless the server has sent a copy of its record.
+spec fn rests_on(draft: Draft, base: Fields, id: Id, confirmed: Records) -> Bool {
+  has_copy = confirmed.get(id)?.origin == draft.record.origin
+  identical(draft.remnant, if has_copy { none } else { base })
 }
 
-// Starts a draft on the server's copy of the `known` record, or on that itself if there's none.
-fn Draft.new(known: Record, id: Id, confirmed: Records) -> Draft {
-  claim rests_on(result, known, id, confirmed) and not result.is_deleted
-  claim identical(result.record, base_of(known, id, confirmed))
+// Starts a draft on the server's copy of a record, or on the fields in `base` if there's none.
+fn Draft.new(id: Id, origin: Origin, base: Fields, confirmed: Records) -> Draft {
+  claim result.record.origin == origin and rests_on(result, base, id, confirmed)
+  claim identical(result.record, beneath(result, id, confirmed)) and not result.is_deleted
 
-  if confirmed.get(id) is some(held) and held.origin == known.origin {
+  if confirmed.get(id) is some(held) and held.origin == origin {
     Draft { record: held, remnant: none }
   } else {
-    Draft { record: known, remnant: known }
+    Draft { record: Record { origin, version: 0, fields: base }, remnant: base }
   }
 }
 
-fn Device.base(self, id: Id) -> read Record {
+// Returns the fields that a record's unsent edits go on.
+fn Device.base(self, id: Id) -> read Fields {
   require @drafts.has(id)
-  claim identical(result, beneath(@drafts[id], id, @confirmed))
+  claim identical(result, beneath(@drafts[id], id, @confirmed).fields)
 
-  @drafts[id].remnant else @confirmed[id]
+  @drafts[id].remnant else @confirmed[id].fields
 }
 
 fn Draft.apply(edit self, change: Change) {
@@ -112,24 +110,31 @@ fn Draft.take_back(edit self, change: Change, values: Snapshot) {
   }
 }
 
-// Redoes the unsent edits on new drafts of the `known` records. The last edits have `covers`, which
-// are brought up to date too.
+// Redoes the unsent edits on new drafts, each with the fields in `bases` beneath it. The last edits
+// have `covers`, which are brought up to date too.
 fn rebase(
-  known: Records,
+  bases: Map<Id, Fields>,
   outbox: [Edit],
   confirmed: Records,
   edit covers: List<Cover>,
 ) -> Map<Id, Draft> {
-  proved require every unsent in outbox { known.has(unsent.id) }
+  proved require every unsent in outbox { bases.has(unsent.id) }
+  proved require every one in outbox {
+    every other in outbox {
+      if one.id == other.id { one.origin == other.origin }
+    }
+  }
+
   proved require covers.size <= outbox.size
+  claim every unsent in outbox { result.get(unsent.id)?.record.origin == unsent.origin }
   claim covers.size == (old covers).size and are_covers(covers, outbox, result, confirmed)
   claim every id: Id {
     result.has(id) == any unsent in outbox { unsent.id == id }
   }
 
   claim every id, draft in result {
-    known.get(id) is some(kept)
-      and rests_on(draft, kept, id, confirmed)
+    bases.get(id) is some(base)
+      and rests_on(draft, base, id, confirmed)
       and is_draft_of(draft, beneath(draft, id, confirmed), outbox, id)
   }
 
@@ -140,9 +145,10 @@ fn rebase(
       rebased.has(id) == any made in outbox[..at] { made.id == id }
     }
 
+    invariant every made in outbox[..at] { rebased.get(made.id)?.record.origin == made.origin }
     invariant every id, draft in rebased {
-      known.get(id) is some(kept)
-        and rests_on(draft, kept, id, confirmed)
+      bases.get(id) is some(base)
+        and rests_on(draft, base, id, confirmed)
         and is_draft_of(draft, beneath(draft, id, confirmed), outbox[..at], id)
     }
 
@@ -157,8 +163,10 @@ fn rebase(
     }
 
     is_first = not rebased.has(unsent.id)
-    edit draft =
-      rebased.get_or_insert_by(unsent.id, () => Draft(known[unsent.id], unsent.id, confirmed))
+    edit draft = rebased.get_or_insert_by(
+      unsent.id,
+      () => Draft(unsent.id, unsent.origin, bases[unsent.id], confirmed),
+    )
     if at >= carried {
       covers[at - carried] = Cover {
         is_first,

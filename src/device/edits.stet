@@ -127,9 +127,12 @@ pub fn Device.edit_record(edit self, id: Id, change: Change) {
   own_references = Frozen.of(@own_references(id, change))
   is_first = not @drafts.has(id)
   if is_first {
-    origin: Origin = :device(@name, @acknowledged + @outbox.size)
-    blank = Record { origin, version: 0, fields: Map() }
-    @drafts[id] = Draft(@confirmed.get(id) else blank, id, @confirmed)
+    @drafts[id] = if @confirmed.get(id) is some(held) {
+      Draft { record: held, remnant: none }
+    } else {
+      origin: Origin = :device(@name, @acknowledged + @outbox.size)
+      Draft { record: Record { origin, version: 0, fields: Map() }, remnant: Map() }
+    }
   }
 
   edit draft = @drafts[id]

@@ -130,22 +130,22 @@ fn Device.take_in(edit self, reply: Reply) {
   }
 }
 
-// Returns each record that these outcomes leave with unsent edits, as it would look without those
-// and without any that become conflicts.
-fn Device.bases_after(self, outcomes: [Outcome]) -> Records {
+// Returns the fields of each record that these outcomes leave with unsent edits, without those
+// edits and without any that become conflicts.
+fn Device.bases_after(self, outcomes: [Outcome]) -> Map<Id, Fields> {
   proved require outcomes.size <= @outbox.size
   claim every unsent in @outbox[outcomes.size..] { result.has(unsent.id) }
   claim every id, base in result {
     @drafts.get(id) is some(draft)
       and is_overlaid(
-        base,
+        Record { ..draft.record, fields: base },
         beneath(draft, id, @confirmed),
         without_conflicts(@outbox, outcomes),
         id,
       )
   }
 
-  var bases: Records = Map()
+  var bases = Map<Id, Fields>()
   for unsent in @outbox[outcomes.size..] {
     if not bases.has(unsent.id) { bases[unsent.id] = @base(unsent.id) }
   }
@@ -154,7 +154,7 @@ fn Device.bases_after(self, outcomes: [Outcome]) -> Records {
     invariant every id, base in bases {
       @drafts.get(id) is some(draft)
         and is_overlaid(
-          base,
+          Record { ..draft.record, fields: base },
           beneath(draft, id, @confirmed),
           without_conflicts(@outbox, outcomes[..at]),
           id,
@@ -164,7 +164,7 @@ fn Device.bases_after(self, outcomes: [Outcome]) -> Records {
     if not outcome.is_conflict()
         and @outbox[at].change is :create(assignments) | :update(assignments)
         and edit bases.get(@outbox[at].id) is some(base) {
-      assign(edit base.fields, assignments)
+      assign(edit base, assignments)
     }
   }
 

@@ -124,6 +124,7 @@ pub fn Device.undo(edit self) -> News {
   cover = @undoable.remove(@undoable.size - 1)
   made = @outbox.remove(@outbox.size - 1)
   @history = proof_only(@history[..@history.size - 1])
+  proof other_drafts_stand(old self)
 
   var news = News {}, is_changed = false
   if cover.is_first {

@@ -27,7 +27,7 @@ proof fn only_a_conflict_takes_back(
   before: Device,
   outcomes: [Outcome],
   id: Id,
-  base: Record,
+  base: Fields,
   draft: Draft,
   confirmed: Records,
 ) {
@@ -37,12 +37,12 @@ proof fn only_a_conflict_takes_back(
   spec unsent = before.outbox[outcomes.size..]
 
   require is_overlaid(
-    base,
+    Record { ..was.record, fields: base },
     beneath(was, id, before.confirmed),
     without_conflicts(before.outbox, outcomes),
     id,
   )
-  require rests_on(draft, base, id, confirmed)
+  require draft.record.origin == was.record.origin and rests_on(draft, base, id, confirmed)
   require is_overlaid(draft.record, beneath(draft, id, confirmed), unsent, id)
 
   claim any_becomes_conflict(before.outbox, outcomes, id)
@@ -50,8 +50,7 @@ proof fn only_a_conflict_takes_back(
 
   if not any_becomes_conflict(before.outbox, outcomes, id) {
     prove every field: Text {
-      last_write(unsent, id, field) is not none
-        or base.fields.get(field) == was.record.fields.get(field)
+      last_write(unsent, id, field) is not none or base.get(field) == was.record.fields.get(field)
     } by {
       later_writes_win(before.outbox, outcomes.size, id, field)
       other_writes_stand(before.outbox, outcomes, id, field)

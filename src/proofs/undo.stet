@@ -30,6 +30,18 @@ proof fn cover_restores_draft(before: Device, draft: Draft) {
   )
 }
 
+// The drafts of the other records don't depend on the last edit.
+proof fn other_drafts_stand(before: Device) {
+  require not before.outbox.is_empty()
+
+  spec last = before.outbox.size - 1
+
+  claim every id, draft in before.drafts {
+    id == before.outbox[last].id
+      or is_draft_of(draft, beneath(draft, id, before.confirmed), before.outbox[..last], id)
+  }
+}
+
 // Says that the reply has, or says what became of, each record that it may stop the device keeping.
 spec fn accounts_for_drafts(reply: Reply, device: Device) -> Bool {
   reply.outcomes.size <= device.outbox.size and every id: Id {
