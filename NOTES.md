@@ -55,8 +55,9 @@
 ### Clashes and conflicts
 - A protection applies to each edit that the server first handles from then on, even one made earlier,
   and unsettles nobody.
-- A clash compares values alone, and what the device showed includes its unsent edits. A set is judged by
-  the last value that it gives each field, as its references are, and a delete by every protected field.
+- A clash compares values alone, and what the device showed includes its unsent edits. A delete clashes on
+  every protected field that differs. Only the last value that an edit gives a field counts, for a clash
+  or for a refused reference.
 - A conflict isn't an unsent edit: it keeps no record on the device, shows in no record's fields and
   doesn't prevent settling. It outlasts its record's departure or deletion. A retried edit that becomes
   a conflict again is the newest.
@@ -76,8 +77,6 @@
 - An outage or a crash that comes by chance lasts 1 to 8 ticks.
 
 ### Scripts and listings
-- A script with a mistake doesn't run at all. A command that can't be done when its turn comes is
-  reported as skipped, and the script goes on and exits with 0.
 - Names are made of letters, digits, `_`, `-`, `.` and any characters outside ASCII. Names and values
   are compared byte by byte.
 - A command can't have control characters other than tabs, even in quotes. Marks of text direction,

@@ -1,31 +1,102 @@
 # slices
 
-Simulates field devices that each replicate only their slice of a company's database: the records
-that their filters match, and those that these refer to. Devices keep editing and changing their
-filters through lost, repeated and delayed messages, outages and crashes. They're told whether a
-record that goes has left their slice, was deleted or was never created.
+A field app can't hold a whole company's database, so each device keeps only its *slice*: the records
+that its filters match, and those that these refer to. This program simulates a server and such
+devices, so that you can try the rules that they sync by, and see what each device holds and why.
 
-    stet build                                    # writes tmp/main
-    tmp/main run examples/districts.txt           # runs a script; -q leaves out the events
-    tmp/main random --seed 7 | tmp/main run       # writes and runs a faulty day of field work
-    tmp/main random --protect | tmp/main run      # the same, with clashes, retries and discards
+The devices keep editing and changing their filters through lost, repeated and delayed messages,
+outages and crashes. When a record goes from a device, its user is told whether it left her slice, was
+deleted or was never created. The end of this page says [what's proved](#whats-proved) and
+[what's only tested](#whats-only-tested).
 
-`show` lists what a device holds, and why. In the example, Ann has closed job/1 while offline, at
-tick 8:
+## Running it
+The program's main job is to run a script, which says what the devices and the office do. The office
+is whoever edits at the server itself. From the project's folder, these commands build the program as
+tmp/main and run an example.
 
-    [8] ann holds 4 records, not settled, offline
-        filter north: job status=open district=north
-        customer/ada  name="Ada's Bakery"                                [awaiting sync]
-        customer/bo   name="Bo's Garage"                                 [north via job/2]
-        job/1         customer=@customer/ada district=north status=done  [1 unsent edit]
-        job/2         customer=@customer/bo district=north status=open   [north]
+```
+stet build
+tmp/main run examples/districts.txt
+```
 
-`north` means that this filter matches the record, and `north via job/2` that it matches a record
-which refers to this one. `awaiting sync` means that a change on the device has left the record with
-no reason to be there, and the server has yet to answer. A device is *settled* when it has no unsent
+This is the script, examples/districts.txt.
+
+```
+# Ann works the north, and Bob the south.
+device ann bob
+server create customer/ada name="Ada's Bakery"
+server create customer/bo name="Bo's Garage"
+server create job/1 status=open district=north customer=@customer/ada
+server create job/2 status=open district=north customer=@customer/bo
+server create job/3 status=open district=south customer=@customer/bo
+ann subscribe north job status=open district=north
+bob subscribe south job status=open district=south
+settle
+
+# Ann closes a job while she's out of range. The office moves her other job to Bob, and deletes his.
+ann offline
+ann set job/1 status=done
+server set job/2 district=south
+server delete job/3
+tick 5
+show ann
+
+# Once she's back, her edit gets through, and only then does the job go.
+ann online
+settle
+show ann bob server
+```
+
+This is all that it prints.
+
+```
+[3] ann: customer/ada arrived
+[3] ann: customer/bo arrived
+[3] ann: job/1 arrived
+[3] ann: job/2 arrived
+[3] bob: customer/bo arrived
+[3] bob: job/3 arrived
+[3] ann: went offline
+[6] bob: job/2 arrived
+[6] bob: job/3 was deleted
+[8] ann holds 4 records, not settled, offline
+    filter north: job status=open district=north
+    customer/ada  name="Ada's Bakery"                                [awaiting sync]
+    customer/bo   name="Bo's Garage"                                 [north via job/2]
+    job/1         customer=@customer/ada district=north status=done  [1 unsent edit]
+    job/2         customer=@customer/bo district=north status=open   [north]
+[8] ann: came online
+[12] ann: customer/ada left the slice
+[12] ann: customer/bo left the slice
+[12] ann: job/1 left the slice
+[12] ann: job/2 left the slice
+[12] ann holds 0 records, settled
+    filter north: job status=open district=north
+[12] bob holds 2 records, settled
+    filter south: job status=open district=south
+    customer/bo  name="Bo's Garage"                                [south via job/2]
+    job/2        customer=@customer/bo district=south status=open  [south]
+[12] server holds 4 records, 1 deleted
+    customer/ada  name="Ada's Bakery"
+    customer/bo   name="Bo's Garage"
+    job/1         customer=@customer/ada district=north status=done
+    job/2         customer=@customer/bo district=south status=open
+```
+
+The number at the start of a line is the time, in ticks. A line such as `ann: job/1 arrived` is an
+event, and `run -q` leaves those out. The rest comes from `show`, which lists what a node holds and
+why. An edit is *unsent* until the server has acknowledged it, and keeps its record on the device.
+
+In a listing, `north` means that this filter matches the record, and `north via job/2` that it matches
+a record which refers to this one. `awaiting sync` means that a change on the device has left the record
+with no reason to be there, and the server has yet to answer. A device is *settled* when it has no unsent
 edits, and has heard the database's latest version in reply to a request made since its last
 `subscribe` or `unsubscribe`. A reply to an earlier request still counts: it acknowledges edits, and
 brings the news for the filters that asked.
+
+Without a file, `run` reads its script from standard input. `random` writes the script of a day of field
+work with faults in it, so `tmp/main random --seed 7 | tmp/main run` plays such a day. With `--protect`,
+the day also has clashes, retries and discards.
 
 ## Scripts
 A script has one command on each line, and a word that begins with `#` starts a comment. WHO is a
@@ -53,6 +124,9 @@ device or `server`.
 | `show`, `show ann server` | Lists what every device holds, or what these nodes do |
 | `traffic` | Counts the messages so far |
 
+A script with a mistake doesn't run at all. A command that can't be done when its turn comes is reported
+as skipped, and the script goes on and exits with 0.
+
 The exit code is 1 for a mistake in the script, 2 for a wrong option or a file that can't be read,
 3 if output was lost, 102 if memory ran out, and 141 if the output's reader went away.
 
@@ -61,32 +135,81 @@ In an unprotected field, the last edit wins. But a device's edit *clashes* if it
 protected field, or delete its record, and the server's value there isn't what the device showed just
 before the edit. Absence counts as a value. Creates and the office's edits never clash.
 
-An edit that clashes is refused whole, and its device keeps it as a *conflict* until its user retries
-or discards it. Both work offline, and a retried edit can clash again.
+An edit that clashes is refused whole, and its device keeps it as a [conflict](#conflicts). Here is
+examples/clash.txt, and then all that it prints.
 
-    [3] ann: set job/1 was refused: it clashes with crew=bob
-    [3] ann: job/1 changed
-    [3] ann holds 1 record, 1 conflict, settled
-        filter all: job
-        job/1  crew=bob status=open  [all]
-        conflict: set job/1 crew=ann note=gate
+```
+device ann bob
+server protect job crew
+server create job/1 status=open
+ann subscribe all job
+bob subscribe all job
+settle
+
+# Both vans claim the job, and Bob's claim reaches the server first.
+ann set job/1 crew=ann note=gate
+bob set job/1 crew=bob
+bob sync
+ann sync
+show ann
+```
+
+```
+[3] ann: job/1 arrived
+[3] bob: job/1 arrived
+[3] ann: set job/1 was refused: it clashes with crew=bob
+[3] ann: job/1 changed
+[3] ann holds 1 record, 1 conflict, settled
+    filter all: job
+    job/1  crew=bob status=open  [all]
+    conflict: set job/1 crew=ann note=gate
+```
 
 ## References to a record that you created
-Two devices can create the same name, and only the first to reach the server has it. So if an edit
-refers to a record that its device showed from a create of its own, and that create is refused, the
-edit is refused whole too. It's kept as a conflict, like one that clashed.
+Two devices can create the same name, and only the first to reach the server has it. The other's create
+is refused, and isn't kept as a conflict, so what its user typed in it is lost.
 
-    [0] ann: create customer/7 was refused: the name is taken
-    [0] ann: create job/1 was refused: it refers to customer/7, whose create was refused
-    [0] ann: customer/7 left the slice
-    [0] ann: job/1 was never created
+An edit has a *refused reference* if it refers to a record that its device showed from a create of its
+own, and that create is refused. Such an edit is refused whole too, and is kept as a conflict. Here is
+examples/reference.txt, and then all that it prints.
 
-The name job/1 stays free, and Ann's later edits are each judged by themselves.
+```
+device ann
+server create customer/7 name=Bo
+ann subscribe all job
+
+# Ann doesn't know that the name customer/7 is taken.
+ann create customer/7 name=Ada
+ann create job/1 customer=@customer/7
+ann sync
+show ann
+```
+
+```
+[0] ann: create customer/7 was refused: the name is taken
+[0] ann: create job/1 was refused: it refers to customer/7, whose create was refused
+[0] ann: customer/7 left the slice
+[0] ann: job/1 was never created
+[0] ann holds 0 records, 1 conflict, settled
+    filter all: job
+    conflict: create job/1 customer=@customer/7
+```
 
 **Any other reference goes by name,** and so can mean someone else's record. That includes one written
 before her create, or after her record has gone from her device. A retry is judged anew, so if Ann just
 retries job/1, it gets the winner's customer/7. She should create her customer under another name, retry,
 and set the job's customer to that.
+
+## Conflicts
+A *conflict* is an edit that was refused for a clash or for a refused reference. Its device keeps it
+until its user retries or discards it. Both work offline, and a retried edit can become a conflict again.
+A retry has some limits.
+
+- A set or a delete can be retried only while its record is on the device. If the clash took the record
+  out of the slice, its user has to subscribe to it first.
+- A retry that's reported as skipped may have made its earlier edits, even a delete.
+- A retry writes its old values over the user's own later ones.
+- A conflict that's retried on the user's own record of the same name is lost if that create is refused.
 
 ## Undo
 `ann undo` takes back her newest edit, which then counts as never made, and another takes back the one
@@ -101,30 +224,36 @@ An undo prints nothing, unless a reply came after the edit and the edit hid its 
 hears that news, such as `job/1 was deleted`, as the undo uncovers it.
 
 ## How it works
-A device (src/device.stet) sends its filters, its unsent edits and the version of each record that
-it has. The server (src/server.stet) applies the edits that it hasn't seen, works out the slice, and
-replies with acknowledgements, arrivals and departures. The device ignores a reply only if it has
-taken in another since it asked, and keeps its edited records as drafts beside the server's copies. Each edit
-carries what its user saw in the fields that it touches, for src/protection.stet to judge it by, and
-which of the device's own records it refers to.
-Until an edit is sent, the device also keeps what it hides, for src/undo.stet to put back.
-src/cluster.stet joins the nodes, and src/simulation.stet chooses the faults.
+A device sends its filters, its unsent edits and the version of each record that it has. The server
+applies the edits that it hasn't seen, works out the slice, and replies with acknowledgements, arrivals
+and departures. The device ignores a reply only if it has taken in another since it asked, and keeps its
+edited records as drafts beside the server's copies. Each edit carries what its user saw in the fields
+that it touches, and which of the device's own records it refers to, for the server to judge it by. Until
+a request carries an edit, the device also keeps what that edit hides, for an undo to put back.
+
+A device's rules are in src/device.stet, with a part for each job in src/device/. The server's are in
+src/server.stet, src/database.stet and src/protection.stet. src/cluster.stet joins the nodes,
+src/simulation.stet chooses the faults, and src/runner.stet carries out a script. src/skips.stet has
+every reason for skipping a command. The lemmas are in src/proofs/, and src/end_to_end/ has a file of
+test scripts for each part of the rules. NOTES.md has the rules that must always hold, and the finer
+points that this page leaves out.
 
 Disks are simulated too, and a save is taken to be atomic. The server saves before it replies. A
 device saves each of its user's changes at once, and a reply before it reports any of it. A reply with
 no news is saved at the device's next tick, request, listing, change of filters, discard, undo or
-attempt at an edit, so a crash can undo only a reply that nobody has seen.
+attempt at an edit, and at the end of `settle`. So a crash can undo only a reply that nobody has seen.
 
 Each request makes the server scan the whole database: a random day with 50,000 jobs and 8 devices
-runs in about 4 seconds, and one with 500,000 in about 70 seconds and 2 GB. A request that reaches the
+runs in 3 to 7 seconds, and one with 500,000 in about 70 seconds and 2 GB. A request that reaches the
 server also takes time for each edit in it, but one that's lost doesn't (src/shared_list.stet).
 
 A simulation's size has no cap, and memory is the limit. A huge `random --jobs` or `--devices` runs
 out of it, and so can a long wait at `delay=100`, where every request stays on its way.
 
 ## What's proved
-These hold for any number of devices, and any order of edits, undos, filter changes, protections,
-retries, discards, losses, repeats, deliveries and crashes. An undone edit counts as never made.
+`stet prove` checks the rules below. They hold for any number of devices, and any order of edits, undos,
+filter changes, protections, retries, discards, losses, repeats, deliveries and crashes. An undone edit
+counts as never made.
 
 Slices
 - A settled device holds exactly the records that its filters match and those they refer to, each as
@@ -144,8 +273,8 @@ Edits
 - A device holds each record that has an unsent edit, and an edit counts as unsent at least until the
   server has handled it.
 - Such a record shows its unsent edits on top of the device's copy from the server. If there's no such
-  copy, they go on top of what the user last saw. An edit stops showing once it's reported to have
-  clashed.
+  copy, they go on top of what the user last saw. An edit stops showing once it has become a
+  conflict.
 - The server handles a device's edits in order, and none twice. Once the device is settled, it has
   handled them all.
 
@@ -153,9 +282,8 @@ References
 - If an edit, typed or retried, leaves a reference to a record that its device showed from a create of
   its own, it's only accepted if that very record has the name, or had it until it was deleted. No other
   record ever gets that name.
-- Otherwise it's refused and changes nothing. This reason comes before a clash and after the others, and
-  names the record in the first such field. No other edit is given this reason.
-- Its device treats it as an edit that clashed, so all that's said here of conflicts holds for it too.
+- Otherwise it has a refused reference, and changes nothing. This reason comes before a clash and after
+  the others, and names the record in the first such field by name. No other edit is given this reason.
 
 Protected fields
 - No device changes a protected field, or deletes its record, unless the value being lost is the one
@@ -163,8 +291,10 @@ Protected fields
 - An edit that clashes is refused and changes nothing. Unless there's another reason to refuse it, the
   refusal gives just the clashing fields, with the server's values. No other edit is said to clash.
 - Protections add up, survive crashes, and change no record or device.
-- An edit that clashed becomes one conflict, whole, when its device hears of it. Nothing else adds a
-  conflict, and only a retry or a discard of that record removes one.
+
+Conflicts
+- An edit that clashed or had a refused reference becomes one conflict, whole, when its device hears of
+  it. Nothing else adds a conflict, and only a retry or a discard of that record removes one.
 - A discard drops one record's conflicts, and makes no edit. A retry turns them into edits, oldest
   first, and stops only at one that can't be made, which stays with the later ones. Both are saved at
   once, and work on any running device that has such a conflict.
@@ -209,24 +339,27 @@ simulation that picks those steps, and next to nothing about reading scripts or 
 list. They trust the simulated disks, and say nothing about a run that panics or runs out of memory.
 
 ## What's only tested
-- That the simulation passes on all of a device's news as events, once each, and that nothing is
-  listed twice in one piece of news. src/workload.tests follows the printed news of 500 random days,
-  and checks that it adds up to what each device holds.
-- That the simulation never discards a conflict or protects a field unless the script says so.
-- That `-q` changes no listing.
-- That the simulation really causes each kind of fault, that messages get through once faults stop,
-  and that `settle` ends, and brings back the devices that were down by chance.
-- Reading scripts, carrying out their commands, and putting events and listings into words. That
-  includes a listing's counts of unsent edits and conflicts, when it says `awaiting sync`, that it
-  gives each value exactly, and that it has each conflict once, oldest first.
-- That with no faults, edits are acknowledged and news is heard within six ticks, however often the
-  filters change.
-- Which reason is given for an edit, an undo or a retry that's skipped. But it's proved that a running
-  device has "nothing to undo" just if it has no unsent edit.
-- That a device that's offline sends no request, so that its edits can still be undone.
-- That large records, and many references, filters, conflicts or undos, stay quick (test/growth.sh).
-- That a long run stays quick while filters keep changing, requests go nowhere or conflicts pile up
+`stet test --scripts` runs the tests, which also check these things that no proof covers.
+
+- The simulation passes on all of a device's news as events, once each, and nothing is listed twice in
+  one piece of news. src/workload.tests follows the printed news of 500 random days, and checks that it
+  adds up to what each device holds.
+- The simulation never discards a conflict or protects a field unless the script says so.
+- `-q` changes no listing.
+- The simulation really causes each kind of fault, messages get through once faults stop, and `settle`
+  ends, and brings back the devices that were down by chance.
+- Scripts are read and carried out rightly, and events and listings are put into the right words. A
+  listing counts its records, unsent edits and conflicts rightly, says `awaiting sync` when it should,
+  gives each value exactly, and has each conflict once, oldest first.
+- With no faults, edits are acknowledged and news is heard within six ticks, however often the filters
+  change.
+- The right reason is given for a command that's skipped. But it's proved that a running device has
+  "nothing to undo" just if it has no unsent edit.
+- A device that's offline sends no request, so its edits can still be undone.
+- Large records, and many references, filters, conflicts or undos, stay quick (test/growth.sh).
+- A long run stays quick while filters keep changing, requests go nowhere or conflicts pile up
   (test/rounds.sh).
+- The three examples on this page print just what's shown.
 
 Three random tests compare the program with plain versions that share none of its logic
 (src/plain.tests and src/plain_cluster.tests).
@@ -238,6 +371,6 @@ Three random tests compare the program with plain versions that share none of it
 | src/sessions.tests | Scripts that let no time pass | All that they print |
 
 ## What's checked at run time
-That a step of the cluster names a device that exists and a message that's on its way, that no
-device is added twice, and that an undo has an edit to take back and a reason for a record that goes.
-Only a bug could break these, and the program would then panic.
+The program checks that a step of the cluster names a device that exists and a message that's on its
+way, that no device is added twice, and that an undo has an edit to take back and a reason for a record
+that goes. Only a bug could break these, and the program would then panic.

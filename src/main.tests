@@ -4,6 +4,11 @@ import server/scenarios { CommandResult, run_command, start_command, write_file 
 
 const districts: Str = embed "../examples/districts.txt"
 const districts_output: Str = embed "../examples/districts.out"
+const clash: Str = embed "../examples/clash.txt"
+const clash_output: Str = embed "../examples/clash.out"
+const reference: Str = embed "../examples/reference.txt"
+const reference_output: Str = embed "../examples/reference.out"
+const readme: Str = embed "../README.md"
 
 pub fn with_tool(scene: fn()) {
   scenarios.run(main, autostart: false, files: [("districts", districts)], scene)
@@ -42,7 +47,17 @@ pub fn edits_ahead_of_reply(edits: [Text]) -> Text {
     """
 }
 
-test "the example in README.md" with scenarios {
+test "README.md has each example's whole script, and all that it prints" with scenarios {
+  (example, printed) =
+    each((districts, districts_output), (clash, clash_output), (reference, reference_output))
+
+  expect readme.contains("```\n{example}```") and readme.contains("```\n{printed}```")
+  with_tool(() => {
+    expect run_command("run", input: example) == CommandResult { stdout: printed }
+  })
+}
+
+test "a script runs from a file, and -q leaves out just its events" with scenarios {
   with_tool(() => {
     expect run_command("run districts") == CommandResult { stdout: districts_output }
     expect run_command("run -q districts").stdout.lines() == districts_output.lines()
