@@ -70,10 +70,4 @@ proof fn stakes_give_all_the_news(
   require are_stakes(stakes, before, reply) and is_news_of(news, stakes, after)
 
   claim tells_of_reply(news, before, after, reply)
-
-  prove every id: Id {
-    if before.holds(id) and after.holds(id) and not stakes.seen.has(id) {
-      identical(after.record(id), before.record(id))
-    }
-  }
 }
